@@ -3,7 +3,7 @@
 import json { Json }
 import ./meeting { Meeting, Minute }
 
-part council_setup
+part council_seating, council_setup
 
 pub type PartyId = distinct Int
 pub type MemberId = distinct Int

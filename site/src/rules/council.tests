@@ -56,3 +56,61 @@ test "a new committee inherits no wishes or rules from one that was removed" {
   expect council.members.get(ann) == Member { name: "Ann", party: oak, wishes: [parks] }
   expect council.rules.kept_apart.is_empty()
 }
+
+// Parks has one seat, which Ann holds.
+data Town { council: Council, parks: CommitteeId, ann: MemberId, bo: MemberId, mayor: MemberId }
+
+fn small_town() -> Town {
+  var (council, oak) = with_party(2)
+  parks = council.add_committee("Parks", 1)
+  ann = council.add_member(Member { name: "Ann", party: oak })
+  bo = council.add_member(Member { name: "Bo", party: oak })
+  mayor = council.add_member(Member { name: "The mayor", party: oak, has_vote: false })
+  council.appoint(parks, ann)
+  Town { council, parks, ann, bo, mayor }
+}
+
+test "a full committee takes nobody else, except without a vote" {
+  var town = small_town()
+  expect town.council.appoint(town.parks, town.bo) fails Refusal.committee_full
+  town.council.appoint(town.parks, town.bo, seat: Seat { has_vote: false })
+  expect town.council.appoint(town.parks, town.bo) fails Refusal.committee_full
+  expect town.council.committees_of(town.bo) == [town.parks]
+  expect town.council.voting_seats_of(town.bo) == 0
+}
+
+test "a member without a vote can't be given a voting seat in any way" {
+  var town = small_town()
+  handover = Handover { committee: town.parks, from: town.ann, to: town.mayor }
+  expect town.council.hand_over(handover) fails Refusal.has_no_vote
+  town.council.unseat(town.parks, town.ann)
+  expect town.council.appoint(town.parks, town.mayor) fails Refusal.has_no_vote
+}
+
+test "losing the vote or leaving the council vacates a seat" (leaves: Bool) {
+  var town = small_town()
+  if leaves {
+    town.council.remove_member(town.ann)
+  } else {
+    town.council.change_member(town.ann, Member { name: "Ann", party: none, has_vote: false })
+  }
+
+  expect town.council.seat(town.parks, town.ann) is none
+}
+
+test "a committee can't shrink below its filled seats, and clearing it spares a pinned one" {
+  var town = small_town()
+  town.council.change_committee(town.parks, "Parks", 2, none)
+  town.council.appoint(town.parks, town.bo, seat: Seat { is_pinned: true })
+  expect town.council.change_committee(town.parks, "Parks", 1, none) fails Refusal.committee_full
+  town.council.clear_seats()
+  expect town.council.committees.get(town.parks)?.seats.keys() == [town.bo]
+}
+
+test "a saved council reads back, unless it has been edited to break a rule" {
+  council = small_town().council
+  saved = json.encode(council)
+  expect json.try_decode<Council>(saved) == council
+  voteless = saved.replace(`"Ann","party":1,"has_vote":true`, `"Ann","party":1,"has_vote":false`)
+  expect json.try_decode<Council>(voteless) is none
+}

@@ -1,0 +1,74 @@
+// Placing names on committees.
+part of council
+
+// One member gives up a voting seat, and another takes it.
+pub data Handover { committee: CommitteeId, from: MemberId, to: MemberId }
+
+pub fn Council.seat(self, committee: CommitteeId, member: MemberId) -> Seat? {
+  (try @committees.get(committee)).seats.get(member)
+}
+
+// Seats a member, or changes the kind of seat that they have. Balance, clashes and the council's
+// own rules are reported and not enforced, since the council may resolve to depart from them.
+pub fn Council.appoint(edit self, committee: CommitteeId, member: MemberId, seat: Seat = Seat {}) {
+  claim if fails { self == old self } else { @seat(committee, member) == seat }
+  claim every id: CommitteeId {
+    every other: MemberId {
+      (id == committee and other == member) or @seat(id, other) == old @seat(id, other)
+    }
+  }
+
+  edit chosen = @committees.get(committee) else fail Refusal.unknown
+  if not @members.has(member) { fail Refusal.unknown }
+  if not may_hold(@members, member, seat) { fail Refusal.has_no_vote }
+  if seat.has_vote and not chosen.has_voter(member) and chosen.vacancies() == 0 {
+    fail Refusal.committee_full
+  }
+
+  chosen.seats[member] = seat
+}
+
+pub fn Council.unseat(edit self, committee: CommitteeId, member: MemberId) {
+  claim @seat(committee, member) is none
+
+  edit chosen = @committees.get(committee) else return
+  _ = chosen.seats.swap_remove(member)
+}
+
+pub fn Council.hand_over(edit self, handover: Handover) {
+  claim if fails { self == old self }
+  claim every id, before in old @committees {
+    @committees.get(id) is some(after) and after.filled() == before.filled()
+  }
+
+  edit chosen = @committees.get(handover.committee) else fail Refusal.unknown
+  if not chosen.has_voter(handover.from) { fail Refusal.unknown }
+  if chosen.has_voter(handover.to) { fail Refusal.already_seated }
+  if not may_hold(@members, handover.to, Seat {}) { fail Refusal.has_no_vote }
+
+  _ = chosen.seats.swap_remove(handover.from)
+  chosen.seats[handover.to] = Seat {}
+}
+
+// Empties every voting seat that isn't pinned.
+pub fn Council.clear_seats(edit self) {
+  for _, edit committee in @committees {
+    committee.seats.retain((_, seat) => seat.is_pinned or not seat.has_vote)
+  }
+}
+
+// The committees that someone sits on, with a vote or without.
+pub fn Council.committees_of(self, member: MemberId) -> List<CommitteeId> {
+  claim every id: CommitteeId { result.has(id) == (@seat(id, member) is not none) }
+
+  var found = List<CommitteeId>()
+  for id, committee in @committees {
+    if committee.seats.has(member) { found.push(id) }
+  }
+
+  found
+}
+
+pub fn Council.voting_seats_of(self, member: MemberId) -> Int {
+  @committees.count((_, committee) => committee.has_voter(member))
+}
