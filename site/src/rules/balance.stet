@@ -1,0 +1,136 @@
+// Compares the seats that each party holds with its share, on one committee or on all together.
+import ./council { Committee, CommitteeId, Council, Member, MemberId, PartyId, Seat }
+import ./share { Bounds, Share }
+
+// How one party stands.
+pub data Standing { key party: PartyId, share: Share, held: Int }
+
+pub fn Standing.range(self) -> Bounds { @share.fair_range() }
+
+// How every party stands, either on one committee or overall.
+pub data Tally { standings: List<Standing>, vacancies: Int }
+
+// A party that's below its range is only `waiting` while the vacant seats could still bring every
+// party up to its own.
+pub type Verdict = fair | waiting | short | over
+
+pub fn Tally.verdict(self, standing: Standing) -> Verdict {
+  spec share = standing.share
+  spec distance = standing.held * share.voters - share.strength * share.seats
+  claim (result == :fair) == (-share.voters < distance < share.voters)
+  claim (result == :over) == (distance >= share.voters)
+  claim if result == :waiting { @owed() <= @vacancies }
+  claim if result == :short { @owed() > @vacancies }
+
+  if standing.range().has(standing.held) { return :fair }
+  if standing.held > standing.range().high { return :over }
+  if @owed() <= @vacancies { :waiting } else { :short }
+}
+
+// How many more seats it would take to bring every party up to its range.
+fn Tally.owed(self) -> Int {
+  @standings.sum(standing => standing.range().shortfall(standing.held))
+}
+
+// The seats that are held above a range, and those that are owed and can no longer be given.
+pub fn Tally.misplaced(self) -> Int {
+  // When every seat is filled, nothing is misplaced just if every party is within its range.
+  claim if @vacancies == 0 {
+    (result == 0) == (every standing in @standings { standing.range().has(standing.held) })
+  }
+
+  excess = @standings.sum(standing => standing.range().excess(standing.held))
+  excess + max(@owed() - @vacancies, 0)
+}
+
+pub fn share_of(council: Council, party: PartyId, seats: Int) -> Share {
+  // In a council with no voters every strength is 0, and so is every share.
+  Share { strength: council.strength(party), voters: max(council.voters(), 1), seats }
+}
+
+pub fn held_on(council: Council, committee: Committee, party: PartyId) -> Int {
+  committee.seats.count((member, seat) => seat.has_vote and council.party_of(member) == party)
+}
+
+pub fn on_committee(council: Council, committee: Committee) -> Tally {
+  claim result.standings.map(standing => standing.party) == council.parties.keys()
+  claim every standing in result.standings {
+    standing.share == share_of(council, standing.party, committee.size)
+      and standing.held == held_on(council, committee, standing.party)
+  }
+
+  standings = council.parties.keys().map(party => Standing {
+    party,
+    share: share_of(council, party, committee.size),
+    held: held_on(council, committee, party),
+  })
+
+  Tally { standings, vacancies: committee.vacancies() }
+}
+
+// The overall share is taken from all the seats at once, and not by adding up the committees'
+// ranges. That's what catches a party that's rounded up on every one of them.
+pub fn overall(council: Council) -> Tally {
+  claim result.standings.map(standing => standing.party) == council.parties.keys()
+  claim every standing in result.standings {
+    standing.share == share_of(council, standing.party, council.seat_count())
+      and standing.held == held_overall(council, standing.party)
+  }
+
+  standings = council.parties.keys().map(party => Standing {
+    party,
+    share: share_of(council, party, council.seat_count()),
+    held: held_overall(council, party),
+  })
+
+  Tally {
+    standings,
+    vacancies: council.committees.values().sum(committee => committee.vacancies()),
+  }
+}
+
+fn held_overall(council: Council, party: PartyId) -> Int {
+  council.committees.values().sum(committee => held_on(council, committee, party))
+}
+
+spec fn with_observer(before: Council, committee: CommitteeId, member: MemberId) -> Council {
+  var after = before
+  after.appoint(committee, member, seat: Seat { has_vote: false }) catch _ { return before }
+  after
+}
+
+spec fn with_member(before: Council, member: Member) -> Council {
+  var after = before
+  _ = after.add_member(member) catch _ { return before }
+  after
+}
+
+// Seating someone without a vote changes no party's share, and not what any party holds.
+pub proof fn a_seat_without_a_vote_never_counts(
+  before: Council,
+  committee: CommitteeId,
+  member: MemberId,
+  party: PartyId,
+  seats: Size,
+) {
+  require before.seat(committee, member) is none
+
+  spec after = with_observer(before, committee, member)
+  claim share_of(after, party, seats) == share_of(before, party, seats)
+  claim held_overall(after, party) == held_overall(before, party)
+  claim every id, was in before.committees {
+    after.committees.get(id) is some(now)
+      and held_on(after, now, party) == held_on(before, was, party)
+  }
+}
+
+// Nor does any share change when the council is joined by a member who has no vote.
+pub proof fn a_member_without_a_vote_never_counts(
+  before: Council,
+  member: Member,
+  party: PartyId,
+  seats: Size,
+) {
+  require not member.has_vote
+  claim share_of(with_member(before, member), party, seats) == share_of(before, party, seats)
+}
