@@ -49,7 +49,7 @@ pub data Rules {
   most_seats: SeatLimit? = none,
   majority_keeps_control: Bool = false,
   minutes_between_meetings: Minute = 0,
-  // Nobody may have a vote on both committees of a pair.
+  // Nobody may sit on both committees of a pair.
   kept_apart: List<(CommitteeId, CommitteeId)> = [],
 }
 

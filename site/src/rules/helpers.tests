@@ -1,5 +1,6 @@
 // Small councils for the rules' tests.
 import ./council { CommitteeId, Council, Member, MemberId, Party }
+import ./meeting { Meeting }
 
 // The parties are A, B, C and so on, and A's members are A1, A2 and so on. The committees are
 // numbered from 1.
@@ -32,4 +33,11 @@ pub fn change_member(edit council: Council, name: Str, change: fn(edit Member)) 
   var member = council.members.get(id) else panic("no such member")
   change(edit member)
   council.change_member(id, member)
+}
+
+// The committee meets for two hours on the first Monday.
+pub fn meet_at(edit council: Council, number: Int, hour: Int) {
+  committee = council.committees.get(CommitteeId(number)) else panic("no such committee")
+  meeting = Meeting { day: :monday, weeks: [:first], starts: hour * 60, ends: (hour + 2) * 60 }
+  council.change_committee(CommitteeId(number), committee.name, committee.size, meeting)
 }
