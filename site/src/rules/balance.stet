@@ -83,10 +83,7 @@ pub fn overall(council: Council) -> Tally {
     held: held_overall(council, party),
   })
 
-  Tally {
-    standings,
-    vacancies: council.committees.values().sum(committee => committee.vacancies()),
-  }
+  Tally { standings, vacancies: council.vacancies() }
 }
 
 fn held_overall(council: Council, party: PartyId) -> Int {

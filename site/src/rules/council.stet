@@ -113,6 +113,10 @@ pub fn Council.seat_count(self) -> Int {
   @committees.values().sum(committee => Int(committee.size))
 }
 
+pub fn Council.vacancies(self) -> Int {
+  @committees.values().sum(committee => committee.vacancies())
+}
+
 pub fn Council.party_name(self, id: PartyId) -> Text { @parties.get(id)?.name else "" }
 
 pub fn Council.member_name(self, id: MemberId) -> Text { @members.get(id)?.name else "" }

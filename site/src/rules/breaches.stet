@@ -1,0 +1,89 @@
+// Where the appointments depart from the council's own rules.
+import ./balance
+import ./council { Committee, CommitteeId, Council, MemberId, PartyId }
+import ./workload { Workload }
+
+pub type Breach =
+  | barred(member: MemberId, committee: CommitteeId)
+  | kept_apart(member: MemberId, first: CommitteeId, second: CommitteeId)
+  | too_many(member: MemberId, extra: Int)
+  | too_few(member: MemberId, lacking: Int)
+  | no_control(party: PartyId, committee: CommitteeId, lacking: Int)
+
+// How many seats would have to change hands to mend it.
+pub fn Breach.seats(self) -> Int {
+  match self {
+    :barred(_, _) | :kept_apart(_, _, _) => 1
+    :too_many(_, count) | :too_few(_, count) | :no_control(_, _, count) => count
+  }
+}
+
+// A rule that asks for seats isn't broken while the vacant ones could still satisfy it.
+pub fn all(council: Council) -> List<Breach> {
+  var found = List<Breach>()
+  for id, committee in council.committees {
+    if of_control(council, id, committee) is some(breach) { found.push(breach) }
+  }
+
+  cannot_seat_all = total_lacking(council) > council.vacancies()
+  for member, _ in council.members {
+    load = workload.of(council, member)
+    found.append(of_workload(council, load))
+    if cannot_seat_all and seats_lacking(council, load) > 0 {
+      found.push(:too_few(member, seats_lacking(council, load)))
+    }
+  }
+
+  found
+}
+
+// The rules that one member breaks by the seats that they have.
+pub fn of_workload(council: Council, load: Workload) -> List<Breach> {
+  member = council.members.get(load.member) else return []
+  var found = List<Breach>()
+  for committee in load.committees {
+    if member.barred_from.has(committee) { found.push(:barred(load.member, committee)) }
+  }
+
+  for (first, second) in council.rules.kept_apart {
+    if load.committees.has(first) and load.committees.has(second) {
+      found.push(:kept_apart(load.member, first, second))
+    }
+  }
+
+  if council.rules.most_seats is some(most) and load.voting_seats > most {
+    found.push(:too_many(load.member, load.voting_seats - most))
+  }
+
+  found
+}
+
+// How many more voting seats a councilor needs, to have the fewest that the rules allow.
+pub fn seats_lacking(council: Council, load: Workload) -> Int {
+  if council.members.get(load.member)?.has_vote != true { return 0 }
+  max(council.rules.fewest_seats - load.voting_seats, 0)
+}
+
+pub fn total_lacking(council: Council) -> Int {
+  council.members.keys().sum(member => seats_lacking(council, workload.of(council, member)))
+}
+
+// The party that's to have a majority on every committee, if the rules say so and there is one.
+pub fn controlling_party(council: Council) -> PartyId? {
+  if not council.rules.majority_keeps_control { return none }
+  voters = council.voters()
+  council.parties.keys().first_where(party => 2 * council.strength(party) > voters)
+}
+
+pub fn majority_of(size: Size) -> Int {
+  claim 2 * (result - 1) <= size < 2 * result
+
+  size / 2 + 1
+}
+
+pub fn of_control(council: Council, id: CommitteeId, committee: Committee) -> Breach? {
+  party = try controlling_party(council)
+  within_reach = balance.held_on(council, committee, party) + committee.vacancies()
+  lacking = majority_of(committee.size) - within_reach
+  if lacking > 0 { :no_control(party, id, lacking) } else { none }
+}
