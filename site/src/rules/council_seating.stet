@@ -72,3 +72,13 @@ pub fn Council.committees_of(self, member: MemberId) -> List<CommitteeId> {
 pub fn Council.voting_seats_of(self, member: MemberId) -> Int {
   @committees.count((_, committee) => committee.has_voter(member))
 }
+
+// A party's voting members on a committee, in the order of the council's roll.
+pub fn Council.voters_on(self, committee: Committee, party: PartyId) -> List<MemberId> {
+  @members.keys().filter(member => committee.has_voter(member) and @party_of(member) == party)
+}
+
+// Those who sit on a committee without a vote.
+pub fn Council.observers_on(self, committee: Committee) -> List<MemberId> {
+  @members.keys().filter(member => committee.seats.has(member) and not committee.has_voter(member))
+}

@@ -1,0 +1,11 @@
+// The screen where names are placed.
+import ../desk
+import ./committee_card { CommitteeCard }
+
+pub view Board() {
+  <div class="committees">
+    for id, committee in desk.council.committees key id {
+      <CommitteeCard id={id} committee={committee}/>
+    }
+  </div>
+}

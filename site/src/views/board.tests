@@ -1,0 +1,20 @@
+import test_tabs { css, open_tab }
+
+with test_tabs
+
+test "each committee shows its names, and each party's count against its range" {
+  tab = open_tab("/")
+  expect tab.count(css(".committee")) == 8
+  expect tab.texts(css("#committee-1 .held")) == ["5 of 4–5", "3 of 3–4", "2 of 2–3", "1 of 1–2"]
+  expect tab.texts(css("#committee-6 .held")) == ["2 of 2", "1 of 1–2", "1 of 1", "0 of 0–1"]
+  expect tab.texts(css("#committee-6 .seat"))
+    == ["Gordon Leith", "Victor Szabo", "Frank Doyle", "Clara Moreau"]
+  expect tab.texts(css("#committee-6 .badge")) == ["1 vacant"]
+}
+
+test "the mayor sits on Finance without counting for her party" {
+  tab = open_tab("/")
+  expect tab.texts(css("#committee-2 .observers .seat")) == ["Mayor Edith Marsh"]
+  expect tab.texts(css("#committee-2 .held")) == ["4 of 3–4", "2 of 2–3", "2 of 1–2", "1 of 1–2"]
+  expect tab.texts(css("#committee-2 .badge")) == ["Balanced"]
+}

@@ -1,0 +1,66 @@
+// One committee on the board, with a row of names for each party.
+import icons { Icon }
+import ../desk
+import ../rules/balance { Standing, Tally }
+import ../rules/council { Committee, CommitteeId, MemberId }
+import ./parts { PartyTag, color_class }
+
+pub view CommitteeCard(id: CommitteeId, committee: Committee) {
+  live tally = balance.on_committee(desk.council, committee)
+  live observers = desk.council.observers_on(committee)
+
+  <section class="committee" id="committee-{Int(id)}" aria-label={committee.name}>
+    <header>
+      <h3>{committee.name}</h3>
+      <Status tally={@tally}/>
+      <p>
+        "{committee.size.with_noun("seat", "seats")} · {committee.meeting?.text() else "no set time"}"
+      </p>
+    </header>
+    for standing in @tally.standings {
+      <div class="party-row">
+        <Count tally={@tally} standing={standing}/>
+        <Names members={desk.council.voters_on(committee, standing.party)}/>
+      </div>
+    }
+    if not @observers.is_empty() {
+      <div class="party-row observers">
+        <span class="muted">"No vote"</span>
+        <Names members={@observers}/>
+      </div>
+    }
+  </section>
+}
+
+view Status(tally: Tally) {
+  if tally.misplaced() > 0 {
+    <span class="badge danger">"Out of balance"</span>
+  } else if tally.vacancies > 0 {
+    <span class="badge">"{tally.vacancies} vacant"</span>
+  } else {
+    <span class="badge success"><Icon name={icons.check}/>"Balanced"</span>
+  }
+}
+
+view Count(tally: Tally, standing: Standing) {
+  verdict = tally.verdict(standing)
+
+  <div class="count {verdict.name}">
+    <PartyTag party={standing.party}/>
+    <span class="held">
+      <b>"{standing.held}"</b>
+      " of {standing.range().text()}"
+      if verdict is :over | :short { <em>" {verdict.name}"</em> }
+    </span>
+  </div>
+}
+
+view Names(members: [MemberId]) {
+  <ul>
+    for member in members {
+      <li class="seat {color_class(desk.council.party_of(member))}">
+        {desk.council.member_name(member)}
+      </li>
+    }
+  </ul>
+}
