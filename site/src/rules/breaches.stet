@@ -18,6 +18,17 @@ pub fn Breach.seats(self) -> Int {
   }
 }
 
+// Whether `other` is the same breach, and no worse.
+pub fn Breach.covers(self, other: Breach) -> Bool {
+  is_same = match (self, other) {
+    (:too_many(a, _), :too_many(b, _)) | (:too_few(a, _), :too_few(b, _)) => a == b
+    (:no_control(_, a, _), :no_control(_, b, _)) => a == b
+    else => self == other
+  }
+
+  is_same and other.seats() <= @seats()
+}
+
 // A rule that asks for seats isn't broken while the vacant ones could still satisfy it.
 pub fn all(council: Council) -> List<Breach> {
   var found = List<Breach>()

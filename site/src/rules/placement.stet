@@ -1,0 +1,117 @@
+// Putting a name on a committee, and seeing beforehand what that would do.
+import ./balance
+import ./breaches { Breach }
+import ./council { CommitteeId, Council, MemberId, Refusal, Seat }
+import ./workload
+
+// If the member both leaves a committee and replaces someone, the two trade places.
+pub data Placement {
+  member: MemberId,
+  committee: CommitteeId,
+  has_vote: Bool = true,
+  replacing: MemberId? = none,
+  leaving: CommitteeId? = none,
+}
+
+pub fn Placement.applied_to(self, take council: Council) -> Council {
+  refuse_repeat(council, @committee, @member, @has_vote)
+  if @replacing is some(other) { council.unseat(@committee, other) }
+  council.appoint(@committee, @member, seat: Seat { has_vote: @has_vote })
+
+  origin = @leaving else return council
+  has_vote = council.seat(origin, @member)?.has_vote else fail Refusal.unknown
+  council.unseat(origin, @member)
+  if @replacing is some(other) {
+    refuse_repeat(council, origin, other, has_vote)
+    council.appoint(origin, other, seat: Seat { has_vote })
+  }
+
+  council
+}
+
+// Someone who is already on a committee can only be placed there again to gain a vote.
+fn refuse_repeat(council: Council, committee: CommitteeId, member: MemberId, has_vote: Bool) {
+  seat = council.seat(committee, member) else return
+  if seat.has_vote or not has_vote { fail Refusal.already_seated }
+}
+
+pub type Warning = committee_balance | overall_balance | clash(CommitteeId) | breach(Breach)
+
+pub data Preview {
+  placement: Placement,
+  // Where the committee comes in the member's wishes, counting from 0.
+  wish: Int?,
+  // Whether their party is below its range, on this committee or overall.
+  is_owed: Bool,
+  warnings: List<Warning>,
+}
+
+pub fn Placement.preview(self, council: Council) -> Preview {
+  after = @applied_to(council)
+  member = council.members.get(@member) else fail Refusal.unknown
+  was = council.committees.get(@committee) else fail Refusal.unknown
+  standings = balance.on_committee(council, was).standings + balance.overall(council).standings
+  is_below = standings.any(it => member.party == it.party and it.held < it.range().low)
+  changes_party = @replacing.map(other => council.party_of(other) != member.party) else true
+
+  Preview {
+    placement: self,
+    wish: member.wishes.find(@committee),
+    is_owed: @has_vote and is_below and changes_party,
+    warnings: balance_warnings(council, after) + @member_warnings(council, after),
+  }
+}
+
+fn balance_warnings(before: Council, after: Council) -> List<Warning> {
+  var found = List<Warning>()
+  unbalances_one = before.committees.any(
+    (id, was) => after.committees.get(id) is some(now)
+      and balance.on_committee(after, now).misplaced()
+        > balance.on_committee(before, was).misplaced()
+  )
+  if unbalances_one { found.push(:committee_balance) }
+  if balance.overall(after).misplaced() > balance.overall(before).misplaced() {
+    found.push(:overall_balance)
+  }
+
+  found
+}
+
+fn Placement.member_warnings(self, before: Council, after: Council) -> List<Warning> {
+  var found = List<Warning>()
+  for other in after.committees_of(@member) {
+    if other != @committee and workload.meet_together(after, other, @committee) {
+      found.push(:clash(other))
+    }
+  }
+
+  known = breaches.all(before)
+  for breach in breaches.all(after) {
+    if not known.any(it => it.covers(breach)) { found.push(:breach(breach)) }
+  }
+
+  found
+}
+
+// Everyone who could take this seat, with those who fit it best first.
+pub fn candidates(
+  council: Council,
+  committee: CommitteeId,
+  has_vote: Bool,
+  replacing: MemberId?,
+) -> List<Preview> {
+  var found = List<Preview>()
+  for member, _ in council.members {
+    placement = Placement { member, committee, has_vote, replacing }
+    found.push(placement.preview(council) catch _ { continue })
+  }
+
+  found.sorted_by(
+    it => (
+      it.warnings.size,
+      not it.is_owed,
+      it.wish else Int.max_value(),
+      council.voting_seats_of(it.placement.member),
+    )
+  )
+}

@@ -1,0 +1,46 @@
+import ./helpers { change_member, council_of, id_of, meet_at, seat }
+
+const first = CommitteeId(1)
+const second = CommitteeId(2)
+
+test "someone who leaves one committee to replace a member of another trades places with them" {
+  var council = council_of([2], [1, 1])
+  seat(edit council, 1, "A1")
+  seat(edit council, 2, "A2")
+  (a1, a2) = (id_of(council, "A1"), id_of(council, "A2"))
+  after =
+    Placement { member: a1, committee: second, replacing: a2, leaving: first }.applied_to(council)
+  expect (after.committees_of(a1), after.committees_of(a2)) == ([second], [first])
+}
+
+test "a trade is refused if one of the two is already on the other's committee" {
+  var council = council_of([2], [2, 1])
+  seat(edit council, 1, "A1 A2")
+  seat(edit council, 2, "A2")
+  (a1, a2) = (id_of(council, "A1"), id_of(council, "A2"))
+  trade = Placement { member: a1, committee: second, replacing: a2, leaving: first }
+  expect trade.applied_to(council) fails Refusal.already_seated
+}
+
+test "candidates come in order of fit, and each has its warnings" {
+  var council = council_of([3, 3], [2, 2])
+  for committee in [1, 2] { meet_at(edit council, committee, 18) }
+  seat(edit council, 1, "A1")
+  seat(edit council, 2, "A2 B1")
+  change_member(edit council, "B3", member => member.wishes = [second, first])
+  change_member(edit council, "A3", member => member.barred_from = [first])
+
+  found = candidates(council, first, true, none)
+  expect found.map(it => council.member_name(it.placement.member)) == ["B3", "B2", "B1", "A3", "A2"]
+  expect (found[0].wish, found[0].is_owed, found[0].warnings) == (1, true, [])
+  expect found[2].warnings == [:clash(second)]
+  barred = Breach.barred(id_of(council, "A3"), first)
+  expect found[3].warnings == [:committee_balance, :overall_balance, :breach(barred)]
+}
+
+test "easing a breach isn't warned of" {
+  var council = council_of([2], [1, 1, 1])
+  council.rules.most_seats = 1
+  for committee in 1..=3 { seat(edit council, committee, "A1") }
+  expect candidates(council, first, true, id_of(council, "A1")).map(it => it.warnings.size) == [0]
+}
