@@ -75,3 +75,12 @@
 }
 
 .observers .seat { border: 1px dashed var(--party); background: none }
+.seat:hover { border-color: var(--party) }
+.seat svg { width: 0.8rem; height: 0.8rem; margin: 0 }
+
+/* Pieces that several screens use. */
+
+.tagged { display: inline-flex; align-items: center; gap: 0.45rem }
+
+.dialog-title { display: flex; align-items: center; justify-content: space-between; gap: 1rem }
+.dialog-title h2 { margin: 0; font-size: 1.3rem }

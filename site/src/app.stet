@@ -1,16 +1,53 @@
+import icons
+import widgets/shortcuts
+import widgets/toasts
 import widgets/tooltips
 import ./desk
 import ./views/board { Board }
+import ./views/parts { IconButton }
+
+type Shortcut = undo | redo
+
+const commands = [
+  shortcuts.Command { id: Shortcut.undo, label: "Undo", keys: "mod+z" },
+  shortcuts.Command { id: Shortcut.redo, label: "Redo", keys: "mod+shift+z" },
+]
 
 view Page() {
-  <div class="page">
-    <header class="masthead">
-      <hgroup>
-        <p>"Council Committee Seats"</p>
-        <h1>{desk.council.name}</h1>
-      </hgroup>
-    </header>
+  var listener = shortcuts.Listener()
+
+  fn run(shortcut: Shortcut) {
+    match shortcut {
+      :undo => desk.undo()
+      :redo => desk.redo()
+    }
+  }
+
+  <div class="page" on.keydown={if @listener.press(event, commands) is some(id) { run(id) }}>
+    <Masthead/>
     <main><Board/></main>
+    <toasts.ToastList/>
     <tooltips.Tooltips/>
   </div>
+}
+
+view Masthead() {
+  <header class="masthead">
+    <hgroup>
+      <p>"Council Committee Seats"</p>
+      <h1>{desk.council.name}</h1>
+    </hgroup>
+    <IconButton
+      icon={icons.undo_2}
+      label="Undo"
+      disabled={not desk.can_undo}
+      on.click={desk.undo()}
+    />
+    <IconButton
+      icon={icons.redo_2}
+      label="Redo"
+      disabled={not desk.can_redo}
+      on.click={desk.redo()}
+    />
+  </header>
 }

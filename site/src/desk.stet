@@ -1,13 +1,53 @@
 // The council that's being worked on, and what follows from it. It's saved in the browser.
 import storage
+import extra/undo as undoing
+import widgets/toasts
 import ./example
 import ./rules/balance
 import ./rules/breaches
+import ./rules/council { Council, Refusal }
 import ./rules/workload
+import ./words
 
-live saved = storage.slot("council", example.town())
+var history = undoing.History<Council>.new(max_steps: 200)
+
+// Once another tab has changed the council, an Undo here would erase that work.
+live saved = storage.slot("council", example.town(), on.outside_change: @history.clear())
 
 pub live council = @saved.value
 pub live overall = balance.overall(@council)
 pub live clashes = workload.all_clashes(@council)
 pub live broken_rules = breaches.all(@council)
+pub live can_undo = @history.can_undo()
+pub live can_redo = @history.can_redo()
+
+// Makes a change as one step for Undo. If it's refused, nothing changes and the clerk is told why.
+pub fn change(make_change: fn(edit Council) fails Refusal) -> ignorable Bool {
+  var next = newest()
+  make_change(edit next) catch refusal {
+    toasts.show(words.refusal(refusal), kind: :warning)
+    return false
+  }
+
+  if next != @saved.value {
+    @history.record(@saved.value)
+    @saved.set(next)
+  }
+
+  true
+}
+
+pub fn undo() {
+  var next = newest()
+  if @history.undo(edit next) { @saved.set(next) }
+}
+
+pub fn redo() {
+  var next = newest()
+  if @history.redo(edit next) { @saved.set(next) }
+}
+
+fn newest() -> Council {
+  @saved.read_again()
+  @saved.value
+}

@@ -1,6 +1,8 @@
 // The screen where names are placed.
 import ../desk
 import ./committee_card { CommitteeCard }
+import ./picker { Picker }
+import ./seating
 
 pub view Board() {
   <div class="committees">
@@ -8,4 +10,5 @@ pub view Board() {
       <CommitteeCard id={id} committee={committee}/>
     }
   </div>
+  if seating.opening is some(opening) { <Picker opening={opening}/> }
 }

@@ -10,7 +10,7 @@
 
 header {
   display: grid;
-  grid-template-columns: minmax(0, 1fr) auto;
+  grid-template-columns: minmax(0, 1fr) auto auto;
   align-items: center;
   gap: 0.1rem 0.5rem;
   padding-bottom: 0.55rem;
@@ -36,3 +36,11 @@ header p { grid-column: 1 / -1; margin: 0; font-size: 0.8rem; color: var(--muted
 
 ul { display: flex; flex-wrap: wrap; gap: 0.2rem; margin: 0; padding: 0; list-style: none }
 li { max-width: 100%; margin: 0 }
+
+.vacancy {
+  margin: 0.3rem 0 0.2rem;
+  border: 1px dashed var(--input);
+  background: none;
+  box-shadow: none;
+  color: var(--primary-text);
+}

@@ -3,31 +3,47 @@ import icons { Icon }
 import ../desk
 import ../rules/balance { Standing, Tally }
 import ../rules/council { Committee, CommitteeId, MemberId }
-import ./parts { PartyTag, color_class }
+import ../words
+import ./parts { IconButton, PartyTag }
+import ./seat_chip { SeatChip }
+import ./seating { Opening }
 
 pub view CommitteeCard(id: CommitteeId, committee: Committee) {
   live tally = balance.on_committee(desk.council, committee)
   live observers = desk.council.observers_on(committee)
 
-  <section class="committee" id="committee-{Int(id)}" aria-label={committee.name}>
+  <section class="committee" id="committee-{Int(id)}" aria-label={committee.name} tabindex="-1">
     <header>
       <h3>{committee.name}</h3>
       <Status tally={@tally}/>
-      <p>
-        "{committee.size.with_noun("seat", "seats")} · {committee.meeting?.text() else "no set time"}"
-      </p>
+      <IconButton
+        icon={icons.user_plus}
+        class="small"
+        label="Add someone to {committee.name} without a vote"
+        on.click={seating.choose_for(Opening { committee: id, has_vote: false })}
+      />
+      <p>"{words.seats(committee.size)} · {committee.meeting?.text() else "no set time"}"</p>
     </header>
     for standing in @tally.standings {
       <div class="party-row">
         <Count tally={@tally} standing={standing}/>
-        <Names members={desk.council.voters_on(committee, standing.party)}/>
+        <Names committee={id} members={desk.council.voters_on(committee, standing.party)}/>
       </div>
     }
     if not @observers.is_empty() {
       <div class="party-row observers">
         <span class="muted">"No vote"</span>
-        <Names members={@observers}/>
+        <Names committee={id} members={@observers}/>
       </div>
+    }
+    if @tally.vacancies > 0 {
+      <button
+        class="vacancy"
+        aria-label="Fill a seat on {committee.name}"
+        on.click={seating.choose_for(Opening { committee: id })}
+      >
+        <Icon name={icons.plus}/>"Fill a seat"
+      </button>
     }
   </section>
 }
@@ -55,12 +71,10 @@ view Count(tally: Tally, standing: Standing) {
   </div>
 }
 
-view Names(members: [MemberId]) {
+view Names(committee: CommitteeId, members: [MemberId]) {
   <ul>
     for member in members {
-      <li class="seat {color_class(desk.council.party_of(member))}">
-        {desk.council.member_name(member)}
-      </li>
+      <li><SeatChip committee={committee} member={member}/></li>
     }
   </ul>
 }

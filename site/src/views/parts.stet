@@ -1,6 +1,7 @@
 // Small pieces that several screens draw.
+import icons { Icon }
 import ../desk
-import ../rules/council { PartyId }
+import ../rules/council { MemberId, PartyId }
 
 // The class that gives an element its party's color.
 pub fn color_class(party: PartyId?) -> HtmlName {
@@ -15,4 +16,24 @@ pub view PartyTag(party: PartyId) {
   found = desk.council.parties.get(party) else return
 
   <span class="party-tag {color_class(party)}" data-tip={found.name}>{found.initials}</span>
+}
+
+pub view MemberName(member: MemberId) {
+  <span class="tagged">
+    if desk.council.party_of(member) is some(party) { <PartyTag party={party}/> }
+    <span class="name">{desk.council.member_name(member)}</span>
+  </span>
+}
+
+pub view IconButton(icon: icons.Drawing, label: Str, ...button) {
+  <button type="button" class="ghost icon" aria-label={label} data-tip={label} ...>
+    <Icon name={icon}/>
+  </button>
+}
+
+pub view DialogTitle(text: Str, on.close) {
+  <header class="dialog-title">
+    <h2>{text}</h2>
+    <IconButton icon={icons.x} label="Close" on.click={on.close()}/>
+  </header>
 }

@@ -1,0 +1,50 @@
+// A name on a committee, with its menu.
+import icons { Icon }
+import widgets/menus { Menu, MenuItem }
+import ../desk
+import ../rules/council { CommitteeId, MemberId, Seat }
+import ./parts { color_class }
+import ./seating { Opening }
+
+pub view SeatChip(committee: CommitteeId, member: MemberId) {
+  fn change_to(seat: Seat) {
+    desk.change(council => council.appoint(committee, member, seat: seat))
+  }
+
+  seat = desk.council.seat(committee, member) else return
+  holder = desk.council.members.get(member) else return
+
+  <Menu
+    class="seat {color_class(holder.party)}"
+    aria-label="{holder.name} on {desk.council.committee_name(committee)}"
+  >
+    view label() {
+      {holder.name}
+      if seat.is_pinned { <Icon name={icons.pin} class="pin"/> }
+    }
+    <MenuItem
+      on.click={seating.choose_for(Opening {
+        committee,
+        has_vote: seat.has_vote,
+        replacing: member,
+      })}
+    >
+      <Icon name={icons.arrow_left_right}/>"Replace…"
+    </MenuItem>
+    if seat.has_vote {
+      <MenuItem on.click={change_to(Seat { is_pinned: not seat.is_pinned })}>
+        <Icon name={icons.pin}/>
+        if seat.is_pinned { "Unpin" } else { "Pin, so suggestions leave it" }
+      </MenuItem>
+    }
+    if holder.has_vote {
+      <MenuItem on.click={change_to(Seat { has_vote: not seat.has_vote })}>
+        <Icon name={icons.vote}/>
+        if seat.has_vote { "Sit without a vote" } else { "Sit with a vote" }
+      </MenuItem>
+    }
+    <MenuItem on.click={desk.change(council => council.unseat(committee, member))}>
+      <Icon name={icons.user_minus}/>"Take off the committee"
+    </MenuItem>
+  </Menu>
+}

@@ -1,0 +1,16 @@
+// What the clerk is in the middle of on the board, and the changes that she can make there.
+import ../desk
+import ../rules/council { CommitteeId, MemberId }
+import ../rules/placement { Placement }
+
+// A seat that she's choosing someone for.
+pub data Opening { committee: CommitteeId, has_vote: Bool = true, replacing: MemberId? = none }
+
+pub var opening: Opening? = none
+
+pub fn choose_for(chosen: Opening?) { @opening = chosen }
+
+pub fn place(placement: Placement) {
+  desk.change(council => council = placement.applied_to(council))
+  @opening = none
+}

@@ -1,0 +1,45 @@
+// The sentences that the page and the printed report use for what the rules find.
+import ./rules/breaches { Breach }
+import ./rules/council { Council, Refusal }
+import ./rules/placement { Warning }
+
+pub table refusal(reason: Refusal) -> Str {
+  :unknown        => "That has been changed or removed in the meantime."
+  :needs_party    => "A councilor with a vote has to be in a party."
+  :committee_full => "That committee's seats are all filled. Take someone off it first."
+  :already_seated => "Nobody can have two seats on one committee."
+  :has_no_vote    => "A member without a vote can't hold a voting seat."
+}
+
+pub fn seats(count: Int) -> Text { count.with_noun("seat", "seats") }
+
+// Names a place in someone's wishes, where the first is 0.
+pub fn choice(position: Int) -> Text {
+  number = position + 1
+  ending = match (number % 10, number % 100) {
+    (_, 11..=13) => "th"
+    (1, _) => "st"
+    (2, _) => "nd"
+    (3, _) => "rd"
+    else => "th"
+  }
+
+  "{number}{ending} choice"
+}
+
+expect [0, 1, 2, 3, 10, 20].map(choice).join(", ")
+  == "1st choice, 2nd choice, 3rd choice, 4th choice, 11th choice, 21st choice"
+
+pub fn warning(council: Council, found: Warning) -> Text {
+  match found {
+    :committee_balance => "Upsets committee balance"
+    :overall_balance => "Upsets overall balance"
+    :clash(other) => "Clashes with {council.committee_name(other)}"
+    :breach(:barred(_, committee)) => "Barred from {council.committee_name(committee)}"
+    :breach(:kept_apart(_, first, second)) =>
+      "{council.committee_name(first)} and {council.committee_name(second)} are kept apart"
+    :breach(:too_many(_, _)) => "Too many seats"
+    :breach(:too_few(member, _)) => "Leaves {council.member_name(member)} too few seats"
+    :breach(:no_control(party, _, _)) => "Costs {council.party_name(party)} its majority"
+  }
+}
