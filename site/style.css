@@ -9,6 +9,8 @@
   --desk: light-dark(#f5f2ea, #161513);
 }
 
+h2, h3 { font-family: var(--font-heading); letter-spacing: 0 }
+
 @media screen {
   body { background: var(--desk) }
 }
@@ -75,6 +77,7 @@
 }
 
 .observers .seat { border: 1px dashed var(--party); background: none }
+.seat.flagged { border-color: var(--destructive); color: var(--destructive) }
 .seat:hover { border-color: var(--party) }
 .seat svg { width: 0.8rem; height: 0.8rem; margin: 0 }
 
@@ -84,3 +87,25 @@
 
 .dialog-title { display: flex; align-items: center; justify-content: space-between; gap: 1rem }
 .dialog-title h2 { margin: 0; font-size: 1.3rem }
+
+.panel {
+  display: flex;
+  flex-direction: column;
+  gap: 0.6rem;
+  min-width: 0;
+  padding: 0.85rem;
+  border: 1px solid var(--border);
+  border-radius: var(--panel-radius);
+  background: var(--card);
+  box-shadow: var(--panel-shadow);
+}
+
+.panel :is(h2, h3, p) { margin: 0 }
+.panel h2 { font-size: 1.2rem }
+
+.eyebrow {
+  color: var(--muted-foreground);
+  font: 700 0.68rem / 1.2 var(--font-sans);
+  letter-spacing: 0.07em;
+  text-transform: uppercase;
+}

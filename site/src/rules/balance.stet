@@ -27,6 +27,18 @@ pub fn Tally.verdict(self, standing: Standing) -> Verdict {
   if @owed() <= @vacancies { :waiting } else { :short }
 }
 
+// The parties that the clerk is told about.
+pub fn Tally.out_of_range(self) -> List<Standing> {
+  // Once every seat is filled, no party that's outside its range goes unreported.
+  claim if @vacancies == 0 {
+    every standing in @standings {
+      result.has(standing) == not standing.range().has(standing.held)
+    }
+  }
+
+  @standings.filter(standing => @verdict(standing) is :over | :short)
+}
+
 // How many more seats it would take to bring every party up to its range.
 fn Tally.owed(self) -> Int {
   @standings.sum(standing => standing.range().shortfall(standing.held))

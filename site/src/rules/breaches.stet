@@ -18,6 +18,15 @@ pub fn Breach.seats(self) -> Int {
   }
 }
 
+// Whether it's this very seat that breaks the rule.
+pub fn Breach.is_about(self, member: MemberId, committee: CommitteeId) -> Bool {
+  match self {
+    :barred(who, barred) => who == member and committee == barred
+    :kept_apart(who, first, second) => who == member and (committee == first or committee == second)
+    else => false
+  }
+}
+
 // Whether `other` is the same breach, and no worse.
 pub fn Breach.covers(self, other: Breach) -> Bool {
   is_same = match (self, other) {

@@ -2,6 +2,7 @@
 import icons { Icon }
 import widgets/menus { Menu, MenuItem }
 import ../desk
+import ../findings
 import ../rules/council { CommitteeId, MemberId, Seat }
 import ./parts { color_class }
 import ./seating { Opening }
@@ -14,11 +15,16 @@ pub view SeatChip(committee: CommitteeId, member: MemberId) {
   seat = desk.council.seat(committee, member) else return
   holder = desk.council.members.get(member) else return
 
+  problems = problems_with(committee, member)
+
   <Menu
+    class.flagged={not problems.is_empty()}
+    data-tip={problems.first()}
     class="seat {color_class(holder.party)}"
     aria-label="{holder.name} on {desk.council.committee_name(committee)}"
   >
     view label() {
+      if not problems.is_empty() { <Icon name={icons.triangle_alert}/> }
       {holder.name}
       if seat.is_pinned { <Icon name={icons.pin} class="pin"/> }
     }
@@ -47,4 +53,13 @@ pub view SeatChip(committee: CommitteeId, member: MemberId) {
       <Icon name={icons.user_minus}/>"Take off the committee"
     </MenuItem>
   </Menu>
+}
+
+fn problems_with(committee: CommitteeId, member: MemberId) -> List<Text> {
+  clashes = desk.clashes.filter(
+    it => it.member == member and (it.first == committee or it.second == committee)
+  )
+  broken = desk.broken_rules.filter(it => it.is_about(member, committee))
+  clashes.map(it => findings.describe_clash(desk.council, it))
+    + broken.map(it => findings.describe_breach(desk.council, it))
 }

@@ -1,0 +1,71 @@
+// What's wrong with the appointments, in sentences. The board and the printed report share these.
+import ./rules/balance { Standing }
+import ./rules/breaches { Breach }
+import ./rules/council { Council, PartyId }
+import ./rules/rounding
+import ./rules/workload { Clash }
+import ./words
+
+pub table Topic | title: Str          | all_clear: Str {
+  committees    | "Committee balance" | "No party is out of range on any committee."
+  overall       | "Overall balance"   | "No party is out of range across all the seats."
+  clashes       | "Meetings"          | "Nobody has clashing meetings."
+  rules         | "Council's rules"   | "None of the council's rules is broken."
+}
+
+pub fn about(council: Council, topic: Topic) -> List<Text> {
+  match topic {
+    :committees => about_committees(council)
+    :overall => about_overall(council)
+    :clashes => workload.all_clashes(council).map(clash => describe_clash(council, clash))
+    :rules => breaches.all(council).map(breach => describe_breach(council, breach))
+  }
+}
+
+fn about_committees(council: Council) -> List<Text> {
+  council.committees.values().flat_map(committee => {
+    standings = balance.on_committee(council, committee).out_of_range()
+    standings.map(standing => describe_standing(council, standing, "on {committee.name}"))
+  })
+}
+
+fn about_overall(council: Council) -> List<Text> {
+  balance.overall(council)
+    .out_of_range()
+    .map(
+      standing => "{describe_standing(council, standing, "in all")} {describe_rounding(council, standing.party)}"
+    )
+}
+
+fn describe_standing(council: Council, standing: Standing, place: Str) -> Text {
+  side = if standing.held > standing.range().high { "above" } else { "below" }
+  "{council.party_name(standing.party)} has {words.seats(standing.held)} {place}, "
+    + "{side} its fair range of {standing.range().text()}."
+}
+
+pub fn describe_rounding(council: Council, party: PartyId) -> Text {
+  steps = rounding.of(council, party)
+  ups = steps.count(step => step.gain.numerator > 0)
+  downs = steps.count(step => step.gain.numerator < 0)
+  "It's rounded up on {ups.with_noun("committee", "committees")} and down on {downs}."
+}
+
+pub fn describe_clash(council: Council, clash: Clash) -> Text {
+  "{council.member_name(clash.member)} sits on {council.committee_name(clash.first)} and "
+    + "{council.committee_name(clash.second)}, whose meetings clash."
+}
+
+pub fn describe_breach(council: Council, breach: Breach) -> Text {
+  match breach {
+    :barred(member, committee) =>
+      "{council.member_name(member)} may not sit on {council.committee_name(committee)}."
+    :kept_apart(member, first, second) =>
+      "{council.member_name(member)} may not sit on both {council.committee_name(first)} and "
+        + "{council.committee_name(second)}."
+    :too_many(member, extra) => "{council.member_name(member)} has {words.seats(extra)} too many."
+    :too_few(member, lacking) => "{council.member_name(member)} has {words.seats(lacking)} too few."
+    :no_control(party, committee, lacking) =>
+      "{council.party_name(party)} is {words.seats(lacking)} short of a majority on "
+        + "{council.committee_name(committee)}."
+  }
+}
