@@ -55,6 +55,33 @@ pub fn Tally.misplaced(self) -> Int {
   excess + max(@owed() - @vacancies, 0)
 }
 
+// How many seats from its range a party is reported to be.
+pub fn Tally.distance(self, standing: Standing) -> Int {
+  match @verdict(standing) {
+    :fair | :waiting => 0
+    :short => standing.range().shortfall(standing.held)
+    :over => standing.range().excess(standing.held)
+  }
+}
+
+// Whether no more seats are misplaced than before, and no party is further from its range.
+pub fn Tally.is_no_worse_than(self, before: Tally) -> Bool {
+  claim if result {
+    every now in @standings {
+      any was in before.standings {
+        was.party == now.party and @distance(now) <= before.distance(was)
+      }
+    }
+  }
+
+  @misplaced() <= before.misplaced()
+    and @standings.all(
+      now => before.standings.any(
+        was => was.party == now.party and @distance(now) <= before.distance(was)
+      )
+    )
+}
+
 pub fn share_of(council: Council, party: PartyId, seats: Int) -> Share {
   // In a council with no voters every strength is 0, and so is every share.
   Share { strength: council.strength(party), voters: max(council.voters(), 1), seats }

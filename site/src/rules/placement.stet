@@ -66,11 +66,10 @@ fn balance_warnings(before: Council, after: Council) -> List<Warning> {
   var found = List<Warning>()
   unbalances_one = before.committees.any(
     (id, was) => after.committees.get(id) is some(now)
-      and balance.on_committee(after, now).misplaced()
-        > balance.on_committee(before, was).misplaced()
+      and not balance.on_committee(after, now).is_no_worse_than(balance.on_committee(before, was))
   )
   if unbalances_one { found.push(:committee_balance) }
-  if balance.overall(after).misplaced() > balance.overall(before).misplaced() {
+  if not balance.overall(after).is_no_worse_than(balance.overall(before)) {
     found.push(:overall_balance)
   }
 

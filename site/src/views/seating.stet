@@ -11,6 +11,6 @@ pub var opening: Opening? = none
 pub fn choose_for(chosen: Opening?) { @opening = chosen }
 
 pub fn place(placement: Placement) {
-  desk.change(council => council = placement.applied_to(council))
+  desk.change(council => council = placement.applied_to(copy council))
   @opening = none
 }

@@ -1,0 +1,105 @@
+// Judges a change to the appointments. The searches only propose changes, and this decides.
+import ./balance { Tally }
+import ./breaches { Breach }
+import ./council { CommitteeId, Council, MemberId }
+import ./workload { Clash }
+
+pub data Review {
+  committees: List<Tally>,
+  overall: Tally,
+  clashes: List<Clash>,
+  broken_rules: List<Breach>,
+  wish_points: Int,
+}
+
+pub fn of(council: Council) -> Review {
+  Review {
+    committees: council.committees.values()
+      .map(committee => balance.on_committee(council, committee)),
+    overall: balance.overall(council),
+    clashes: workload.all_clashes(council),
+    broken_rules: breaches.all(council),
+    wish_points: total_wish_points(council),
+  }
+}
+
+pub const first_choice_points = 4
+
+// A first choice is worth 4 points, a second 2, and any later one 1.
+pub fn wish_points(council: Council, member: MemberId, committee: CommitteeId) -> Int {
+  match council.members.get(member)?.wishes.find(committee) {
+    none => 0
+    some(0) => first_choice_points
+    some(1) => 2
+    else => 1
+  }
+}
+
+fn total_wish_points(council: Council) -> Int {
+  var total = 0
+  for id, committee in council.committees {
+    for member, seat in committee.seats {
+      if seat.has_vote { total += wish_points(council, member, id) }
+    }
+  }
+
+  total
+}
+
+// Whether the change has brought no new problem, and made none worse.
+pub fn Review.is_no_worse_than(self, before: Review) -> Bool {
+  claim if result {
+    (every clash in @clashes { before.clashes.has(clash) })
+      and @overall.is_no_worse_than(before.overall)
+      and @committees.size == before.committees.size
+      and (every at in 0..@committees.size {
+        @committees[at].is_no_worse_than(before.committees[at])
+      })
+      and (every breach in @broken_rules {
+        any known in before.broken_rules { known.covers(breach) }
+      })
+  }
+
+  if @committees.size != before.committees.size { return false }
+  for at, tally in @committees {
+    if not tally.is_no_worse_than(before.committees[at]) { return false }
+  }
+
+  @overall.is_no_worse_than(before.overall)
+    and @clashes.all(clash => before.clashes.has(clash))
+    and @broken_rules.all(breach => before.broken_rules.any(known => known.covers(breach)))
+}
+
+// How much of each kind of problem a change mends, and the wish points that it gains or loses.
+pub data Benefit {
+  committees: Int = 0,
+  overall: Int = 0,
+  clashes: Int = 0,
+  rules: Int = 0,
+  wishes: Int = 0,
+}
+
+pub fn Review.benefit_over(self, before: Review) -> Benefit {
+  Benefit {
+    committees: before.committees.sum(it => it.misplaced()) - @committees.sum(it => it.misplaced()),
+    overall: before.overall.misplaced() - @overall.misplaced(),
+    clashes: before.clashes.size - @clashes.size,
+    rules: before.broken_rules.sum(it => it.seats()) - @broken_rules.sum(it => it.seats()),
+    wishes: @wish_points - before.wish_points,
+  }
+}
+
+pub fn Benefit.plus(self, other: Benefit) -> Benefit {
+  Benefit {
+    committees: @committees + other.committees,
+    overall: @overall + other.overall,
+    clashes: @clashes + other.clashes,
+    rules: @rules + other.rules,
+    wishes: @wishes + other.wishes,
+  }
+}
+
+pub fn Benefit.mended(self) -> Int { @committees + @overall + @clashes + @rules }
+
+// Mending a problem comes before anyone's wishes.
+pub fn Benefit.is_worthwhile(self) -> Bool { (@mended(), @wishes) > (0, 0) }

@@ -1,0 +1,34 @@
+import ./council { Handover }
+import ./helpers { change_member, council_of, id_of, meet_at, seat }
+
+fn after_handover(take council: Council, from: Str, to: Str) -> Review {
+  council.hand_over(Handover {
+    committee: CommitteeId(1),
+    from: id_of(council, from),
+    to: id_of(council, to),
+  })
+
+  of(council)
+}
+
+test "passing a problem from one party to another makes things worse" {
+  var council = council_of([3, 3, 3], [3])
+  seat(edit council, 1, "A1 A2 B1")
+  expect not after_handover(council, "A2", "B2").is_no_worse_than(of(council))
+
+  mended = after_handover(council, "A2", "C1")
+  expect mended.is_no_worse_than(of(council))
+  expect mended.benefit_over(of(council)) == Benefit { committees: 2, overall: 2 }
+}
+
+test "ending a clash is worth a first choice, but passing the clash on is not" {
+  var council = council_of([3], [1, 2])
+  for committee in [1, 2] { meet_at(edit council, committee, 18) }
+  change_member(edit council, "A1", member => member.wishes = [CommitteeId(1)])
+  seat(edit council, 1, "A1")
+  seat(edit council, 2, "A1 A2")
+  expect not after_handover(council, "A1", "A2").is_no_worse_than(of(council))
+
+  benefit = after_handover(council, "A1", "A3").benefit_over(of(council))
+  expect benefit == Benefit { clashes: 1, wishes: -4 } and benefit.is_worthwhile()
+}
