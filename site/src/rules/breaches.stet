@@ -84,7 +84,7 @@ pub fn seats_lacking(council: Council, load: Workload) -> Int {
   max(council.rules.fewest_seats - load.voting_seats, 0)
 }
 
-pub fn total_lacking(council: Council) -> Int {
+fn total_lacking(council: Council) -> Int {
   council.members.keys().sum(member => seats_lacking(council, workload.of(council, member)))
 }
 
@@ -95,15 +95,19 @@ pub fn controlling_party(council: Council) -> PartyId? {
   council.parties.keys().first_where(party => 2 * council.strength(party) > voters)
 }
 
-pub fn majority_of(size: Size) -> Int {
+fn majority_of(size: Size) -> Int {
   claim 2 * (result - 1) <= size < 2 * result
 
   size / 2 + 1
 }
 
-pub fn of_control(council: Council, id: CommitteeId, committee: Committee) -> Breach? {
+// How far the party would be from a majority, even if it were given every vacant seat.
+pub fn short_of_majority(council: Council, committee: Committee, party: PartyId) -> Int {
+  majority_of(committee.size) - balance.held_on(council, committee, party) - committee.vacancies()
+}
+
+fn of_control(council: Council, id: CommitteeId, committee: Committee) -> Breach? {
   party = try controlling_party(council)
-  within_reach = balance.held_on(council, committee, party) + committee.vacancies()
-  lacking = majority_of(committee.size) - within_reach
+  lacking = short_of_majority(council, committee, party)
   if lacking > 0 { :no_control(party, id, lacking) } else { none }
 }

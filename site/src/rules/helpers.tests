@@ -1,5 +1,6 @@
 // Small councils for the rules' tests.
-import ./council { CommitteeId, Council, Member, MemberId, Party }
+import random
+import ./council { CommitteeId, Council, Member, MemberId, Party, Seat }
 import ./meeting { Meeting }
 
 // The parties are A, B, C and so on, and A's members are A1, A2 and so on. The committees are
@@ -40,4 +41,43 @@ pub fn meet_at(edit council: Council, number: Int, hour: Int) {
   committee = council.committees.get(CommitteeId(number)) else panic("no such committee")
   meeting = Meeting { day: :monday, weeks: [:first], starts: hour * 60, ends: (hour + 2) * 60 }
   council.change_committee(CommitteeId(number), committee.name, committee.size, meeting)
+}
+
+// A small council with no rules, and committees that it's large enough to fill.
+pub fn random_council(edit rng: random.Rng) -> Council {
+  strengths = List.filled_by(2 + rng.below(3), _ => 1 + rng.below(5))
+  sizes = List.filled_by(2 + rng.below(3), _ => 1 + rng.below(min(strengths.sum(), 5)))
+  var made = council_of(strengths, sizes)
+  for member in made.members.values() {
+    var wishes = made.committees.keys()
+    rng.shuffle(edit wishes)
+    wishes.truncate(rng.below(4))
+    change_member(edit made, member.name, it => it.wishes = wishes)
+  }
+
+  made
+}
+
+pub fn add_random_rules(edit council: Council, edit rng: random.Rng) {
+  council.rules.fewest_seats = rng.below(2)
+  council.rules.most_seats = 1 + rng.below(3)
+  council.rules.majority_keeps_control = rng.below(2) == 0
+  if rng.below(2) == 0 {
+    council.rules.kept_apart.push((CommitteeId(1), CommitteeId(2)))
+  }
+
+  change_member(edit council, "A1", it => it.barred_from = [CommitteeId(1)])
+  for number in 1..=council.committees.size { meet_at(edit council, number, 12 + rng.below(9)) }
+}
+
+// Fills seats with no regard to fairness, and pins a few.
+pub fn seat_at_random(edit council: Council, edit rng: random.Rng, vacancies_each: Int) {
+  for id in council.committees.keys() {
+    var members = council.members.keys()
+    rng.shuffle(edit members)
+    members.truncate(max((council.committees.get(id)?.size else 0) - vacancies_each, 0))
+    for member in members {
+      council.appoint(id, member, seat: Seat { is_pinned: rng.below(6) == 0 })
+    }
+  }
 }

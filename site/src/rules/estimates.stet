@@ -1,0 +1,78 @@
+// Quick estimates of what each part of an exchange would do. A full review of every possible
+// exchange would take seconds, so the search adds these up, and reviews only the best. Each
+// estimate is none if that part would do harm.
+import ./balance { Tally }
+import ./breaches
+import ./council { Committee, CommitteeId, Council, PartyId }
+import ./review { Benefit }
+import ./workload { Workload }
+
+// How many fewer seats are misplaced once one party has passed a seat to another.
+fn passing_a_seat(before: Tally, from: PartyId, to: PartyId) -> Int? {
+  if from == to { return 0 }
+
+  var after = copy before
+  for edit standing in after.standings {
+    if standing.party == from { standing.held -= 1 }
+    if standing.party == to { standing.held += 1 }
+  }
+
+  if after.is_no_worse_than(before) { before.misplaced() - after.misplaced() } else { none }
+}
+
+pub fn for_overall(tally: Tally, from: PartyId, to: PartyId) -> Benefit? {
+  Benefit { overall: try passing_a_seat(tally, from, to) }
+}
+
+pub fn for_committee(
+  council: Council,
+  committee: Committee,
+  tally: Tally,
+  from: PartyId,
+  to: PartyId,
+) -> Benefit? {
+  var benefit = Benefit { committees: try passing_a_seat(tally, from, to) }
+  if from != to and breaches.controlling_party(council) is some(party) {
+    lacking = breaches.short_of_majority(council, committee, party)
+    if party == from and lacking >= 0 { return none }
+    if party == to and lacking > 0 { benefit.rules = 1 }
+  }
+
+  benefit
+}
+
+pub fn for_member(
+  council: Council,
+  before: Workload,
+  leaves: CommitteeId?,
+  joins: CommitteeId?,
+) -> Benefit? {
+  var after = copy before, wishes = 0
+  if leaves is some(committee) {
+    after = after.leaving(committee)
+    wishes -= review.wish_points(council, before.member, committee)
+  }
+
+  if joins is some(committee) {
+    after = after.joining(committee)
+    wishes += review.wish_points(council, before.member, committee)
+  }
+
+  Benefit {
+    clashes: try clashes_ended(council, before, after),
+    rules: try rules_mended(council, before, after),
+    wishes,
+  }
+}
+
+fn clashes_ended(council: Council, before: Workload, after: Workload) -> Int? {
+  (known, now) = (before.clashes(council), after.clashes(council))
+  if now.all(clash => known.has(clash)) { known.size - now.size } else { none }
+}
+
+fn rules_mended(council: Council, before: Workload, after: Workload) -> Int? {
+  (known, now) = (breaches.of_workload(council, before), breaches.of_workload(council, after))
+  made_up = breaches.seats_lacking(council, before) - breaches.seats_lacking(council, after)
+  if made_up < 0 or not now.all(breach => known.any(it => it.covers(breach))) { return none }
+  made_up + known.sum(it => it.seats()) - now.sum(it => it.seats())
+}

@@ -1,0 +1,43 @@
+// Suggests exchanges of seats. Each is tried on a copy of the council before it's offered.
+import ./council { Council, Handover }
+import ./exchange_search { Exchange }
+import ./review
+
+// The council after these handovers, or none if one is impossible or would take a pinned seat.
+pub fn made(take council: Council, handovers: [Handover]) -> Council? {
+  for handover in handovers {
+    if (try council.seat(handover.committee, handover.from)).is_pinned { return none }
+    council.hand_over(handover) catch _ { return none }
+  }
+
+  council
+}
+
+// No two suggestions take away the same seat, so that they aren't all ways to mend one problem.
+pub fn suggest(council: Council, limit: Size) -> List<Exchange> {
+  claim every exchange in result {
+    made(council, exchange.handovers) is some(after)
+      and review.of(after).is_no_worse_than(review.of(council))
+      and exchange.benefit == review.of(after).benefit_over(review.of(council))
+      and exchange.benefit.is_worthwhile()
+  }
+
+  before = review.of(council)
+  var chosen = List<Exchange>()
+  for proposal in exchange_search.promising(council) {
+    if chosen.size == limit { break }
+    if chosen.any(it => take_the_same_seat(it, proposal)) { continue }
+
+    after = review.of(made(copy council, proposal.handovers) else continue)
+    benefit = after.benefit_over(before)
+    if after.is_no_worse_than(before) and benefit.is_worthwhile() {
+      chosen.push(Exchange { handovers: proposal.handovers, benefit })
+    }
+  }
+
+  chosen
+}
+
+fn take_the_same_seat(one: Exchange, other: Exchange) -> Bool {
+  one.handovers.any(a => other.handovers.any(b => a.committee == b.committee and a.from == b.from))
+}
