@@ -4,6 +4,7 @@ import ./attention { Attention }
 import ./committee_card { CommitteeCard }
 import ./picker { Picker }
 import ./seating
+import ./suggestions { Suggestions }
 import ./summary { Summary }
 
 pub view Board() {
@@ -14,7 +15,7 @@ pub view Board() {
         <CommitteeCard id={id} committee={committee}/>
       }
     </div>
-    <div class="advice"><Attention/></div>
+    <div class="advice"><Attention/><Suggestions/></div>
   </div>
   if seating.opening is some(opening) { <Picker opening={opening}/> }
 }
