@@ -95,7 +95,7 @@ pub fn controlling_party(council: Council) -> PartyId? {
   council.parties.keys().first_where(party => 2 * council.strength(party) > voters)
 }
 
-fn majority_of(size: Size) -> Int {
+pub fn majority_of(size: Size) -> Int {
   claim 2 * (result - 1) <= size < 2 * result
 
   size / 2 + 1

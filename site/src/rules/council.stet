@@ -117,6 +117,11 @@ pub fn Council.vacancies(self) -> Int {
   @committees.values().sum(committee => committee.vacancies())
 }
 
+// The most voting seats that one councilor could have within the rules.
+pub fn Council.most_seats_each(self) -> Int {
+  if @rules.most_seats is some(most) { min(Int(most), @committees.size) } else { @committees.size }
+}
+
 pub fn Council.party_name(self, id: PartyId) -> Text { @parties.get(id)?.name else "" }
 
 pub fn Council.member_name(self, id: MemberId) -> Text { @members.get(id)?.name else "" }

@@ -13,3 +13,4 @@
 }
 
 .advice { display: grid; gap: 0.75rem; font-size: 0.85rem }
+.fill-buttons { display: grid; grid-template-columns: 1fr auto; gap: 0.5rem }

@@ -1,4 +1,5 @@
 // The screen where names are placed.
+import icons { Icon }
 import ../desk
 import ./attention { Attention }
 import ./committee_card { CommitteeCard }
@@ -15,7 +16,25 @@ pub view Board() {
         <CommitteeCard id={id} committee={committee}/>
       }
     </div>
-    <div class="advice"><Attention/><Suggestions/></div>
+    <div class="advice"><FillButtons/><Attention/><Suggestions/></div>
   </div>
   if seating.opening is some(opening) { <Picker opening={opening}/> }
+}
+
+view FillButtons() {
+  <div class="fill-buttons">
+    <button
+      class="primary"
+      disabled={desk.overall.vacancies == 0}
+      on.click={seating.fill_vacancies()}
+    >
+      <Icon name={icons.scale}/>"Fill vacant seats"
+    </button>
+    <button
+      data-tip="Empties every voting seat that isn't pinned"
+      on.click={desk.change(council => council.clear_seats())}
+    >
+      "Clear seats"
+    </button>
+  </div>
 }

@@ -1,4 +1,5 @@
 import test_tabs { css, open_tab }
+import ./steps { figures }
 
 with test_tabs
 
@@ -17,4 +18,19 @@ test "the mayor sits on Finance without counting for her party" {
   expect tab.texts(css("#committee-2 .observers .seat")) == ["Mayor Edith Marsh"]
   expect tab.texts(css("#committee-2 .held")) == ["4 of 3–4", "2 of 2–3", "2 of 1–2", "1 of 1–2"]
   expect tab.texts(css("#committee-2 .badge")) == ["Balanced"]
+}
+
+test "a cleared board is filled without a fault, around a pinned seat" {
+  tab = open_tab("/")
+  tab.click("Tom Hallworth on Licensing")
+  tab.click("Pin, so suggestions leave it")
+  tab.click("Clear seats")
+  expect figures(tab)[0] == "1 of 53"
+  expect tab.is_visible("Mayor Edith Marsh on Finance")
+
+  // Tom's first choice is Planning, which clashes with the seat that he's pinned to.
+  tab.click("Fill vacant seats")
+  expect figures(tab) == ["53 of 53", "Fair", "Fair", "No clashes", "Kept", "24 of 25"]
+  expect tab.is_visible("Filled 52 seats.") and tab.is_disabled("Fill vacant seats")
+  expect tab.is_visible("Tom Hallworth on Licensing")
 }

@@ -1,8 +1,11 @@
 // What the clerk is in the middle of on the board, and the changes that she can make there.
+import widgets/toasts
 import ../desk
 import ../rules/council { CommitteeId, Handover, MemberId, Refusal }
 import ../rules/exchanges
+import ../rules/filling
 import ../rules/placement { Placement }
+import ../words
 
 // A seat that she's choosing someone for.
 pub data Opening { committee: CommitteeId, has_vote: Bool = true, replacing: MemberId? = none }
@@ -24,4 +27,20 @@ pub action exchange(handovers: List<Handover>) {
     council => council = exchanges.made(copy council, handovers) else fail Refusal.unknown
   )
   await sleep(400ms)
+}
+
+pub fn fill_vacancies() {
+  before = desk.overall.vacancies
+  desk.change(council => council = filling.filled(council))
+  left = desk.overall.vacancies
+  filled = "Filled {words.seats(before - left)}."
+  if left == 0 {
+    toasts.show(filled, kind: :success)
+  } else {
+    toasts.show(
+      "{filled} No name that fits the ranges, rules and meetings was found for {left} more.",
+      kind: :warning,
+      duration: 10s,
+    )
+  }
 }

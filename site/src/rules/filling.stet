@@ -1,0 +1,26 @@
+// Fills vacant seats. A proposed name is only placed if the review finds that it does no harm.
+import ./council { Council }
+import ./review
+import ./slate
+
+// A seat is left vacant if every name that was found for it would cause a problem.
+pub fn filled(council: Council) -> Council {
+  claim result == council or review.of(result).is_no_worse_than(review.of(council))
+
+  // Every name that the clerk has placed stays as it is.
+  claim every id, committee in council.committees {
+    every member, seat in committee.seats { result.seat(id, member) == seat }
+  }
+
+  before = review.of(council)
+  var accepted = copy council
+  for nomination in slate.propose(council) {
+    if accepted.seat(nomination.committee, nomination.member) is not none { continue }
+
+    var trial = copy accepted
+    trial.appoint(nomination.committee, nomination.member) catch _ { continue }
+    if review.of(trial).is_no_worse_than(before) { accepted = trial }
+  }
+
+  accepted
+}
