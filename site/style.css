@@ -78,6 +78,8 @@ h2, h3 { font-family: var(--font-heading); letter-spacing: 0 }
 
 .observers .seat { border: 1px dashed var(--party); background: none }
 .seat.flagged { border-color: var(--destructive); color: var(--destructive) }
+.seat.in-hand { outline: 2px solid var(--party) }
+.seat.replaced { text-decoration: line-through; opacity: 0.6 }
 .seat:hover { border-color: var(--party) }
 .seat svg { width: 0.8rem; height: 0.8rem; margin: 0 }
 
@@ -109,3 +111,7 @@ h2, h3 { font-family: var(--font-heading); letter-spacing: 0 }
   letter-spacing: 0.07em;
   text-transform: uppercase;
 }
+
+.held { color: var(--muted-foreground) }
+.held b { color: var(--foreground) }
+.held:is(.over, .short), .held:is(.over, .short) b { color: var(--destructive) }

@@ -7,7 +7,7 @@ pub const name = "Alderwick Town Council"
 
 table Group | title: Str       | initials: Str | color: Color {
   civic     | "Civic Alliance" | "CIV"         | :blue
-  progress  | "Progress"       | "PRO"         | :red
+  progress  | "Progress"       | "PRO"         | :purple
   green     | "Green Town"     | "GRN"         | :green
   riverside | "Riverside"      | "RIV"         | :amber
 }

@@ -73,9 +73,13 @@ pub fn Council.voting_seats_of(self, member: MemberId) -> Int {
   @committees.count((_, committee) => committee.has_voter(member))
 }
 
-// A party's voting members on a committee, in the order of the council's roll.
+// A party's councilors with a vote, in the order of the council's roll.
+pub fn Council.voters_in(self, party: PartyId) -> List<MemberId> {
+  @members.keys().filter(id => @members.get(id) is some(it) and it.has_vote and it.party == party)
+}
+
 pub fn Council.voters_on(self, committee: Committee, party: PartyId) -> List<MemberId> {
-  @members.keys().filter(member => committee.has_voter(member) and @party_of(member) == party)
+  @voters_in(party).filter(member => committee.has_voter(member))
 }
 
 // Those who sit on a committee without a vote.

@@ -3,21 +3,25 @@ import icons { Icon }
 import ../desk
 import ./attention { Attention }
 import ./committee_card { CommitteeCard }
+import ./hand
 import ./picker { Picker }
+import ./roster { Roster }
 import ./seating
 import ./suggestions { Suggestions }
 import ./summary { Summary }
 
 pub view Board() {
   <Summary/>
-  <div class="board">
+  <div class="board" on.touchmove={if hand.is_dragging { event.prevent_default() }}>
     <div class="committees">
       for id, committee in desk.council.committees key id {
         <CommitteeCard id={id} committee={committee}/>
       }
     </div>
     <div class="advice"><FillButtons/><Attention/><Suggestions/></div>
+    <Roster/>
   </div>
+  <hand.DraggedName/>
   if seating.opening is some(opening) { <Picker opening={opening}/> }
 }
 

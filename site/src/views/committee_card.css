@@ -8,6 +8,8 @@
   box-shadow: var(--panel-shadow);
 }
 
+.aimed-at { outline: 2px solid var(--ring) }
+
 header {
   display: grid;
   grid-template-columns: minmax(0, 1fr) auto auto;
@@ -29,15 +31,14 @@ header p { grid-column: 1 / -1; margin: 0; font-size: 0.8rem; color: var(--muted
   font-size: 0.78rem;
 }
 
-.count { display: flex; align-items: baseline; gap: 0.35rem; color: var(--muted-foreground) }
-.count b { color: var(--foreground) }
-.count em { font-style: normal; font-weight: 700 }
-.over, .over b, .short, .short b { color: var(--destructive) }
+.count { display: flex; align-items: baseline; gap: 0.35rem }
 
 ul { display: flex; flex-wrap: wrap; gap: 0.2rem; margin: 0; padding: 0; list-style: none }
 li { max-width: 100%; margin: 0 }
 
 .vacancy {
+  height: auto;
+  white-space: normal;
   margin: 0.3rem 0 0.2rem;
   border: 1px dashed var(--input);
   background: none;

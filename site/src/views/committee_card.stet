@@ -1,10 +1,11 @@
 // One committee on the board, with a row of names for each party.
 import icons { Icon }
 import ../desk
-import ../rules/balance { Standing, Tally }
+import ../rules/balance { Tally }
 import ../rules/council { Committee, CommitteeId, MemberId }
 import ../words
-import ./parts { IconButton, PartyTag }
+import ./hand { Hand }
+import ./parts { Held, IconButton, PartyTag }
 import ./seat_chip { SeatChip }
 import ./seating { Opening }
 
@@ -12,7 +13,13 @@ pub view CommitteeCard(id: CommitteeId, committee: Committee) {
   live tally = balance.on_committee(desk.council, committee)
   live observers = desk.council.observers_on(committee)
 
-  <section class="committee" id="committee-{Int(id)}" aria-label={committee.name} tabindex="-1">
+  <section
+    class="committee"
+    class.aimed-at={hand.aimed_at?.committee == id}
+    id="committee-{Int(id)}"
+    aria-label={committee.name}
+    tabindex="-1"
+  >
     <header>
       <h3>{committee.name}</h3>
       <Status tally={@tally}/>
@@ -26,7 +33,10 @@ pub view CommitteeCard(id: CommitteeId, committee: Committee) {
     </header>
     for standing in @tally.standings {
       <div class="party-row">
-        <Count tally={@tally} standing={standing}/>
+        <div class="count">
+          <PartyTag party={standing.party}/>
+          <Held standing={standing} verdict={@tally.verdict(standing)}/>
+        </div>
         <Names committee={id} members={desk.council.voters_on(committee, standing.party)}/>
       </div>
     }
@@ -36,15 +46,7 @@ pub view CommitteeCard(id: CommitteeId, committee: Committee) {
         <Names committee={id} members={@observers}/>
       </div>
     }
-    if @tally.vacancies > 0 {
-      <button
-        class="vacancy"
-        aria-label="Fill a seat on {committee.name}"
-        on.click={seating.choose_for(Opening { committee: id })}
-      >
-        <Icon name={icons.plus}/>"Fill a seat"
-      </button>
-    }
+    if @tally.vacancies > 0 { <Vacancy id={id} committee={committee}/> }
   </section>
 }
 
@@ -58,17 +60,25 @@ view Status(tally: Tally) {
   }
 }
 
-view Count(tally: Tally, standing: Standing) {
-  verdict = tally.verdict(standing)
-
-  <div class="count {verdict.name}">
-    <PartyTag party={standing.party}/>
-    <span class="held">
-      <b>"{standing.held}"</b>
-      " of {standing.range().text()}"
-      if verdict is :over | :short { <em>" {verdict.name}"</em> }
-    </span>
-  </div>
+// The vacant seat is offered to whoever is chosen in the roster, or else opens the list of names.
+view Vacancy(id: CommitteeId, committee: Committee) {
+  if hand.chosen is some(member)
+      and desk.council.members.has(member)
+      and not committee.seats.has(member) {
+    placement = Hand { member }.placed_on(id)
+    <button class="vacancy" on.click={seating.place(placement)}>
+      "Seat {desk.council.member_name(member)} on {committee.name}"
+    </button>
+    <hand.Outlook placement={placement}/>
+  } else {
+    <button
+      class="vacancy"
+      aria-label="Fill a seat on {committee.name}"
+      on.click={seating.choose_for(Opening { committee: id })}
+    >
+      <Icon name={icons.plus}/>"Fill a seat"
+    </button>
+  }
 }
 
 view Names(committee: CommitteeId, members: [MemberId]) {

@@ -1,6 +1,7 @@
 // Small pieces that several screens draw.
 import icons { Icon }
 import ../desk
+import ../rules/balance { Standing, Verdict }
 import ../rules/council { MemberId, PartyId }
 
 // The class that gives an element its party's color.
@@ -36,4 +37,13 @@ pub view DialogTitle(text: Str, on.close) {
     <h2>{text}</h2>
     <IconButton icon={icons.x} label="Close" on.click={on.close()}/>
   </header>
+}
+
+// The seats that a party holds against its fair range, as in "3 of 2–3".
+pub view Held(standing: Standing, verdict: Verdict) {
+  <span class="held {verdict.name}">
+    <b>"{standing.held}"</b>
+    " of {standing.range().text()}"
+    if verdict is :over | :short { <b>" {verdict.name}"</b> }
+  </span>
 }

@@ -4,6 +4,7 @@ import widgets/menus { Menu, MenuItem }
 import ../desk
 import ../findings
 import ../rules/council { CommitteeId, MemberId, Seat }
+import ./hand { Hand }
 import ./parts { color_class }
 import ./seating { Opening }
 
@@ -18,6 +19,12 @@ pub view SeatChip(committee: CommitteeId, member: MemberId) {
   problems = problems_with(committee, member)
 
   <Menu
+    id="seat-{Int(committee)}-{Int(member)}"
+    class.in-hand={hand.member == member}
+    class.replaced={
+      hand.aimed_at is some(aim) and aim.committee == committee and aim.replacing == member
+    }
+    on.pointerdown={hand.press(Hand { member, leaving: committee }, event.handle)}
     class.flagged={not problems.is_empty()}
     data-tip={problems.first()}
     class="seat {color_class(holder.party)}"
@@ -27,6 +34,15 @@ pub view SeatChip(committee: CommitteeId, member: MemberId) {
       if not problems.is_empty() { <Icon name={icons.triangle_alert}/> }
       {holder.name}
       if seat.is_pinned { <Icon name={icons.pin} class="pin"/> }
+    }
+    if hand.chosen is some(other)
+        and desk.council.members.has(other)
+        and desk.council.seat(committee, other) is none {
+      <MenuItem
+        on.click={seating.place(Hand { member: other }.placed_on(committee, replacing: member))}
+      >
+        <Icon name={icons.user_check}/>"Give this seat to {desk.council.member_name(other)}"
+      </MenuItem>
     }
     <MenuItem
       on.click={seating.choose_for(Opening {
