@@ -32,6 +32,9 @@ h2, h3 { font-family: var(--font-heading); letter-spacing: 0 }
   text-transform: uppercase;
 }
 
+.screen-tabs { margin-bottom: 0.75rem }
+.page [role=tabpanel] { margin: 0; padding: 0 }
+
 /* Each party's color. Its initials always go with it, so nothing rests on color alone. */
 
 .party-blue { --party: light-dark(#2b5fb4, #82aef5) }
@@ -115,3 +118,17 @@ h2, h3 { font-family: var(--font-heading); letter-spacing: 0 }
 .held { color: var(--muted-foreground) }
 .held b { color: var(--foreground) }
 .held:is(.over, .short), .held:is(.over, .short) b { color: var(--destructive) }
+
+.exact { white-space: nowrap; word-spacing: -0.1em }
+.exact :is(sup, sub) { position: relative; font-size: 0.8em; line-height: 0; vertical-align: baseline }
+.exact sup { top: -0.3em }
+.exact sub { bottom: -0.12em }
+
+/* A screen that's read from top to bottom. */
+.sheet { display: flex; flex-direction: column; gap: 0.75rem; max-width: 80rem; margin: 0 auto }
+
+.roomy { gap: 0.9rem; padding: clamp(0.85rem, 2vw, 1.25rem) }
+.roomy > header { display: flex; flex-wrap: wrap; align-items: start; gap: 0.5rem }
+.roomy > header hgroup { flex: 1 1 16rem }
+.roomy > header h2 { font-size: 1.35rem }
+.roomy > header p { max-width: 52rem; color: var(--muted-foreground); font-size: 0.875rem }

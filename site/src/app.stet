@@ -1,8 +1,11 @@
 import icons
 import widgets/shortcuts
+import widgets/tabs
 import widgets/toasts
 import widgets/tooltips
 import ./desk
+import ./screens { Screen }
+import ./views/balance_screen { BalanceScreen }
 import ./views/board { Board }
 import ./views/parts { IconButton }
 
@@ -25,7 +28,24 @@ view Page() {
 
   <div class="page" on.keydown={if @listener.press(event, commands) is some(id) { run(id) }}>
     <Masthead/>
-    <main><Board/></main>
+    <tabs.Tabs
+      id="screens"
+      class="screen-tabs"
+      aria-label="Screens"
+      items={Screen.all}
+      selected={screens.current}
+      on.select={screens.show(value)}
+    >
+      view label(screen) { {screen.title} }
+    </tabs.Tabs>
+    <main>
+      <tabs.Panel id="screens">
+        match screens.current {
+          :seats => <Board/>
+          :balance => <BalanceScreen/>
+        }
+      </tabs.Panel>
+    </main>
     <toasts.ToastList/>
     <tooltips.Tooltips/>
   </div>

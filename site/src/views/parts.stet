@@ -47,3 +47,28 @@ pub view Held(standing: Standing, verdict: Verdict) {
     if verdict is :over | :short { <b>" {verdict.name}"</b> }
   </span>
 }
+
+// Sets a fraction's text, such as "+2 3/5", with its numerator raised and its denominator lowered.
+pub view Exact(text: Str) {
+  (before, below) = text.cut('/')
+
+  <span class="exact">
+    if below is some(denominator) {
+      digits = before.bytes.reversed().find_where(byte => not byte.is_digit()) else before.size
+      split = before.size - digits
+      {before[..split]}<sup>{before[split..]}</sup>"/"<sub>{denominator}</sub>
+    } else {
+      {text}
+    }
+  </span>
+}
+
+pub view Panel(title: Str, note: Str, buttons: view(), children: view(), ...section) {
+  <section class="panel roomy" ...>
+    <header>
+      <hgroup><h2>{title}</h2><p>{note}</p></hgroup>
+      buttons()
+    </header>
+    children()
+  </section>
+}

@@ -1,0 +1,10 @@
+// The page's screens, in the order that a clerk goes through them.
+
+pub table Screen | title: Str {
+  seats          | "Seats"
+  balance        | "Balance"
+}
+
+pub var current = Screen.seats
+
+pub fn show(screen: Screen) { @current = screen }

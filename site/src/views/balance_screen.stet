@@ -1,0 +1,23 @@
+// The two kinds of balance, each reported by itself.
+import ../desk
+import ../words
+import ./committee_grid { CommitteeGrid }
+import ./parts { Panel }
+import ./share_table { ShareTable }
+
+pub view BalanceScreen() {
+  <div class="sheet">
+    <Panel
+      title="Overall balance"
+      note="Each party's share of all {words.seats(desk.council.seat_count())}: the seats, times its strength, divided by the councilors with a vote."
+    >
+      <ShareTable tally={desk.overall} label="Overall balance"/>
+    </Panel>
+    <Panel
+      title="Committee balance"
+      note="The seats that each party holds, against the whole numbers just below and above its share."
+    >
+      <CommitteeGrid/>
+    </Panel>
+  </div>
+}

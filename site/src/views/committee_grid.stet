@@ -1,0 +1,55 @@
+// Every party's seats on every committee, each against its exact share.
+import fields
+import extra/data_table
+import ../desk
+import ../rules/balance { Tally }
+import ../rules/council { CommitteeId, PartyId }
+import ./parts { Exact, Held }
+
+data Line { id: Int, committee: Text, seats: Int, vacant: Int }
+pub Line is fields.Fields
+
+fn field_for(party: PartyId) -> Text { "party-{Int(party)}" }
+
+pub view CommitteeGrid() {
+  live lines = desk.council.committees.map((id, it) => Line {
+    id: Int(id),
+    committee: it.name,
+    seats: it.size,
+    vacant: it.vacancies(),
+  })
+
+  live columns = [
+    data_table.column("committee", "Committee"),
+    data_table.column("seats", "Seats"),
+    data_table.column("vacant", "Vacant"),
+  ]
+    + desk.council.parties.map(
+      (id, party) => data_table.column(field_for(id), party.name, has_data: false)
+    )
+  live table = data_table.table(@lines, line => "{line.id}", @columns, is_paged: false)
+
+  <data_table.Table
+    table={@table}
+    label="Committee balance"
+    class="committee-grid pin-first"
+    cards={false}
+    empty="There are no committees yet."
+  >
+    view cell(line, field) {
+      if field.starts_with("party-")
+          and desk.council.committees.get(CommitteeId(line.id)) is some(committee) {
+        <PartyCell tally={balance.on_committee(desk.council, committee)} field={field}/>
+      } else {
+        "{@table.cell_text(line, field)}"
+      }
+    }
+  </data_table.Table>
+}
+
+view PartyCell(tally: Tally, field: Str) {
+  standing = tally.standings.first_where(it => field_for(it.party) == field) else return
+
+  <Held standing={standing} verdict={tally.verdict(standing)}/>
+  <small class="muted">" · share "<Exact text={standing.share.exact().text()}/></small>
+}

@@ -1,0 +1,68 @@
+// The arithmetic behind one tally, with a row for each party.
+import fields
+import extra/data_table
+import ../desk
+import ../rules/balance { Standing, Tally }
+import ./parts { Exact, PartyTag }
+
+data Line { party: Text, position: Int }
+pub Line is fields.Fields
+
+const columns = [
+  data_table.column("party", "Party", sortable: false),
+  data_table.column("working", "Working", has_data: false),
+  data_table.column("share", "Exact share", numeric: true, has_data: false),
+  data_table.column("range", "Fair range", numeric: true, has_data: false),
+  data_table.column("held", "Seats held", numeric: true, has_data: false),
+  data_table.column("gain", "Difference", numeric: true, has_data: false),
+  data_table.column("verdict", "Result", has_data: false),
+]
+
+pub view ShareTable(tally: Tally, label: Str) {
+  live lines = List.filled_by(tally.standings.size, position => Line {
+    party: desk.council.party_name(tally.standings[position].party),
+    position,
+  })
+
+  live table = data_table.table(@lines, line => "{line.position}", columns, is_paged: false)
+
+  <data_table.Table
+    table={@table}
+    label={label}
+    cards={false}
+    class="share-table pin-first"
+    empty="There are no parties yet."
+  >
+    view cell(line, field) {
+      if tally.standings.get(line.position) is some(standing) {
+        <Cell tally={tally} standing={standing} field={field}/>
+      }
+    }
+  </data_table.Table>
+}
+
+view Cell(tally: Tally, standing: Standing, field: Str) {
+  share = standing.share
+
+  match field {
+    "party" => <span class="tagged">
+      <PartyTag party={standing.party}/>
+      <span class="wide-only">{desk.council.party_name(standing.party)}</span>
+    </span>
+    "working" => "{share.seats} × {share.strength} ÷ {share.voters}"
+    "share" => <Exact text={share.exact().text()}/>
+    "range" => "{standing.range().text()}"
+    "held" => <b>"{standing.held}"</b>
+    "gain" => <Exact text={share.gain(standing.held).signed_text()}/>
+    else => <Result tally={tally} standing={standing}/>
+  }
+}
+
+view Result(tally: Tally, standing: Standing) {
+  match tally.verdict(standing) {
+    :fair => <span class="success">"Within range"</span>
+    :waiting => <span class="muted">"Owed {standing.range().shortfall(standing.held)}"</span>
+    :short => <b class="danger">"{tally.distance(standing)} short"</b>
+    :over => <b class="danger">"{tally.distance(standing)} over"</b>
+  }
+}
