@@ -3,6 +3,7 @@ import ../desk
 import ../words
 import ./committee_grid { CommitteeGrid }
 import ./parts { Panel }
+import ./rounding_chart { RoundingCharts }
 import ./share_table { ShareTable }
 
 pub view BalanceScreen() {
@@ -12,6 +13,12 @@ pub view BalanceScreen() {
       note="Each party's share of all {words.seats(desk.council.seat_count())}: the seats, times its strength, divided by the councilors with a vote."
     >
       <ShareTable tally={desk.overall} label="Overall balance"/>
+    </Panel>
+    <Panel
+      title="Where the rounding went"
+      note="Nobody can hold part of a seat, so each committee gives a party a little more or less than its share. When every seat is filled, those gains and losses have to add up to less than one seat, inside the shaded band."
+    >
+      <RoundingCharts/>
     </Panel>
     <Panel
       title="Committee balance"
