@@ -94,6 +94,7 @@ h2, h3 { font-family: var(--font-heading); letter-spacing: 0 }
 .dialog-title h2 { margin: 0; font-size: 1.3rem }
 
 .panel {
+  --background: var(--card);
   display: flex;
   flex-direction: column;
   gap: 0.6rem;
@@ -119,7 +120,7 @@ h2, h3 { font-family: var(--font-heading); letter-spacing: 0 }
 .held b { color: var(--foreground) }
 .held:is(.over, .short), .held:is(.over, .short) b { color: var(--destructive) }
 
-.exact { white-space: nowrap; word-spacing: -0.1em }
+.exact { white-space: nowrap }
 .exact :is(sup, sub) { position: relative; font-size: 0.8em; line-height: 0; vertical-align: baseline }
 .exact sup { top: -0.3em }
 .exact sub { bottom: -0.12em }

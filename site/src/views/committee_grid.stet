@@ -21,11 +21,11 @@ pub view CommitteeGrid() {
 
   live columns = [
     data_table.column("committee", "Committee"),
-    data_table.column("seats", "Seats"),
-    data_table.column("vacant", "Vacant"),
+    data_table.column("seats", "Seats", width: 90),
+    data_table.column("vacant", "Vacant", width: 90),
   ]
     + desk.council.parties.map(
-      (id, party) => data_table.column(field_for(id), party.name, has_data: false)
+      (id, party) => data_table.column(field_for(id), party.name, width: 200, cell_class: "wrap", has_data: false)
     )
   live table = data_table.table(@lines, line => "{line.id}", @columns, is_paged: false)
 
