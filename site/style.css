@@ -133,3 +133,6 @@ h2, h3 { font-family: var(--font-heading); letter-spacing: 0 }
 .roomy > header hgroup { flex: 1 1 16rem }
 .roomy > header h2 { font-size: 1.35rem }
 .roomy > header p { max-width: 52rem; color: var(--muted-foreground); font-size: 0.875rem }
+
+.inline-form { display: flex; flex-flow: row wrap; align-items: end; gap: 0.6rem; max-width: none }
+.inline-form p { flex-basis: 100% }

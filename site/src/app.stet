@@ -1,4 +1,5 @@
 import icons
+import widgets/dialog
 import widgets/shortcuts
 import widgets/tabs
 import widgets/toasts
@@ -7,6 +8,7 @@ import ./desk
 import ./screens { Screen }
 import ./views/balance_screen { BalanceScreen }
 import ./views/board { Board }
+import ./views/parties_screen { PartiesScreen }
 import ./views/parts { IconButton }
 
 type Shortcut = undo | redo
@@ -41,11 +43,13 @@ view Page() {
     <main>
       <tabs.Panel id="screens">
         match screens.current {
+          :parties => <PartiesScreen/>
           :seats => <Board/>
           :balance => <BalanceScreen/>
         }
       </tabs.Panel>
     </main>
+    <dialog.ConfirmDialog/>
     <toasts.ToastList/>
     <tooltips.Tooltips/>
   </div>

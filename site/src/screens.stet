@@ -1,6 +1,7 @@
 // The page's screens, in the order that a clerk goes through them.
 
 pub table Screen | title: Str {
+  parties        | "Parties"
   seats          | "Seats"
   balance        | "Balance"
 }

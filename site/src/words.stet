@@ -4,11 +4,12 @@ import ./rules/council { Council, Refusal }
 import ./rules/placement { Warning }
 
 pub table refusal(reason: Refusal) -> Str {
-  :unknown        => "That has been changed or removed in the meantime."
-  :needs_party    => "A councilor with a vote has to be in a party."
-  :committee_full => "That committee's seats are all filled. Take someone off it first."
-  :already_seated => "Nobody can have two seats on one committee."
-  :has_no_vote    => "A member without a vote can't hold a voting seat."
+  :unknown             => "That has been changed or removed in the meantime."
+  :needs_party         => "A councilor with a vote has to be in a party."
+  :impossible_strength => "A strength can't be less than the councilors who are named, or over 999."
+  :committee_full      => "That committee's seats are all filled. Take someone off it first."
+  :already_seated      => "Nobody can have two seats on one committee."
+  :has_no_vote         => "A member without a vote can't hold a voting seat."
 }
 
 pub fn seats(count: Int) -> Text { count.with_noun("seat", "seats") }

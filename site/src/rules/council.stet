@@ -71,7 +71,13 @@ pub type Council {
 
 pub Council is Json
 
-pub type Refusal = unknown | needs_party | committee_full | already_seated | has_no_vote
+pub type Refusal =
+  | unknown
+  | needs_party
+  | impossible_strength
+  | committee_full
+  | already_seated
+  | has_no_vote
 
 pub fn Council.new() -> Council {
   Council { parties: Map(), members: Map(), committees: Map() }

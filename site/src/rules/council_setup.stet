@@ -19,6 +19,15 @@ pub fn Council.change_party(edit self, id: PartyId, take party: Party) {
   @parties[id] = party
 }
 
+pub fn Council.set_strength(edit self, id: PartyId, strength: Int) {
+  claim if fails { self == old self } else { @strength(id) == strength }
+
+  named = @named_voters(id)
+  if strength < named or Strength.of(strength) is none { fail Refusal.impossible_strength }
+  edit party = @parties.get(id) else fail Refusal.unknown
+  party.unnamed = strength - named
+}
+
 // The party's members go with it, and their seats fall vacant.
 pub fn Council.remove_party(edit self, id: PartyId) {
   @members.retain((_, member) => member.party != id)

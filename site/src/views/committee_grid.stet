@@ -25,7 +25,13 @@ pub view CommitteeGrid() {
     data_table.column("vacant", "Vacant", width: 90),
   ]
     + desk.council.parties.map(
-      (id, party) => data_table.column(field_for(id), party.name, width: 200, cell_class: "wrap", has_data: false)
+      (id, party) => data_table.column(
+        field_for(id),
+        party.name,
+        width: 200,
+        cell_class: "wrap",
+        has_data: false,
+      )
     )
   live table = data_table.table(@lines, line => "{line.id}", @columns, is_paged: false)
 

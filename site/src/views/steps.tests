@@ -1,5 +1,11 @@
 // Steps that several of the page's tests take.
-import test_tabs { BrowserTab, css }
+import test_tabs { BrowserTab, css, open_tab, role }
+
+pub fn open_screen(title: Str) -> BrowserTab {
+  tab = open_tab("/")
+  tab.click(role(:tab, title))
+  tab
+}
 
 pub fn figures(tab: BrowserTab) -> List<Text> { tab.texts(css(".summary dd")) }
 

@@ -1,0 +1,1 @@
+.party-table :is(input, select, .tagged) { width: 100%; min-width: 0 }

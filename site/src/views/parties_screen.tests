@@ -1,0 +1,42 @@
+import test_tabs { css, role }
+import ./steps { figures, open_screen }
+
+with test_tabs
+
+test "a new party's strength changes every range, before any of its names is known" {
+  tab = open_screen("Parties")
+  expect tab.texts(css(".range")) == ["21–22", "14–15", "10–11", "6–7"]
+  tab.type("New party", "Harbor")
+  tab.type("Councilors with a vote", "5")
+  tab.click("Add party")
+  expect tab.texts(css(".exact")) == ["1/3", "7/30", "1/6", "1/10", "1/6"]
+  expect tab.texts(css(".range")) == ["17–18", "12–13", "8–9", "5–6", "8–9"]
+  expect tab.count(css("circle.party-red")) == 5 and tab.count(css("circle.party-blue")) == 10
+}
+
+test "a strength can't be less than the councilors who are named" {
+  tab = open_screen("Parties")
+  tab.type("Strength of Riverside", "2")
+  tab.press("enter")
+  expect tab.value("Strength of Riverside") == "3" and tab.has_text(css(".toast"), "named")
+  tab.type("Strength of Riverside", "8")
+  tab.press("enter")
+  expect tab.texts(css(".range"))[3] == "14–15"
+}
+
+test "two parties can't have one name" {
+  tab = open_screen("Parties")
+  tab.type("Name of Riverside", "progress")
+  tab.press("enter")
+  expect tab.value("Name of Riverside") == "Riverside"
+  expect tab.is_visible("“progress” is already listed.")
+}
+
+test "removing a party asks first, and vacates its seats" {
+  tab = open_screen("Parties")
+  tab.click("Remove Riverside")
+  expect tab.is_visible("Remove Riverside and its 3 members?")
+  tab.click(role(:button, "Remove"))
+  tab.click(role(:tab, "Seats"))
+  expect figures(tab)[0] == "46 of 53"
+}
