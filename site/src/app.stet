@@ -8,6 +8,7 @@ import ./desk
 import ./screens { Screen }
 import ./views/balance_screen { BalanceScreen }
 import ./views/board { Board }
+import ./views/members_screen { MembersScreen }
 import ./views/parties_screen { PartiesScreen }
 import ./views/parts { IconButton }
 
@@ -44,6 +45,7 @@ view Page() {
       <tabs.Panel id="screens">
         match screens.current {
           :parties => <PartiesScreen/>
+          :members => <MembersScreen/>
           :seats => <Board/>
           :balance => <BalanceScreen/>
         }
