@@ -4,8 +4,9 @@ import icons { Icon }
 import extra/data_table { DataTable }
 import ../desk
 import ../rules/council { CommitteeId, Member, MemberId }
+import ./member_form { MemberForm }
 import ./new_members { NewMembers }
-import ./parts { MemberName, Panel }
+import ./parts { IconButton, MemberName, Panel }
 
 data Line {
   id: Int,
@@ -25,6 +26,7 @@ const columns = [
   data_table.column("wishes", "Preferences, in order", cell_class: "wrap"),
   data_table.column("committees", "Sits on", cell_class: "wrap"),
   data_table.column("seats", "Voting seats", width: 130),
+  data_table.actions_column("Edit"),
 ]
 
 fn listed(committees: [CommitteeId]) -> Text {
@@ -45,6 +47,7 @@ fn line_for(id: MemberId, member: Member) -> Line {
 
 pub view MembersScreen() {
   var is_adding = false
+  var editing: MemberId? = none
 
   live lines = desk.council.members.map((id, member) => line_for(id, member))
   live table = data_table.table(@lines, line => "{line.id}", columns, is_paged: false)
@@ -77,11 +80,19 @@ pub view MembersScreen() {
               <MemberName member={MemberId(line.id)}/>
               if not line.has_vote { " "<span class="badge">"no vote"</span> }
             }
+            "actions" => <IconButton
+              icon={icons.pencil}
+              label="Edit {line.name}"
+              on.click={@editing = MemberId(line.id)}
+            />
             else => "{@table.cell_text(line, field)}"
           }
         }
       </DataTable>
     </Panel>
   </div>
+  if @editing is some(id) and desk.council.members.get(id) is some(member) {
+    <MemberForm id={id} member={member} on.close={@editing = none}/>
+  }
   if @is_adding { <NewMembers on.close={@is_adding = false}/> }
 }
