@@ -8,6 +8,7 @@ import ./desk
 import ./screens { Screen }
 import ./views/balance_screen { BalanceScreen }
 import ./views/board { Board }
+import ./views/committees_screen { CommitteesScreen }
 import ./views/members_screen { MembersScreen }
 import ./views/parties_screen { PartiesScreen }
 import ./views/parts { IconButton }
@@ -45,6 +46,7 @@ view Page() {
       <tabs.Panel id="screens">
         match screens.current {
           :parties => <PartiesScreen/>
+          :committees => <CommitteesScreen/>
           :members => <MembersScreen/>
           :seats => <Board/>
           :balance => <BalanceScreen/>

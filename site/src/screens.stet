@@ -2,6 +2,7 @@
 
 pub table Screen | title: Str {
   parties        | "Parties"
+  committees     | "Committees"
   members        | "Members"
   seats          | "Seats"
   balance        | "Balance"

@@ -32,6 +32,11 @@ pub fn meet_together(council: Council, first: CommitteeId, second: CommitteeId) 
   one.clashes_with(other, council.rules.minutes_between_meetings)
 }
 
+// The committees that nobody could attend as well as this one.
+pub fn clashing_committees(council: Council, id: CommitteeId) -> List<CommitteeId> {
+  council.committees.keys().filter(other => other != id and meet_together(council, id, other))
+}
+
 // A seat without a vote can clash too, since its holder still has to be in the room. Each pair is
 // reported once, with the lower id first.
 pub fn Workload.clashes(self, council: Council) -> List<Clash> {
