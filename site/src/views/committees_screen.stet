@@ -6,6 +6,7 @@ import widgets/dialog
 import ../desk
 import ../rules/council { Committee, CommitteeId }
 import ../rules/workload
+import ./calendar { Calendar }
 import ./committee_form { CommitteeForm }
 import ./parts { IconButton, Panel }
 
@@ -69,6 +70,12 @@ pub view CommitteesScreen() {
           }
         }
       </data_table.Table>
+    </Panel>
+    <Panel
+      title="A month of meetings"
+      note="The 4th of a weekday is often the last too, so meetings on those two can clash."
+    >
+      <Calendar/>
     </Panel>
   </div>
   if @editing is some(id) and desk.council.committees.get(id) is some(committee) {
