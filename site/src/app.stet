@@ -12,6 +12,7 @@ import ./views/committees_screen { CommitteesScreen }
 import ./views/members_screen { MembersScreen }
 import ./views/parties_screen { PartiesScreen }
 import ./views/parts { IconButton }
+import ./views/rules_screen { RulesScreen }
 
 type Shortcut = undo | redo
 
@@ -48,6 +49,7 @@ view Page() {
           :parties => <PartiesScreen/>
           :committees => <CommitteesScreen/>
           :members => <MembersScreen/>
+          :rules => <RulesScreen/>
           :seats => <Board/>
           :balance => <BalanceScreen/>
         }

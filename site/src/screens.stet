@@ -4,6 +4,7 @@ pub table Screen | title: Str {
   parties        | "Parties"
   committees     | "Committees"
   members        | "Members"
+  rules          | "Rules"
   seats          | "Seats"
   balance        | "Balance"
 }

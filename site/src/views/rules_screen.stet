@@ -1,0 +1,139 @@
+// The council's name and its own rules.
+import icons
+import ../desk
+import ../names
+import ../rules/breaches
+import ../rules/council { CommitteeId, Rules }
+import ./parts { IconButton, Panel }
+
+fn change(make_change: fn(edit Rules)) { desk.change(council => make_change(edit council.rules)) }
+
+pub view RulesScreen() {
+  live rules = desk.council.rules
+
+  <div class="sheet rules">
+    <Panel title="The council" note="Its name heads this page and the printed report.">
+      <label>
+        "Council's name"
+        <input
+          value={desk.council.name}
+          on.change={desk.change(council => council.name = names.tidy(value))}
+        />
+      </label>
+    </Panel>
+    <Panel title="Seats for each councilor" note="Only seats with a vote are counted.">
+      <div class="inline-form">
+        <label>
+          "At least"
+          <input
+            type="number"
+            min="0"
+            value={@rules.fewest_seats}
+            on.change={change(it => it.fewest_seats = value)}
+          />
+        </label>
+        <label>
+          "At most"
+          <input
+            type="number"
+            min="0"
+            placeholder="No limit"
+            value={@rules.most_seats}
+            on.change={change(it => it.most_seats = value)}
+          />
+        </label>
+      </div>
+    </Panel>
+    <Panel
+      title="Time between meetings"
+      note="Two meetings that are closer than this count as a clash."
+    >
+      <label>
+        "Minutes"
+        <input
+          type="number"
+          min="0"
+          value={@rules.minutes_between_meetings}
+          on.change={change(it => it.minutes_between_meetings = value)}
+        />
+      </label>
+    </Panel>
+    <Majority/>
+    <KeptApart/>
+  </div>
+}
+
+view Majority() {
+  live is_on = desk.council.rules.majority_keeps_control
+
+  <Panel
+    title="Majority"
+    note="This applies if one party has more than half of the council's votes."
+  >
+    <label>
+      <input
+        type="checkbox"
+        role="switch"
+        checked={@is_on}
+        on.change={change(it => it.majority_keeps_control = checked)}
+      />
+      "That party has a majority on every committee"
+    </label>
+    if breaches.controlling_party(desk.council) is some(party) {
+      <p>"It applies to {desk.council.party_name(party)}."</p>
+    } else if @is_on {
+      <p class="muted">"No party has a majority at present."</p>
+    }
+  </Panel>
+}
+
+view KeptApart() {
+  var one: CommitteeId? = none
+  var other: CommitteeId? = none
+
+  fn add() {
+    (some(a), some(b)) = (@one, @other) else return
+    pair = (min(a, b), max(a, b))
+    change(rules => {
+      if not rules.kept_apart.has(pair) { rules.kept_apart.push(pair) }
+    })
+
+    (@one, @other) = (none, none)
+  }
+
+  <Panel
+    title="Committees that are kept apart"
+    note="Nobody may sit on both of a pair, as when one audits the other."
+  >
+    <ul class="list" tabindex="-1">
+      for at, pair in desk.council.rules.kept_apart key at {
+        title = "{desk.council.committee_name(pair.0)} and {desk.council.committee_name(pair.1)}"
+        <li>
+          <div>{title}</div>
+          <IconButton
+            icon={icons.trash_2}
+            label="Allow both {title}"
+            on.click={change(it => it.kept_apart.retain(kept => kept != pair))}
+          />
+        </li>
+      }
+    </ul>
+    <form class="inline-form" on.submit={add()}>
+      <CommitteeChoice label="One committee" chosen={edit @one}/>
+      <CommitteeChoice label="The other" chosen={edit @other}/>
+      <button disabled={@one is none or @other is none or @one == @other}>"Keep apart"</button>
+    </form>
+  </Panel>
+}
+
+view CommitteeChoice(label: Str, edit chosen: CommitteeId?) {
+  <label>
+    {label}
+    <select value={edit @chosen}>
+      <option value="">"Choose…"</option>
+      for id, committee in desk.council.committees key id {
+        <option value="{Int(id)}">{committee.name}</option>
+      }
+    </select>
+  </label>
+}

@@ -1,0 +1,48 @@
+import test_tabs { css, role }
+import ./steps { open_screen }
+
+with test_tabs
+
+test "the limits on a councilor's seats are applied on the board, and can be lifted" {
+  tab = open_screen("Rules")
+  tab.type("At most", "2")
+  tab.click(role(:tab, "Seats"))
+  expect tab.texts(css(".about-rules li")) == [
+    "Margaret Okafor has 1 seat too many.",
+    "Helen Voss has 1 seat too many.",
+    "Ruth Calloway has 1 seat too many.",
+  ]
+  tab.click(role(:tab, "Rules"))
+  tab.type("At most", "")
+  tab.click(role(:tab, "Seats"))
+  expect tab.count(css(".about-rules li")) == 0
+}
+
+test "a longer gap between meetings makes more clashes" {
+  tab = open_screen("Rules")
+  tab.type("Minutes", "31")
+  tab.click(role(:tab, "Seats"))
+  expect tab.is_visible("Mayor Edith Marsh sits on Finance and Personnel, whose meetings clash.")
+  expect tab.count(css(".about-clashes li")) == 4
+}
+
+test "a pair of committees is kept apart once, whichever way round it's entered" {
+  tab = open_screen("Rules")
+  for other in ["Finance", "Parks"] {
+    tab.type("One committee", "Audit")
+    tab.type("The other", other)
+    tab.click("Keep apart")
+  }
+
+  expect tab.texts(css(".list div")) == ["Finance and Audit", "Parks and Audit"]
+  tab.click("Allow both Finance and Audit")
+  tab.click(role(:tab, "Seats"))
+  expect tab.texts(css(".about-rules li")) == ["Clara Moreau may not sit on both Parks and Audit."]
+}
+
+test "a number that's out of range changes no rule" {
+  tab = open_screen("Rules")
+  tab.type(each("At least", "At most", "Minutes"), "-1")
+  tab.press("enter")
+  expect tab.is_disabled("Undo")
+}
