@@ -12,7 +12,7 @@
 h2, h3 { font-family: var(--font-heading); letter-spacing: 0 }
 
 @media screen {
-  body { background: var(--desk) }
+  html, body { background: var(--desk) }
 }
 
 /* The frame. */
@@ -94,7 +94,6 @@ h2, h3 { font-family: var(--font-heading); letter-spacing: 0 }
 .dialog-title h2 { margin: 0; font-size: 1.3rem }
 
 .panel {
-  --background: var(--card);
   display: flex;
   flex-direction: column;
   gap: 0.6rem;
@@ -108,6 +107,8 @@ h2, h3 { font-family: var(--font-heading); letter-spacing: 0 }
 
 .panel :is(h2, h3, p) { margin: 0 }
 .panel h2 { font-size: 1.2rem }
+
+table, tr { --row-background: var(--card) }
 
 .eyebrow {
   color: var(--muted-foreground);
@@ -135,4 +136,5 @@ h2, h3 { font-family: var(--font-heading); letter-spacing: 0 }
 .roomy > header p { max-width: 52rem; color: var(--muted-foreground); font-size: 0.875rem }
 
 .inline-form { display: flex; flex-flow: row wrap; align-items: end; gap: 0.6rem; max-width: none }
+.inline-form button { align-self: end }
 .inline-form p { flex-basis: 100% }

@@ -101,7 +101,7 @@ view ScheduleFields(edit schedule: Schedule) {
   if @schedule.day is not none {
     <fieldset>
       <legend>"Which in the month"</legend>
-      <div class="row">
+      <div class="row" style.column-gap="1.25rem">
         for week in Week.all {
           <label>
             <input
