@@ -138,3 +138,8 @@ table, tr { --row-background: var(--card) }
 .inline-form { display: flex; flex-flow: row wrap; align-items: end; gap: 0.6rem; max-width: none }
 .inline-form button { align-self: end }
 .inline-form p { flex-basis: 100% }
+
+@media print {
+  .masthead, .screen-tabs { display: none }
+  .page { padding: 0 }
+}

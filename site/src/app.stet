@@ -12,6 +12,7 @@ import ./views/committees_screen { CommitteesScreen }
 import ./views/members_screen { MembersScreen }
 import ./views/parties_screen { PartiesScreen }
 import ./views/parts { IconButton }
+import ./views/report { Report }
 import ./views/rules_screen { RulesScreen }
 
 type Shortcut = undo | redo
@@ -52,6 +53,7 @@ view Page() {
           :rules => <RulesScreen/>
           :seats => <Board/>
           :balance => <BalanceScreen/>
+          :report => <Report/>
         }
       </tabs.Panel>
     </main>

@@ -7,8 +7,8 @@ import ./rules/workload { Clash }
 import ./words
 
 pub table Topic | title: Str          | all_clear: Str {
-  committees    | "Committee balance" | "No party is out of range on any committee."
-  overall       | "Overall balance"   | "No party is out of range across all the seats."
+  committees    | "Committee balance" | "Every party is within its range on every committee."
+  overall       | "Overall balance"   | "Every party is within its range across all the seats."
   clashes       | "Meetings"          | "Nobody has clashing meetings."
   rules         | "Council's rules"   | "None of the council's rules is broken."
 }
@@ -20,6 +20,12 @@ pub fn about(council: Council, topic: Topic) -> List<Text> {
     :clashes => workload.all_clashes(council).map(clash => describe_clash(council, clash))
     :rules => breaches.all(council).map(breach => describe_breach(council, breach))
   }
+}
+
+// What to say if nothing is found. A party or a councilor may still be waiting for a vacant seat.
+pub fn all_clear(council: Council, topic: Topic) -> Text {
+  if council.vacancies() == 0 { return topic.all_clear }
+  "Nothing to report so far, but some seats are vacant."
 }
 
 fn about_committees(council: Council) -> List<Text> {

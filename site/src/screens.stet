@@ -7,6 +7,7 @@ pub table Screen | title: Str {
   rules          | "Rules"
   seats          | "Seats"
   balance        | "Balance"
+  report | "Report"
 }
 
 pub var current = Screen.seats

@@ -1,6 +1,5 @@
 // The sentences that the page and the printed report use for what the rules find.
-import ./rules/breaches { Breach }
-import ./rules/council { Council, Refusal }
+import ./rules/council { Committee, Council, Refusal }
 import ./rules/placement { Warning }
 
 pub table refusal(reason: Refusal) -> Str {
@@ -43,4 +42,26 @@ pub fn warning(council: Council, found: Warning) -> Text {
     :breach(:too_few(member, _)) => "Leaves {council.member_name(member)} too few seats"
     :breach(:no_control(party, _, _)) => "Costs {council.party_name(party)} its majority"
   }
+}
+
+pub fn size_and_time(committee: Committee) -> Text {
+  "{seats(committee.size)} · {committee.meeting?.text() else "no set time"}"
+}
+
+// A sentence for each of the council's own rules.
+pub fn rules(council: Council) -> List<Text> {
+  own = council.rules
+  var found = List<Text>()
+  if own.fewest_seats > 0 { found.push("Each councilor is to have at least {seats(own.fewest_seats)}.") }
+  if own.most_seats is some(most) { found.push("No councilor may have more than {seats(most)}.") }
+  if own.majority_keeps_control { found.push("A party with a majority of the council is to have one on every committee.") }
+  if own.minutes_between_meetings > 0 {
+    found.push("A member's meetings are to be at least {own.minutes_between_meetings.with_noun("minute", "minutes")} apart.")
+  }
+
+  for (one, other) in own.kept_apart {
+    found.push("Nobody may sit on both {council.committee_name(one)} and {council.committee_name(other)}.")
+  }
+
+  found
 }

@@ -29,7 +29,7 @@ pub view CommitteeCard(id: CommitteeId, committee: Committee) {
         label="Add someone to {committee.name} without a vote"
         on.click={seating.choose_for(Opening { committee: id, has_vote: false })}
       />
-      <p>"{words.seats(committee.size)} · {committee.meeting?.text() else "no set time"}"</p>
+      <p>{words.size_and_time(committee)}</p>
     </header>
     for standing in @tally.standings {
       <div class="party-row">

@@ -9,13 +9,13 @@ data Line { party: Text, position: Int }
 pub Line is fields.Fields
 
 const columns = [
-  data_table.column("party", "Party", sortable: false),
-  data_table.column("working", "Working", has_data: false),
-  data_table.column("share", "Exact share", numeric: true, has_data: false),
-  data_table.column("range", "Fair range", numeric: true, has_data: false),
-  data_table.column("held", "Seats held", numeric: true, has_data: false),
-  data_table.column("gain", "Difference", numeric: true, has_data: false),
-  data_table.column("verdict", "Result", has_data: false),
+  data_table.column("party", "Party", sortable: false, width: 180, cell_class: "wrap"),
+  data_table.column("working", "Working", width: 130, has_data: false),
+  data_table.column("share", "Exact share", width: 105, numeric: true, has_data: false),
+  data_table.column("range", "Fair range", width: 95, numeric: true, has_data: false),
+  data_table.column("held", "Seats held", width: 95, numeric: true, has_data: false),
+  data_table.column("gain", "Difference", width: 100, numeric: true, has_data: false),
+  data_table.column("verdict", "Result", width: 145, has_data: false),
 ]
 
 pub view ShareTable(tally: Tally, label: Str) {
@@ -30,7 +30,7 @@ pub view ShareTable(tally: Tally, label: Str) {
     table={@table}
     label={label}
     cards={false}
-    class="share-table pin-first"
+    class="share-table"
     empty="There are no parties yet."
   >
     view cell(line, field) {
@@ -47,7 +47,7 @@ view Cell(tally: Tally, standing: Standing, field: Str) {
   match field {
     "party" => <span class="tagged">
       <PartyTag party={standing.party}/>
-      <span class="wide-only">{desk.council.party_name(standing.party)}</span>
+      {desk.council.party_name(standing.party)}
     </span>
     "working" => "{share.seats} × {share.strength} ÷ {share.voters}"
     "share" => <Exact text={share.exact().text()}/>

@@ -1,0 +1,46 @@
+import test_tabs { css, open_tab, role }
+import ./steps { open_screen, rows }
+
+with test_tabs
+
+test "each committee's names are printed with the arithmetic behind them" {
+  tab = open_screen("Report")
+  expect tab.texts(css("#report-8 .name")) == ["Helen Voss", "Mei Tanaka", "Vacant"]
+  expect tab.texts(css("#report-7 .no-vote")) == ["Without a vote: Mayor Edith Marsh"]
+  expect rows(tab, "#report-7", 7) == [
+    "CIV Civic Alliance | 4 × 10 ÷ 25 | 1 3/5 | 1–2 | 2 | +2/5 | Within range",
+    "PRO Progress | 4 × 7 ÷ 25 | 1 3/25 | 1–2 | 1 | −3/25 | Within range",
+    "GRN Green Town | 4 × 5 ÷ 25 | 4/5 | 0–1 | 1 | +1/5 | Within range",
+    "RIV Riverside | 4 × 3 ÷ 25 | 12/25 | 0–1 | 0 | −12/25 | Within range",
+  ]
+  expect tab.texts(css(".strengths")) == [
+    "The council has 25 members with a vote: Civic Alliance 10, Progress 7, Green Town 5, Riverside 3.",
+  ]
+  expect tab.texts(css(".own-rules li")) == [
+    "Each councilor is to have at least 1 seat.",
+    "No councilor may have more than 3 seats.",
+    "A member's meetings are to be at least 15 minutes apart.",
+    "Nobody may sit on both Finance and Audit.",
+  ]
+}
+
+test "the report of a draft hides none of its faults, and doesn't call it fair yet" {
+  tab = open_screen("Report")
+  expect tab.texts(css(".checks dd"))[..2]
+    == ["50 of 53 seats filled.", "Nothing to report so far, but some seats are vacant."]
+  expect tab.has_text(css(".checks"), "Civic Alliance has 23 seats in all")
+  expect tab.has_text(css(".checks"), "Tom Hallworth sits on Planning and Licensing")
+}
+
+test "a finished report is printed without the page's controls, and fits the paper" {
+  tab = open_tab("/")
+  tab.click("Clear seats")
+  tab.click("Fill vacant seats")
+  tab.click(role(:tab, "Report"))
+  tab.resize(700, 1000)
+  tab.set_printing(true)
+  expect tab.is_visible("Every party is within its range on every committee.")
+  expect tab.count(css(".checks .danger")) == 0
+  expect not tab.is_visible("Print") and not tab.is_visible("Undo")
+  expect tab.bounding_boxes(css(".report table")).all(box => box.x + box.width <= 700.0)
+}
