@@ -19,11 +19,11 @@ h2, h3 { font-family: var(--font-heading); letter-spacing: 0 }
 
 .page { max-width: 112rem; margin: 0 auto; padding: 0 1.25rem 3rem }
 
-.masthead { display: flex; align-items: center; gap: 0.75rem; padding: 1rem 0 0.5rem }
+.masthead { display: flex; flex-wrap: wrap; align-items: center; gap: 0.4rem; padding: 1rem 0 0.5rem }
 .masthead hgroup { flex: 1; min-width: 0 }
 .masthead h1 { margin: 0; font-size: 1.65rem; line-height: 1.15; overflow-wrap: anywhere }
 
-.masthead p {
+.masthead hgroup p {
   margin: 0;
   color: var(--primary-text);
   font-size: 0.7rem;

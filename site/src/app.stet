@@ -5,15 +5,18 @@ import widgets/tabs
 import widgets/toasts
 import widgets/tooltips
 import ./desk
+import ./example
 import ./screens { Screen }
 import ./views/balance_screen { BalanceScreen }
 import ./views/board { Board }
 import ./views/committees_screen { CommitteesScreen }
+import ./views/file_menu { FileMenu }
 import ./views/members_screen { MembersScreen }
 import ./views/parties_screen { PartiesScreen }
 import ./views/parts { IconButton }
 import ./views/report { Report }
 import ./views/rules_screen { RulesScreen }
+import ./views/welcome { ExampleNote, FirstSteps }
 
 type Shortcut = undo | redo
 
@@ -34,6 +37,11 @@ view Page() {
 
   <div class="page" on.keydown={if @listener.press(event, commands) is some(id) { run(id) }}>
     <Masthead/>
+    if desk.is_unreadable {
+      <p class="alert danger">
+        "The council that was saved in this browser couldn't be read, so this is the example."
+      </p>
+    }
     <tabs.Tabs
       id="screens"
       class="screen-tabs"
@@ -51,6 +59,9 @@ view Page() {
           :committees => <CommitteesScreen/>
           :members => <MembersScreen/>
           :rules => <RulesScreen/>
+          :seats
+            if desk.council.committees.is_empty()
+              or desk.council.members.is_empty() => <FirstSteps/>
           :seats => <Board/>
           :balance => <BalanceScreen/>
           :report => <Report/>
@@ -67,8 +78,11 @@ view Masthead() {
   <header class="masthead">
     <hgroup>
       <p>"Council Committee Seats"</p>
-      <h1>{desk.council.name}</h1>
+      <h1>
+        if desk.council.name.is_empty() { "Your council" } else { {desk.council.name} }
+      </h1>
     </hgroup>
+    if desk.council.name == example.name { <ExampleNote/> }
     <IconButton
       icon={icons.undo_2}
       label="Undo"
@@ -81,5 +95,6 @@ view Masthead() {
       disabled={not desk.can_redo}
       on.click={desk.redo()}
     />
+    <FileMenu/>
   </header>
 }

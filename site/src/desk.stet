@@ -18,6 +18,7 @@ pub live council = @saved.value
 pub live overall = balance.overall(@council)
 pub live clashes = workload.all_clashes(@council)
 pub live broken_rules = breaches.all(@council)
+pub live is_unreadable = @saved.is_unreadable
 pub live can_undo = @history.can_undo()
 pub live can_redo = @history.can_redo()
 

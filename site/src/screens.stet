@@ -7,7 +7,7 @@ pub table Screen | title: Str {
   rules          | "Rules"
   seats          | "Seats"
   balance        | "Balance"
-  report | "Report"
+  report         | "Report"
 }
 
 pub var current = Screen.seats

@@ -52,15 +52,25 @@ pub fn size_and_time(committee: Committee) -> Text {
 pub fn rules(council: Council) -> List<Text> {
   own = council.rules
   var found = List<Text>()
-  if own.fewest_seats > 0 { found.push("Each councilor is to have at least {seats(own.fewest_seats)}.") }
+  if own.fewest_seats > 0 {
+    found.push("Each councilor is to have at least {seats(own.fewest_seats)}.")
+  }
+
   if own.most_seats is some(most) { found.push("No councilor may have more than {seats(most)}.") }
-  if own.majority_keeps_control { found.push("A party with a majority of the council is to have one on every committee.") }
+  if own.majority_keeps_control {
+    found.push("A party with a majority of the council is to have one on every committee.")
+  }
+
   if own.minutes_between_meetings > 0 {
-    found.push("A member's meetings are to be at least {own.minutes_between_meetings.with_noun("minute", "minutes")} apart.")
+    found.push(
+      "A member's meetings are to be at least {own.minutes_between_meetings.with_noun("minute", "minutes")} apart."
+    )
   }
 
   for (one, other) in own.kept_apart {
-    found.push("Nobody may sit on both {council.committee_name(one)} and {council.committee_name(other)}.")
+    found.push(
+      "Nobody may sit on both {council.committee_name(one)} and {council.committee_name(other)}."
+    )
   }
 
   found

@@ -1,0 +1,55 @@
+import test_tabs { BrowserTab, css, open_tab, role }
+import ./steps { figures }
+
+with test_tabs
+
+fn open_copy(tab: BrowserTab, contents: [u8]) {
+  tab.add_file("council.json", "application/json", contents)
+  tab.click("File")
+  tab.click("Open a saved copy…")
+  tab.drop_files(css(".drop-zone"), ["council.json"])
+}
+
+test "a saved copy opens in another browser" {
+  tab = open_tab("/")
+  tab.click("Clear seats")
+  tab.click("File")
+  tab.click("Save a copy")
+  other = open_tab("/", browser: "laptop")
+  open_copy(other, tab.downloads()[0].body)
+  expect figures(other)[0] == "0 of 53"
+}
+
+test "a file that isn't a council changes nothing" {
+  tab = open_tab("/")
+  open_copy(tab, each("\{}", "minutes of the last meeting").bytes)
+  expect tab.is_visible("That isn't a council that was saved from this page.")
+    and tab.is_disabled("Undo")
+}
+
+test "work isn't replaced without asking, and Undo brings it back" {
+  tab = open_tab("/")
+  tab.click("Clear seats")
+  tab.click("Start your own council")
+  tab.click("Replace")
+  tab.click(role(:tab, "Seats"))
+  expect tab.is_visible("Before you place names")
+  tab.click("Undo")
+  expect figures(tab)[0] == "0 of 53"
+}
+
+test "the spreadsheet has a row for each seat, and says who has no vote" {
+  tab = open_tab("/")
+  tab.click("File")
+  tab.click("Export for a spreadsheet")
+  text = tab.downloads()[0].text()
+  expect text.lines().size == 1 + 50 + 3
+  expect text.contains("Finance,Mayor Edith Marsh,Civic Alliance,no")
+}
+
+test "the clerk is told if what was saved can't be read" {
+  tab = open_tab("/")
+  tab.store(:local, "council", "damaged")
+  tab.reload()
+  expect tab.has_text(css(".alert"), "couldn't be read")
+}
