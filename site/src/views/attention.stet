@@ -1,20 +1,28 @@
 // The list of what's wrong, beside the board.
 import ../desk
 import ../findings { Topic }
+import ../obstacles
 import ../words
 
 pub view Attention() {
   live found = Topic.all.map(topic => (topic, findings.about(desk.council, topic)))
+  live in_the_way = obstacles.all(desk.council)
 
   <section class="panel attention">
     <h2>"Needs attention"</h2>
+    if not @in_the_way.is_empty() {
+      <h3 class="eyebrow">"No exchange can mend this"</h3>
+      <ul class="obstacles">
+        for index, sentence in @in_the_way key index { <li>{sentence}</li> }
+      </ul>
+    }
     for (topic, sentences) in @found if not sentences.is_empty() key topic {
       <h3 class="eyebrow">{topic.title}</h3>
       <ul class="about-{topic.name}">
         for index, sentence in sentences key index { <li>{sentence}</li> }
       </ul>
     }
-    if @found.all(((_, sentences)) => sentences.is_empty()) {
+    if @in_the_way.is_empty() and @found.all(((_, sentences)) => sentences.is_empty()) {
       <p class="muted">
         if desk.overall.vacancies > 0 {
           "Nothing so far, with {words.seats(desk.overall.vacancies)} still to fill."

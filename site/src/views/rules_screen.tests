@@ -12,6 +12,8 @@ test "the limits on a councilor's seats are applied on the board, and can be lif
     "Helen Voss has 1 seat too many.",
     "Ruth Calloway has 1 seat too many.",
   ]
+  expect tab.texts(css(".obstacles li"))
+    == ["Civic Alliance is due at least 21 seats, but its 10 named councilors can hold only 20."]
   tab.click(role(:tab, "Rules"))
   tab.type("At most", "")
   tab.click(role(:tab, "Seats"))
@@ -45,4 +47,15 @@ test "a number that's out of range changes no rule" {
   tab.type(each("At least", "At most", "Minutes"), "-1")
   tab.press("enter")
   expect tab.is_disabled("Undo")
+}
+
+test "the majority rule is applied once a party has a majority" {
+  tab = open_screen("Rules")
+  tab.click("That party has a majority on every committee")
+  expect tab.is_visible("No party has a majority at present.")
+  tab.click(role(:tab, "Parties"))
+  tab.type("Strength of Civic Alliance", "16")
+  tab.click(role(:tab, "Seats"))
+  expect tab.texts(css(".about-rules li"))[0]
+    == "Civic Alliance is 1 seat short of a majority on Planning."
 }
