@@ -32,7 +32,7 @@ h2, h3 { font-family: var(--font-heading); letter-spacing: 0 }
   text-transform: uppercase;
 }
 
-.screen-tabs { margin-bottom: 0.75rem }
+.screen-tabs { flex-wrap: wrap; row-gap: 0; margin-bottom: 0.75rem }
 .page [role=tabpanel] { margin: 0; padding: 0 }
 
 /* Each party's color. Its initials always go with it, so nothing rests on color alone. */
@@ -89,6 +89,9 @@ h2, h3 { font-family: var(--font-heading); letter-spacing: 0 }
 /* Pieces that several screens use. */
 
 .tagged { display: inline-flex; align-items: center; gap: 0.45rem }
+
+.row-buttons { display: inline-flex }
+.row-buttons button.icon { margin-inline: 0 }
 
 .dialog-title { display: flex; align-items: center; justify-content: space-between; gap: 1rem }
 .dialog-title h2 { margin: 0; font-size: 1.3rem }

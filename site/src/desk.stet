@@ -3,6 +3,7 @@ import storage
 import extra/undo as undoing
 import widgets/toasts
 import ./example
+import ./findings
 import ./rules/balance
 import ./rules/breaches
 import ./rules/council { Council, Refusal }
@@ -18,6 +19,10 @@ pub live council = @saved.value
 pub live overall = balance.overall(@council)
 pub live clashes = workload.all_clashes(@council)
 pub live broken_rules = breaches.all(@council)
+
+pub live has_faults =
+  findings.Topic.all.any(topic => not findings.about(@council, topic).is_empty())
+
 pub live is_unreadable = @saved.is_unreadable
 pub live can_undo = @history.can_undo()
 pub live can_redo = @history.can_redo()

@@ -39,7 +39,6 @@ pub view CommitteeGrid() {
     table={@table}
     label="Committee balance"
     class="committee-grid pin-first"
-    cards={false}
     empty="There are no committees yet."
   >
     view cell(line, field) {

@@ -59,12 +59,14 @@ pub view CommitteesScreen() {
         view cell(line, field) {
           id = CommitteeId(line.id)
           if field == "actions" {
-            <IconButton icon={icons.pencil} label="Edit {line.name}" on.click={@editing = id}/>
-            <IconButton
-              icon={icons.trash_2}
-              label="Remove {line.name}"
-              on.click={await remove(id)}
-            />
+            <span class="row-buttons">
+              <IconButton icon={icons.pencil} label="Edit {line.name}" on.click={@editing = id}/>
+              <IconButton
+                icon={icons.trash_2}
+                label="Remove {line.name}"
+                on.click={await remove(id)}
+              />
+            </span>
           } else {
             "{@table.cell_text(line, field)}"
           }

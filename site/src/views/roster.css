@@ -1,4 +1,6 @@
-.roster { display: grid; gap: 0.75rem; font-size: 0.8rem }
+/* The names scroll by themselves, so that the overall counts stay in view. */
+.roster { display: grid; grid-template-rows: auto minmax(16rem, 1fr); gap: 0.75rem; font-size: 0.8rem }
+#roll { overflow-y: auto; scrollbar-width: thin }
 .roster hgroup p { font-size: 0.75rem; line-height: 1.3 }
 
 .parties { display: grid; grid-template-columns: repeat(auto-fill, minmax(9.5rem, 1fr)); gap: 0.6rem 1rem }

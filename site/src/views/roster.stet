@@ -12,7 +12,10 @@ pub view Roster() {
 
   <div class="roster" id="roster">
     <section class="panel">
-      <h2>"Overall seats"</h2>
+      <hgroup>
+        <h2>"Overall seats"</h2>
+        <p class="muted">"Seats held, and the fair range."</p>
+      </hgroup>
       for standing in desk.overall.standings {
         <div>
           <span class="tagged">

@@ -29,7 +29,6 @@ pub view ShareTable(tally: Tally, label: Str) {
   <data_table.Table
     table={@table}
     label={label}
-    cards={false}
     class="share-table"
     empty="There are no parties yet."
   >

@@ -18,7 +18,12 @@ pub view Suggestions() {
     <h2>"Suggested exchanges"</h2>
     for exchange in @suggested key exchange.handovers { <Suggestion exchange={exchange}/> }
     if @suggested.is_empty() {
-      <p class="muted">"No single exchange would help without causing a problem."</p>
+      <p class="muted">"None was found that helps without causing a problem."</p>
+      if desk.has_faults {
+        <p class="muted">
+          "Pin the seats that matter, clear the rest and fill them again, which can rearrange many at once."
+        </p>
+      }
     }
   </section>
 }
