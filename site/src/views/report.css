@@ -32,6 +32,8 @@ hgroup {
 /* The tables are set tight, so that all their columns fit on a sheet of paper. */
 .report :global(:is(th, td)) { height: auto; padding-block: 0.25rem; font-size: 0.82rem }
 
+.report :global(td:last-child *) { white-space: nowrap }
+
 footer { display: flex; gap: 3rem; margin-top: 4rem; break-inside: avoid }
 footer span { flex: 1; border-top: 1px solid var(--input); color: var(--muted-foreground) }
 

@@ -13,7 +13,7 @@ figcaption small { color: var(--muted-foreground); font-size: 0.75rem }
 .amount { font-size: 0.875rem; text-align: end }
 .total { border-top: 1px solid var(--input); font-weight: 700 }
 
-.track { position: relative; height: 1.55rem }
+.track { print-color-adjust: exact; position: relative; height: 1.55rem }
 
 .band {
   position: absolute;
