@@ -43,6 +43,19 @@ pub fn change(make_change: fn(edit Council) fails Refusal) -> ignorable Bool {
   true
 }
 
+// A change to the members can change a party's strength, and with it every share. That mustn't go
+// unnoticed, since it may have been a slip.
+pub fn change_members(make_change: fn(edit Council) fails Refusal) -> ignorable Bool {
+  before = newest()
+  is_made = change(make_change)
+  for id, party in @council.parties {
+    (was, now) = (before.strength(id), @council.strength(id))
+    if was != now { toasts.show("The strength of {party.name} has gone from {was} to {now}.", duration: 10s) }
+  }
+
+  is_made
+}
+
 pub fn undo() {
   var next = newest()
   if @history.undo(edit next) { @saved.set(next) }

@@ -4,7 +4,6 @@ import text_search
 import extra/sortable { Sortable }
 import widgets/combobox
 import widgets/dialog
-import widgets/toasts
 import ../desk
 import ../names
 import ../rules/council { CommitteeId, Member, MemberId }
@@ -23,17 +22,11 @@ pub view MemberForm(id: MemberId, member: Member, on.close) {
     if @problem is not none { return }
 
     changed = Member { ..@draft, name: names.tidy(@draft.name) }
-    if desk.change(council => council.change_member(id, changed)) { on.close() }
+    if desk.change_members(council => council.change_member(id, changed)) { on.close() }
   }
 
   fn remove() {
-    desk.change(council => council.remove_member(id))
-    if member.has_vote and member.party is some(party) {
-      toasts.show(
-        "The strength of {desk.council.party_name(party)} is now {desk.council.strength(party)}."
-      )
-    }
-
+    desk.change_members(council => council.remove_member(id))
     on.close()
   }
 

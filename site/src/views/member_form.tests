@@ -41,6 +41,7 @@ test "a councilor who loses the vote or leaves stops counting for their party" {
   tab.click("Has a vote in council")
   expect tab.is_visible("Saving this will vacate 2 seats.")
   tab.click(each("Save", "Remove from the council"))
+  expect tab.is_visible("The strength of Civic Alliance has gone from 10 to 9.")
   tab.click(role(:tab, "Seats"))
   expect figures(tab)[0] == "48 of 53"
 

@@ -17,7 +17,7 @@ pub view NewMembers(on.close) {
     if @problem is not none { return }
 
     members = new_names.map(name => Member { name, party: @party, has_vote: @has_vote })
-    is_added = desk.change(council => {
+    is_added = desk.change_members(council => {
       for member in members { council.add_member(member) }
     })
 
