@@ -5,6 +5,7 @@ import extra/sortable/dragging
 import ../desk
 import ../rules/council { CommitteeId, MemberId, Refusal }
 import ../rules/placement { Placement, Preview }
+import ../screens
 import ../words
 import ./parts { MemberName }
 import ./picker { Notes }
@@ -82,6 +83,12 @@ fn drop() {
 fn let_go() {
   @dragged = none
   @landing = :nowhere
+}
+
+task put_back_on_leaving_the_board {
+  restart on screens.current
+
+  @chosen = none
 }
 
 task put_back_on_escape {

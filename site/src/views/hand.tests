@@ -1,4 +1,4 @@
-import test_tabs { BrowserTab, css, open_tab }
+import test_tabs { BrowserTab, css, open_tab, role }
 import ./steps { figures }
 
 with test_tabs
@@ -56,4 +56,25 @@ test "a drag warns of a clash on the way, and Escape abandons it" {
   tab.press("escape")
   tab.pointer_up()
   expect tab.count(css(".dragged")) == 0 and tab.is_disabled("Undo")
+}
+
+test "a chosen name is put back by Escape, or by leaving the board" {
+  tab = open_tab("/")
+  tab.click("Colin Ames, 1 seat")
+  if each(true, false) {
+    tab.press("escape")
+  } else {
+    for screen in ["Rules", "Seats"] { tab.click(role(:tab, screen)) }
+  }
+
+  expect tab.is_visible("Fill a seat on Audit")
+}
+
+test "a tap on a name opens its menu, and doesn't start a drag" {
+  tab = test_tabs.open_blank_tab()
+  tab.add_touch_screen()
+  tab.visit("/")
+  tab.tap("Tom Hallworth on Planning")
+  tab.tap("Take off the committee")
+  expect figures(tab)[0] == "49 of 53"
 }
