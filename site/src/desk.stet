@@ -50,7 +50,9 @@ pub fn change_members(make_change: fn(edit Council) fails Refusal) -> ignorable 
   is_made = change(make_change)
   for id, party in @council.parties {
     (was, now) = (before.strength(id), @council.strength(id))
-    if was != now { toasts.show("The strength of {party.name} has gone from {was} to {now}.", duration: 10s) }
+    if was != now {
+      toasts.show("The strength of {party.name} has gone from {was} to {now}.", duration: 10s)
+    }
   }
 
   is_made

@@ -83,6 +83,13 @@ pub fn Tally.is_no_worse_than(self, before: Tally) -> Bool {
 }
 
 pub fn share_of(council: Council, party: PartyId, seats: Int) -> Share {
+  spec with_a_vote = council.members.values().filter(member => member.has_vote)
+  spec total = with_a_vote.size + council.parties.values().sum(it => Int(it.unnamed))
+  claim result.strength
+    == with_a_vote.count(member => member.party == party)
+      + (council.parties.get(party)?.unnamed else 0)
+  claim result.seats == seats and (total == 0 or result.voters == total)
+
   // In a council with no voters every strength is 0, and so is every share.
   Share { strength: council.strength(party), voters: max(council.voters(), 1), seats }
 }
@@ -92,6 +99,7 @@ pub fn held_on(council: Council, committee: Committee, party: PartyId) -> Int {
 }
 
 pub fn on_committee(council: Council, committee: Committee) -> Tally {
+  claim result.vacancies == committee.size - committee.seats.count((_, seat) => seat.has_vote)
   claim result.standings.map(standing => standing.party) == council.parties.keys()
   claim every standing in result.standings {
     standing.share == share_of(council, standing.party, committee.size)
@@ -110,6 +118,7 @@ pub fn on_committee(council: Council, committee: Committee) -> Tally {
 // The overall share is taken from all the seats at once, and not by adding up the committees'
 // ranges. That's what catches a party that's rounded up on every one of them.
 pub fn overall(council: Council) -> Tally {
+  claim result.vacancies == council.committees.values().sum(it => it.size - it.filled())
   claim result.standings.map(standing => standing.party) == council.parties.keys()
   claim every standing in result.standings {
     standing.share == share_of(council, standing.party, council.seat_count())

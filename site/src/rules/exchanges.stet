@@ -5,6 +5,16 @@ import ./review
 
 // The council after these handovers, or none if one is impossible or would take a pinned seat.
 pub fn made(take council: Council, handovers: [Handover]) -> Council? {
+  claim if result is some(after) {
+    every id, was in old council.committees {
+      after.committees.get(id) is some(now)
+        and now.filled() == was.filled()
+        and (every member, seat in was.seats {
+          if seat.is_pinned and seat.has_vote { now.seats.get(member) == seat }
+        })
+    }
+  }
+
   for handover in handovers {
     if (try council.seat(handover.committee, handover.from)).is_pinned { return none }
     council.hand_over(handover) catch _ { return none }
