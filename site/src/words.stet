@@ -35,6 +35,7 @@ pub fn warning(council: Council, found: Warning) -> Text {
     :committee_balance => "Upsets committee balance"
     :overall_balance => "Upsets overall balance"
     :clash(other) => "Clashes with {council.committee_name(other)}"
+    :clash_for(member) => "Gives {council.member_name(member)} a clash"
     :breach(:barred(_, committee)) => "Barred from {council.committee_name(committee)}"
     :breach(:kept_apart(_, first, second)) =>
       "{council.committee_name(first)} and {council.committee_name(second)} are kept apart"

@@ -35,7 +35,12 @@ fn refuse_repeat(council: Council, committee: CommitteeId, member: MemberId, has
   if seat.has_vote or not has_vote { fail Refusal.already_seated }
 }
 
-pub type Warning = committee_balance | overall_balance | clash(CommitteeId) | breach(Breach)
+pub type Warning =
+  | committee_balance
+  | overall_balance
+  | clash(CommitteeId)
+  | clash_for(MemberId)
+  | breach(Breach)
 
 pub data Preview {
   placement: Placement,
@@ -81,6 +86,13 @@ fn Placement.member_warnings(self, before: Council, after: Council) -> List<Warn
   for other in after.committees_of(@member) {
     if other != @committee and workload.meet_together(after, other, @committee) {
       found.push(:clash(other))
+    }
+  }
+
+  if @replacing is some(traded) and @leaving is some(origin) {
+    clashes = workload.of(after, traded).clashes(after)
+    if clashes.any(it => it.first == origin or it.second == origin) {
+      found.push(:clash_for(traded))
     }
   }
 

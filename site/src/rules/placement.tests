@@ -44,3 +44,13 @@ test "easing a breach isn't warned of" {
   for committee in 1..=3 { seat(edit council, committee, "A1") }
   expect candidates(council, first, true, id_of(council, "A1")).map(it => it.warnings.size) == [0]
 }
+
+test "a trade warns of a clash for the other member too" {
+  var council = council_of([2], [1, 1, 1])
+  for committee in [1, 3] { meet_at(edit council, committee, 18) }
+  seat(edit council, 1, "A1")
+  for committee in [2, 3] { seat(edit council, committee, "A2") }
+  (a1, a2) = (id_of(council, "A1"), id_of(council, "A2"))
+  trade = Placement { member: a1, committee: second, replacing: a2, leaving: first }
+  expect trade.preview(council).warnings == [:clash_for(a2)]
+}

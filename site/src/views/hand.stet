@@ -35,7 +35,7 @@ pub fn choose(id: MemberId?) { @chosen = id }
 
 pub fn press(hand: Hand, handle: EventHandle) { @drag.begin(hand, handle) }
 
-// The name has a vote in its new place if it had one where it was picked up.
+// A name takes the kind of seat that it replaces, or else the kind that it came from.
 pub fn Hand.placed_on(self, committee: CommitteeId, replacing: MemberId? = none) -> Placement {
   replaced = if replacing is some(other) { desk.council.seat(committee, other) } else { none }
   left = if @leaving is some(origin) { desk.council.seat(origin, @member) } else { none }
@@ -120,7 +120,13 @@ pub view DraggedName() {
     match @landing {
       :nowhere => {}
       :off(committee) => <small>"Take off {desk.council.committee_name(committee)}"</small>
-      :onto(placement) => <Outlook placement={placement}/>
+      :onto(placement) => {
+        if placement.replacing is some(other) {
+          verb = if placement.leaving is none { "Replaces" } else { "Trades places with" }
+          <small>"{verb} {desk.council.member_name(other)}"</small>
+        }
+        <Outlook placement={placement}/>
+      }
     }
   </div>
 }
