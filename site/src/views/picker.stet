@@ -21,7 +21,7 @@ pub view Picker(opening: Opening) {
     <DialogTitle text={title(opening)} on.close={seating.choose_for(none)}/>
     <combobox.Combobox
       aria-label="Find a member"
-      placeholder="Type a name, or choose below. The best fits come first."
+      placeholder="Type a name. The best fits come first."
       autofocus
       mode={:always_open}
       text={@typed}

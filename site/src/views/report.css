@@ -22,6 +22,7 @@ hgroup {
   flex-flow: row wrap;
   align-items: baseline;
   justify-content: space-between;
+  column-gap: 1rem;
   border-bottom: 1px solid var(--input);
 }
 
