@@ -177,5 +177,10 @@ pub proof fn a_member_without_a_vote_never_counts(
   seats: Size,
 ) {
   require not member.has_vote
-  claim share_of(with_member(before, member), party, seats) == share_of(before, party, seats)
+
+  spec after = with_member(before, member)
+  claim share_of(after, party, seats) == share_of(before, party, seats)
+
+  prove after.strength(party) == before.strength(party)
+  prove after.voters() == before.voters()
 }

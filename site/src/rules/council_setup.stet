@@ -37,6 +37,8 @@ pub fn Council.remove_party(edit self, id: PartyId) {
 
 // A councilor with a vote takes one of their party's unnamed places, or else adds to its strength.
 pub fn Council.add_member(edit self, take member: Member) -> ignorable MemberId {
+  claim if succeeds { not (old @members).has(result) }
+
   if not has_known_party(member, @parties) { fail Refusal.needs_party }
   if member.has_vote and member.party is some(party_id) {
     if edit @parties.get(party_id) is some(party) { party.unnamed = max(party.unnamed - 1, 0) }
