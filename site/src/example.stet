@@ -82,13 +82,6 @@ pub fn town() -> Council {
 fn build() -> Council {
   var made = Council()
   made.name = name
-  made.rules = Rules {
-    fewest_seats: 1,
-    most_seats: 3,
-    minutes_between_meetings: 15,
-    kept_apart: [(Body.finance.id(), Body.audit.id())],
-  }
-
   for group in Group.all {
     made.add_party(Party { name: group.title, initials: group.initials, color: group.color })
   }
@@ -96,6 +89,13 @@ fn build() -> Council {
   for body in Body.all {
     made.add_committee(body.title, body.size, meeting: body.meeting())
   }
+
+  made.set_rules(Rules {
+    fewest_seats: 1,
+    most_seats: 3,
+    minutes_between_meetings: 15,
+    kept_apart: [(Body.finance.id(), Body.audit.id())],
+  })
 
   for (person, group, wishes, seats) in councilors {
     enroll(

@@ -9,6 +9,7 @@ pub table refusal(reason: Refusal) -> Str {
   :committee_full      => "That committee's seats are all filled. Take someone off it first."
   :already_seated      => "Nobody can have two seats on one committee."
   :has_no_vote         => "A member without a vote can't hold a voting seat."
+  :same_committee      => "A committee can't be kept apart from itself."
 }
 
 pub fn seats(count: Int) -> Text { count.with_noun("seat", "seats") }

@@ -1,5 +1,5 @@
 import ./council { Seat }
-import ./helpers { change_member, council_of, id_of, seat }
+import ./helpers { change_member, change_rules, council_of, id_of, seat }
 
 test "a member may not sit where they're barred, or on two committees that are kept apart" {
   var council = council_of([2], [2, 2])
@@ -8,14 +8,14 @@ test "a member may not sit where they're barred, or on two committees that are k
   council.appoint(second, a1, seat: Seat { has_vote: false })
   expect all(council) == []
 
-  council.rules.kept_apart.push((first, second))
+  change_rules(edit council, rules => rules.kept_apart.push((first, second)))
   change_member(edit council, "A1", member => member.barred_from.push(second))
   expect all(council) == [:barred(a1, second), :kept_apart(a1, first, second)]
 }
 
 test "only voting seats count toward the most that a councilor may have" {
   var council = council_of([2], [2, 2])
-  council.rules.most_seats = 1
+  change_rules(edit council, rules => rules.most_seats = 1)
   seat(edit council, 1, "A1 A2")
   seat(edit council, 2, "A1")
   council.appoint(CommitteeId(2), id_of(council, "A2"), seat: Seat { has_vote: false })
@@ -25,7 +25,7 @@ test "only voting seats count toward the most that a councilor may have" {
 test "a councilor has too few seats once the vacant ones can't go round" {
   var council = council_of([4], [2, 1])
   change_member(edit council, "A4", member => member.has_vote = false)
-  council.rules.fewest_seats = 1
+  change_rules(edit council, rules => rules.fewest_seats = 1)
   seat(edit council, 1, "A1")
   expect all(council) == []
 
@@ -38,7 +38,7 @@ test "the majority party has to hold more than half of a committee, if the rules
   seat(edit council, 1, "A1 B1 B2")
   expect all(council) == []
 
-  council.rules.majority_keeps_control = true
+  change_rules(edit council, rules => rules.majority_keeps_control = true)
   expect all(council) == [:no_control(PartyId(1), CommitteeId(1), 1)]
   council.unseat(CommitteeId(1), id_of(council, "B2"))
   expect all(council) == []
@@ -46,6 +46,6 @@ test "the majority party has to hold more than half of a committee, if the rules
 
 test "exactly half of the council is no majority" {
   var council = council_of([2, 1, 1], [3])
-  council.rules.majority_keeps_control = true
+  change_rules(edit council, rules => rules.majority_keeps_control = true)
   expect controlling_party(council) is none
 }

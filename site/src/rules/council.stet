@@ -3,7 +3,7 @@
 import json { Json }
 import ./meeting { Meeting, Minute }
 
-part council_seating, council_setup
+part council_seating, council_setup, council_upgrade
 
 pub type PartyId = distinct Int
 pub type MemberId = distinct Int
@@ -55,7 +55,7 @@ pub data Rules {
 
 pub type Council {
   pub name: Text = "",
-  pub rules: Rules = Rules {},
+  pub readonly rules: Rules = Rules {},
   pub readonly parties: Map<PartyId, Party>,
   pub readonly members: Map<MemberId, Member>,
   pub readonly committees: Map<CommitteeId, Committee>,
@@ -68,8 +68,16 @@ pub type Council {
   claim every _, committee in @committees {
     every id, seat in committee.seats { may_hold(@members, id, seat) }
   }
+  // Wishes, bars and pairs only name committees that exist, and none is kept apart from itself.
+  // allow(slow-guard): it looks at each wish and bar just once.
+  claim every _, member in @members { has_known_committees(member, @committees) }
+  claim every pair in @rules.kept_apart { is_real_pair(pair, @committees) }
 
-pub Council is Json
+pub Council is Json {
+  is_saved = true
+  version = 2
+  fn upgrade(take old: CouncilV1) -> Council { upgraded(old) }
+}
 
 pub type Refusal =
   | unknown
@@ -78,6 +86,7 @@ pub type Refusal =
   | committee_full
   | already_seated
   | has_no_vote
+  | same_committee
 
 pub fn Council.new() -> Council {
   Council { parties: Map(), members: Map(), committees: Map() }
@@ -85,6 +94,14 @@ pub fn Council.new() -> Council {
 
 fn has_known_party(member: Member, parties: Map<PartyId, Party>) -> Bool {
   if member.party is some(party) { parties.has(party) } else { not member.has_vote }
+}
+
+fn has_known_committees(member: Member, committees: Map<CommitteeId, Committee>) -> Bool {
+  member.wishes.all(id => committees.has(id)) and member.barred_from.all(id => committees.has(id))
+}
+
+fn is_real_pair(pair: (CommitteeId, CommitteeId), committees: Map<CommitteeId, Committee>) -> Bool {
+  pair.0 != pair.1 and committees.has(pair.0) and committees.has(pair.1)
 }
 
 fn may_hold(members: Map<MemberId, Member>, id: MemberId, seat: Seat) -> Bool {

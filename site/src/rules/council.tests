@@ -44,7 +44,7 @@ test "a new committee inherits no wishes or rules from one that was removed" {
   var (council, oak) = with_party(2)
   parks = council.add_committee("Parks", 3)
   roads = council.add_committee("Roads", 3)
-  council.rules.kept_apart.push((parks, roads))
+  council.set_rules(Rules { kept_apart: [(parks, roads)] })
   ann = council.add_member(Member {
     name: "Ann",
     party: oak,
@@ -113,4 +113,35 @@ test "a saved council reads back, unless it has been edited to break a rule" {
   expect json.try_decode<Council>(saved) == council
   voteless = saved.replace(`"Ann","party":1,"has_vote":true`, `"Ann","party":1,"has_vote":false`)
   expect json.try_decode<Council>(voteless) is none
+}
+
+test "a wish, a bar or a pair has to name committees that exist" {
+  var town = small_town()
+  gone = CommitteeId(9)
+  cy = each(
+    Member { name: "Cy", party: PartyId(1), wishes: [town.parks, gone] },
+    Member { name: "Cy", party: PartyId(1), barred_from: [gone] },
+  )
+  expect town.council.add_member(cy) fails Refusal.unknown
+  expect town.council.change_member(town.bo, cy) fails Refusal.unknown
+  expect town.council.set_rules(Rules { kept_apart: [(town.parks, gone)] }) fails Refusal.unknown
+  expect town.council.set_rules(Rules {
+    kept_apart: [(town.parks, town.parks)],
+  }) fails Refusal.same_committee
+}
+
+test "a saved council isn't read if it names a missing committee, or keeps one apart from itself" {
+  var council = small_town().council
+  council.add_committee("Roads", 1)
+  saved = json.encode(council)
+  (field, good, bad) = each(
+    ("kept_apart", "[1,2]", "[1,9]"),
+    ("kept_apart", "[2,1]", "[9,1]"),
+    ("kept_apart", "[1,2]", "[1,1]"),
+    ("wishes", "1,2", "1,9"),
+    ("barred_from", "2", "9"),
+  )
+  empty = "\"{field}\":[]"
+  expect json.try_decode<Council>(saved.replace(empty, "\"{field}\":[{good}]")) is not none
+  expect json.try_decode<Council>(saved.replace(empty, "\"{field}\":[{bad}]")) is none
 }

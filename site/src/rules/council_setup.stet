@@ -1,4 +1,4 @@
-// Adding, changing and removing a council's parties, members and committees.
+// Adding, changing and removing a council's parties, members, committees and rules.
 part of council
 
 // Returns a number that's larger than all of these.
@@ -40,6 +40,7 @@ pub fn Council.add_member(edit self, take member: Member) -> ignorable MemberId 
   claim if succeeds { not (old @members).has(result) }
 
   if not has_known_party(member, @parties) { fail Refusal.needs_party }
+  if not has_known_committees(member, @committees) { fail Refusal.unknown }
   if member.has_vote and member.party is some(party_id) {
     if edit @parties.get(party_id) is some(party) { party.unnamed = max(party.unnamed - 1, 0) }
   }
@@ -53,6 +54,7 @@ pub fn Council.add_member(edit self, take member: Member) -> ignorable MemberId 
 pub fn Council.change_member(edit self, id: MemberId, take member: Member) {
   if not @members.has(id) { fail Refusal.unknown }
   if not has_known_party(member, @parties) { fail Refusal.needs_party }
+  if not has_known_committees(member, @committees) { fail Refusal.unknown }
   @members[id] = member
   vacate_lost_seats(edit @committees, @members)
 }
@@ -99,7 +101,27 @@ pub fn Council.remove_committee(edit self, id: CommitteeId) {
   @committees.retain((other, _) => other != id)
   @rules.kept_apart.retain(pair => pair.0 != id and pair.1 != id)
   for _, edit member in @members {
-    member.wishes.retain(other => other != id)
-    member.barred_from.retain(other => other != id)
+    invariant every who, now in @members {
+      _rest.has(who) or has_known_committees(now, @committees)
+    }
+
+    member.wishes.retain(other => @committees.has(other))
+    member.barred_from.retain(other => @committees.has(other))
   }
+}
+
+pub fn Council.set_rules(edit self, take rules: Rules) {
+  claim succeeds == every pair in rules.kept_apart {
+    pair.0 != pair.1 and @committees.has(pair.0) and @committees.has(pair.1)
+  }
+
+  claim if fails {
+    identical(self, old self)
+  } else {
+    identical(self, Council { ..old self, rules })
+  }
+
+  if rules.kept_apart.any(pair => pair.0 == pair.1) { fail Refusal.same_committee }
+  if not rules.kept_apart.all(pair => is_real_pair(pair, @committees)) { fail Refusal.unknown }
+  @rules = rules
 }

@@ -1,6 +1,6 @@
 // Small councils for the rules' tests.
 import random
-import ./council { CommitteeId, Council, Member, MemberId, Party, Seat }
+import ./council { CommitteeId, Council, Member, MemberId, Party, Rules, Seat }
 import ./meeting { Meeting }
 
 // The parties are A, B, C and so on, and A's members are A1, A2 and so on. The committees are
@@ -36,6 +36,12 @@ pub fn change_member(edit council: Council, name: Str, change: fn(edit Member)) 
   council.change_member(id, member)
 }
 
+pub fn change_rules(edit council: Council, change: fn(edit Rules)) {
+  var rules = council.rules
+  change(edit rules)
+  council.set_rules(rules)
+}
+
 // The committee meets for two hours on the first Monday.
 pub fn meet_at(edit council: Council, number: Int, hour: Int) {
   committee = council.committees.get(CommitteeId(number)) else panic("no such committee")
@@ -59,12 +65,12 @@ pub fn random_council(edit rng: random.Rng) -> Council {
 }
 
 pub fn add_random_rules(edit council: Council, edit rng: random.Rng) {
-  council.rules.fewest_seats = rng.below(2)
-  council.rules.most_seats = 1 + rng.below(3)
-  council.rules.majority_keeps_control = rng.below(2) == 0
-  if rng.below(2) == 0 {
-    council.rules.kept_apart.push((CommitteeId(1), CommitteeId(2)))
-  }
+  council.set_rules(Rules {
+    fewest_seats: rng.below(2),
+    most_seats: 1 + rng.below(3),
+    majority_keeps_control: rng.below(2) == 0,
+    kept_apart: if rng.below(2) == 0 { [(CommitteeId(1), CommitteeId(2))] } else { [] },
+  })
 
   change_member(edit council, "A1", it => it.barred_from = [CommitteeId(1)])
   for number in 1..=council.committees.size { meet_at(edit council, number, 12 + rng.below(9)) }

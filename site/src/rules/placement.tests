@@ -1,4 +1,4 @@
-import ./helpers { change_member, council_of, id_of, meet_at, seat }
+import ./helpers { change_member, change_rules, council_of, id_of, meet_at, seat }
 
 const first = CommitteeId(1)
 const second = CommitteeId(2)
@@ -40,7 +40,7 @@ test "candidates come in order of fit, and each has its warnings" {
 
 test "easing a breach isn't warned of" {
   var council = council_of([2], [1, 1, 1])
-  council.rules.most_seats = 1
+  change_rules(edit council, rules => rules.most_seats = 1)
   for committee in 1..=3 { seat(edit council, committee, "A1") }
   expect candidates(council, first, true, id_of(council, "A1")).map(it => it.warnings.size) == [0]
 }

@@ -1,5 +1,5 @@
 import ./council { Seat }
-import ./helpers { council_of, id_of, meet_at, seat }
+import ./helpers { change_rules, council_of, id_of, meet_at, seat }
 
 fn described(council: Council) -> List<Text> {
   all_clashes(council)
@@ -15,7 +15,7 @@ test "a clash is reported for each member who sits on both committees" {
   seat(edit council, 4, "A1 A2")
   expect described(council) == ["A1 1+2"]
 
-  council.rules.minutes_between_meetings = 15
+  change_rules(edit council, rules => rules.minutes_between_meetings = 15)
   expect described(council) == ["A1 1+2", "A3 2+3"]
 }
 

@@ -27,6 +27,37 @@ test "a file that isn't a council changes nothing" {
     and tab.is_disabled("Undo")
 }
 
+test "a copy doesn't open if its pair names a missing committee, or the same one twice" {
+  tab = open_tab("/")
+  edited = json.encode(example.town()).replace("[[2,6]]", each("[[2,9]]", "[[2,2]]"))
+  open_copy(tab, edited)
+  expect tab.is_visible("That isn't a council that was saved from this page.")
+    and tab.is_disabled("Undo")
+}
+
+// There's no committee 9.
+const first_version = `{"name":"Elmby","rules":{"most_seats":2,"kept_apart":[[1,9],[1,2],[2,2]]},`
+  + `"parties":[[1,{"name":"Oak","initials":"O","color":"green"}]],`
+  + `"members":[[1,{"name":"Ann","party":1,"wishes":[2,9,1],"barred_from":[9,1]}]],`
+  + `"committees":[[1,{"name":"Parks","size":1,"seats":[[1,{}]]}],[2,{"name":"Roads","size":1}]]}`
+
+test "a council from the first version opens, without what it says of a missing committee" {
+  tab = open_tab("/")
+  if each("file", "browser") == "file" {
+    open_copy(tab, first_version)
+  } else {
+    tab.store(:local, "council", first_version)
+    tab.reload()
+  }
+
+  expect tab.texts(css(".about-rules li")) == ["Ann may not sit on Parks."]
+  tab.click(role(:tab, "Members"))
+  expect tab.is_visible("Roads, Parks")
+  tab.click(role(:tab, "Report"))
+  expect tab.texts(css(".own-rules li"))
+    == ["No councilor may have more than 2 seats.", "Nobody may sit on both Parks and Roads."]
+}
+
 test "work isn't replaced without asking, and Undo brings it back" {
   tab = open_tab("/")
   tab.click("Clear seats")

@@ -6,7 +6,13 @@ import ../rules/breaches
 import ../rules/council { CommitteeId, Rules }
 import ./parts { IconButton, Panel }
 
-fn change(make_change: fn(edit Rules)) { desk.change(council => make_change(edit council.rules)) }
+fn change(make_change: fn(edit Rules)) {
+  desk.change(council => {
+    var rules = council.rules
+    make_change(edit rules)
+    council.set_rules(rules)
+  })
+}
 
 pub view RulesScreen() {
   live rules = desk.council.rules

@@ -59,3 +59,18 @@ test "the majority rule is applied once a party has a majority" {
   expect tab.texts(css(".about-rules li"))[0]
     == "Civic Alliance is 1 seat short of a majority on Planning."
 }
+
+test "a committee that has gone since it was chosen isn't kept apart" {
+  tab = open_screen("Committees")
+  tab.click("Add a committee")
+  tab.type("Name", "Harbor")
+  tab.type("Seats with a vote", "3")
+  tab.click("Save")
+  tab.click(role(:tab, "Rules"))
+  tab.type("One committee", "Audit")
+  tab.type("The other", "Harbor")
+  tab.click("Undo")
+  tab.click("Keep apart")
+  expect tab.is_visible("That has been changed or removed in the meantime.")
+  expect tab.texts(css(".list div")) == ["Finance and Audit"]
+}
