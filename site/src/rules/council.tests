@@ -145,3 +145,10 @@ test "a saved council isn't read if it names a missing committee, or keeps one a
   expect json.try_decode<Council>(saved.replace(empty, "\"{field}\":[{good}]")) is not none
   expect json.try_decode<Council>(saved.replace(empty, "\"{field}\":[{bad}]")) is none
 }
+
+test "a handover doesn't give a vote to someone whom the clerk seated without one" {
+  var town = small_town()
+  town.council.appoint(town.parks, town.bo, seat: Seat { has_vote: false })
+  handover = Handover { committee: town.parks, from: town.ann, to: town.bo }
+  expect town.council.hand_over(handover) fails Refusal.already_seated
+}

@@ -1,5 +1,5 @@
 // Suggests exchanges of seats. Each is tried on a copy of the council before it's offered.
-import ./council { Council, Handover }
+import ./council { CommitteeId, Council, Handover, MemberId }
 import ./exchange_search { Exchange }
 import ./review
 
@@ -15,12 +15,40 @@ pub fn made(take council: Council, handovers: [Handover]) -> Council? {
     }
   }
 
+  claim if result is some(after) { after.has_setup_of(old council) }
+
+  // Everyone who isn't named stays put, and so does everyone who sits without a vote.
+  claim if result is some(after) {
+    every id: CommitteeId {
+      every member: MemberId {
+        if (old council).seat(id, member)?.has_vote == false
+            or not handovers.any(it => it.names(id, member)) {
+          after.seat(id, member) == (old council).seat(id, member)
+        }
+      }
+    }
+  }
+
+  // Each seat goes to the member named, unless a later handover is on the same committee.
+  claim if result is some(after) {
+    every at in 0..handovers.size {
+      is_done(after, handovers[at]) or any later in at + 1..handovers.size {
+        handovers[later].committee == handovers[at].committee
+      }
+    }
+  }
+
   for handover in handovers {
     if (try council.seat(handover.committee, handover.from)).is_pinned { return none }
     council.hand_over(handover) catch _ { return none }
   }
 
   council
+}
+
+spec fn is_done(council: Council, handover: Handover) -> Bool {
+  council.seat(handover.committee, handover.to)?.has_vote == true
+    and council.seat(handover.committee, handover.from) is none
 }
 
 // No two suggestions take away the same seat, so that they aren't all ways to mend one problem.
