@@ -14,8 +14,38 @@ pub data Placement {
 }
 
 pub fn Placement.applied_to(self, take council: Council) -> Council {
+  claim if succeeds {
+    result.seat(@committee, @member) == Seat { has_vote: @has_vote }
+      and result.has_setup_of(old council)
+  }
+
+  claim if succeeds and @replacing is some(other) { result.seat(@committee, other) is none }
+  claim if succeeds and @leaving is some(origin) { result.seat(origin, @member) is none }
+
+  // In a trade, the other member gives up a seat, and gets the kind that this one had.
+  claim if succeeds and @replacing is some(other) and @leaving is some(origin) {
+    (old council).seat(@committee, other) is not none
+      and (old council).seat(origin, @member) is some(left)
+      and result.seat(origin, other) == Seat { has_vote: left.has_vote }
+  }
+
+  // No other seat changes.
+  claim if succeeds {
+    every id: CommitteeId {
+      every who: MemberId {
+        ((id == @committee or @leaving == id) and (who == @member or @replacing == who))
+          or result.seat(id, who) == (old council).seat(id, who)
+      }
+    }
+  }
+
   refuse_repeat(council, @committee, @member, @has_vote)
-  if @replacing is some(other) { council.unseat(@committee, other) }
+  if @leaving == @committee or @replacing == @member { fail Refusal.already_seated }
+  if @replacing is some(other) {
+    if council.seat(@committee, other) is none { fail Refusal.unknown }
+    council.unseat(@committee, other)
+  }
+
   council.appoint(@committee, @member, seat: Seat { has_vote: @has_vote })
 
   origin = @leaving else return council

@@ -22,6 +22,24 @@ test "a trade is refused if one of the two is already on the other's committee" 
   expect trade.applied_to(council) fails Refusal.already_seated
 }
 
+test "a trade is refused if the other member no longer has the seat" {
+  var council = council_of([2], [1, 1])
+  seat(edit council, 1, "A1")
+  (a1, a2) = (id_of(council, "A1"), id_of(council, "A2"))
+  trade = Placement { member: a1, committee: second, replacing: a2, leaving: first }
+  expect trade.applied_to(council) fails Refusal.unknown
+}
+
+test "nobody can move to the committee that they're leaving, or replace themselves" {
+  var council = council_of([1], [1])
+  a1 = id_of(council, "A1")
+  council.appoint(first, a1, seat: Seat { has_vote: false })
+  placement = Placement { member: a1, committee: first }
+  expect Placement { ..placement, leaving: first }.applied_to(council) fails Refusal.already_seated
+  expect Placement { ..placement, replacing: a1 }.applied_to(council) fails Refusal.already_seated
+  expect placement.applied_to(council).seat(first, a1) == Seat { has_vote: true }
+}
+
 test "candidates come in order of fit, and each has its warnings" {
   var council = council_of([3, 3], [2, 2])
   for committee in [1, 2] { meet_at(edit council, committee, 18) }
