@@ -5,10 +5,33 @@ import ./share { Bounds, Share }
 // How one party stands.
 pub data Standing { key party: PartyId, share: Share, held: Int }
 
-pub fn Standing.range(self) -> Bounds { @share.fair_range() }
+pub fn Standing.range(self) -> Bounds {
+  claim max(result.low - @held, 0) == @seats_below()
+    and max(@held - result.high, 0) == @seats_above()
+
+  @share.fair_range()
+}
+
+// The whole seats by which a party falls below its exact share, and by which it's above it.
+pub spec fn Standing.seats_below(self) -> Int {
+  max((@share.strength * @share.seats - @held * @share.voters).floor_div(@share.voters), 0)
+}
+
+pub spec fn Standing.seats_above(self) -> Int {
+  max((@held * @share.voters - @share.strength * @share.seats).floor_div(@share.voters), 0)
+}
 
 // How every party stands, either on one committee or overall.
 pub data Tally { standings: List<Standing>, vacancies: Int }
+
+pub spec fn Tally.can_bring_all_up(self) -> Bool {
+  @standings.sum(standing => standing.seats_below()) <= @vacancies
+}
+
+// The seats that a party is to be faulted for.
+pub spec fn Tally.imbalance(self, standing: Standing) -> Int {
+  standing.seats_above() + if @can_bring_all_up() { 0 } else { standing.seats_below() }
+}
 
 // A party that's below its range is only `waiting` while the vacant seats could still bring every
 // party up to its own.
@@ -21,6 +44,7 @@ pub fn Tally.verdict(self, standing: Standing) -> Verdict {
   claim (result == :over) == (distance >= share.voters)
   claim if result == :waiting { @owed() <= @vacancies }
   claim if result == :short { @owed() > @vacancies }
+  claim (result is :over | :short) == (@imbalance(standing) > 0)
 
   if standing.range().has(standing.held) { return :fair }
   if standing.held > standing.range().high { return :over }
@@ -36,11 +60,17 @@ pub fn Tally.out_of_range(self) -> List<Standing> {
     }
   }
 
+  claim every standing: Standing {
+    result.has(standing) == (@standings.has(standing) and @imbalance(standing) > 0)
+  }
+
   @standings.filter(standing => @verdict(standing) is :over | :short)
 }
 
 // How many more seats it would take to bring every party up to its range.
 fn Tally.owed(self) -> Int {
+  claim result == @standings.sum(standing => standing.seats_below())
+
   @standings.sum(standing => standing.range().shortfall(standing.held))
 }
 
@@ -51,12 +81,19 @@ pub fn Tally.misplaced(self) -> Int {
     (result == 0) == (every standing in @standings { standing.range().has(standing.held) })
   }
 
+  // A committee is marked out of balance just if the report has a party to fault.
+  claim if @vacancies >= 0 {
+    (result == 0) == (every standing in @standings { @imbalance(standing) == 0 })
+  }
+
   excess = @standings.sum(standing => standing.range().excess(standing.held))
   excess + max(@owed() - @vacancies, 0)
 }
 
 // How many seats from its range a party is reported to be.
 pub fn Tally.distance(self, standing: Standing) -> Int {
+  claim result == @imbalance(standing)
+
   match @verdict(standing) {
     :fair | :waiting => 0
     :short => standing.range().shortfall(standing.held)
@@ -136,6 +173,22 @@ pub fn overall(council: Council) -> Tally {
 
 fn held_overall(council: Council, party: PartyId) -> Int {
   council.committees.values().sum(committee => held_on(council, committee, party))
+}
+
+// A party that's faulted for too few seats couldn't have been spared: however the vacant seats are
+// given out, some party stays a whole seat or more below its share.
+pub proof fn no_party_is_faulted_too_soon(tally: Tally, given: fn(Standing) -> Int) {
+  require not tally.can_bring_all_up() and tally.standings.sum(given) <= tally.vacancies
+  require every standing in tally.standings { given(standing) >= 0 }
+
+  claim any it in tally.standings {
+    (it.held + given(it) + 1) * it.share.voters <= it.share.strength * it.share.seats
+  }
+}
+
+// And the seats that a party is said to be owed are enough to leave it less than one seat below.
+pub proof fn what_is_owed_is_enough(it: Standing) {
+  claim (it.held + it.seats_below() + 1) * it.share.voters > it.share.strength * it.share.seats
 }
 
 spec fn with_observer(before: Council, committee: CommitteeId, member: MemberId) -> Council {
