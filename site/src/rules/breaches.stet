@@ -3,6 +3,8 @@ import ./balance
 import ./council { Committee, CommitteeId, Council, MemberId, PartyId }
 import ./workload { Workload }
 
+part breaches_meaning
+
 pub type Breach =
   | barred(member: MemberId, committee: CommitteeId)
   | kept_apart(member: MemberId, first: CommitteeId, second: CommitteeId)
@@ -29,9 +31,11 @@ pub fn Breach.is_about(self, member: MemberId, committee: CommitteeId) -> Bool {
 
 // Whether `other` is the same breach, and no worse.
 pub fn Breach.covers(self, other: Breach) -> Bool {
+  claim result == (@subject() == other.subject() and other.extent() <= @extent())
+
   is_same = match (self, other) {
     (:too_many(a, _), :too_many(b, _)) | (:too_few(a, _), :too_few(b, _)) => a == b
-    (:no_control(_, a, _), :no_control(_, b, _)) => a == b
+    (:no_control(a, here, _), :no_control(b, there, _)) => a == b and here == there
     else => self == other
   }
 
@@ -40,13 +44,26 @@ pub fn Breach.covers(self, other: Breach) -> Bool {
 
 // A rule that asks for seats isn't broken while the vacant ones could still satisfy it.
 pub fn all(council: Council) -> List<Breach> {
+  claim every breach: Breach { result.has(breach) == breach.is_real(council) }
+
   var found = List<Breach>()
   for id, committee in council.committees {
+    invariant every breach: Breach {
+      found.has(breach)
+        == (breach is :no_control(_, place, _) and not _rest.has(place) and breach.is_real(council))
+    }
+
     if of_control(council, id, committee) is some(breach) { found.push(breach) }
   }
 
   cannot_seat_all = total_lacking(council) > council.vacancies()
+  prove cannot_seat_all == not can_seat_everyone(council)
   for member, _ in council.members {
+    invariant every breach: Breach {
+      found.has(breach)
+        == (breach.is_real(council) and not (breach.member() is some(who) and _rest.has(who)))
+    }
+
     load = workload.of(council, member)
     found.append(of_workload(council, load))
     if cannot_seat_all and seats_lacking(council, load) > 0 {
@@ -59,13 +76,41 @@ pub fn all(council: Council) -> List<Breach> {
 
 // The rules that one member breaks by the seats that they have.
 pub fn of_workload(council: Council, load: Workload) -> List<Breach> {
+  claim if is_current(council, load) {
+    every breach: Breach {
+      result.has(breach)
+        == (breach.member() == load.member
+          and breach is not :too_few(_, _)
+          and breach.is_real(council))
+    }
+  }
+
   member = council.members.get(load.member) else return []
   var found = List<Breach>()
-  for committee in load.committees {
+  for at, committee in load.committees {
+    invariant every breach: Breach {
+      found.has(breach)
+        == (breach is :barred(who, id)
+          and who == load.member
+          and load.committees[..at].has(id)
+          and member.barred_from.has(id))
+    }
+
     if member.barred_from.has(committee) { found.push(:barred(load.member, committee)) }
   }
 
-  for (first, second) in council.rules.kept_apart {
+  spec bars = found
+  for at, (first, second) in council.rules.kept_apart {
+    invariant every breach: Breach {
+      found.has(breach)
+        == (bars.has(breach)
+          or (breach is :kept_apart(who, a, b)
+            and who == load.member
+            and council.rules.kept_apart[..at].has((a, b))
+            and load.committees.has(a)
+            and load.committees.has(b)))
+    }
+
     if load.committees.has(first) and load.committees.has(second) {
       found.push(:kept_apart(load.member, first, second))
     }
@@ -85,12 +130,24 @@ pub fn seats_lacking(council: Council, load: Workload) -> Int {
 }
 
 fn total_lacking(council: Council) -> Int {
+  claim result == council.members.keys().sum(member => votes_lacking(council, member))
+
   council.members.keys().sum(member => seats_lacking(council, workload.of(council, member)))
 }
 
 // The party that's to have a majority on every committee, if the rules say so and there is one.
 pub fn controlling_party(council: Council) -> PartyId? {
+  claim every party: PartyId { (result == party) == is_to_control(council, party) }
+
   if not council.rules.majority_keeps_control { return none }
+  prove every one, _ in council.parties {
+    every other, _ in council.parties {
+      one == other or council.strength(one) + council.strength(other) <= council.voters()
+    }
+  } by {
+    strengths_fit(council, one, other)
+  }
+
   voters = council.voters()
   council.parties.keys().first_where(party => 2 * council.strength(party) > voters)
 }
