@@ -13,7 +13,22 @@ pub table Topic | title: Str          | all_clear: Str {
   rules         | "Council's rules"   | "None of the council's rules is broken."
 }
 
+// What each topic's `all_clear` tells the reader.
+spec fn is_well(council: Council, topic: Topic) -> Bool {
+  match topic {
+    :committees => every _, committee in council.committees {
+      balance.on_committee(council, committee).is_fair()
+    }
+    :overall => balance.overall(council).is_fair()
+    :clashes => workload.all_clashes(council).is_empty()
+    :rules => breaches.keeps_every_rule(council)
+  }
+}
+
 pub fn about(council: Council, topic: Topic) -> List<Text> {
+  // A finished report says that all is well just when it is.
+  claim if council.vacancies() == 0 { result.is_empty() == is_well(council, topic) }
+
   match topic {
     :committees => about_committees(council)
     :overall => about_overall(council)
@@ -24,11 +39,17 @@ pub fn about(council: Council, topic: Topic) -> List<Text> {
 
 // What to say if nothing is found. A party or a councilor may still be waiting for a vacant seat.
 pub fn all_clear(council: Council, topic: Topic) -> Text {
+  claim (result == topic.all_clear) == (council.vacancies() == 0)
+
   if council.vacancies() == 0 { return topic.all_clear }
   "Nothing to report so far, but some seats are vacant."
 }
 
 fn about_committees(council: Council) -> List<Text> {
+  claim result.is_empty() == every committee in council.committees.values() {
+    balance.on_committee(council, committee).out_of_range().is_empty()
+  }
+
   council.committees.values().flat_map(committee => {
     standings = balance.on_committee(council, committee).out_of_range()
     standings.map(standing => describe_standing(council, standing, "on {committee.name}"))
@@ -36,6 +57,8 @@ fn about_committees(council: Council) -> List<Text> {
 }
 
 fn about_overall(council: Council) -> List<Text> {
+  claim result.size == balance.overall(council).out_of_range().size
+
   balance.overall(council)
     .out_of_range()
     .map(

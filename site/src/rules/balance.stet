@@ -28,6 +28,10 @@ pub spec fn Tally.can_bring_all_up(self) -> Bool {
   @standings.sum(standing => standing.seats_below()) <= @vacancies
 }
 
+pub spec fn Tally.is_fair(self) -> Bool {
+  every it in @standings { it.seats_below() == 0 and it.seats_above() == 0 }
+}
+
 // The seats that a party is to be faulted for.
 pub spec fn Tally.imbalance(self, standing: Standing) -> Int {
   standing.seats_above() + if @can_bring_all_up() { 0 } else { standing.seats_below() }
@@ -63,6 +67,8 @@ pub fn Tally.out_of_range(self) -> List<Standing> {
   claim every standing: Standing {
     result.has(standing) == (@standings.has(standing) and @imbalance(standing) > 0)
   }
+
+  claim if @vacancies == 0 { result.is_empty() == @is_fair() }
 
   @standings.filter(standing => @verdict(standing) is :over | :short)
 }

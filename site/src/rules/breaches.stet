@@ -46,6 +46,11 @@ pub fn Breach.covers(self, other: Breach) -> Bool {
 pub fn all(council: Council) -> List<Breach> {
   claim every breach: Breach { result.has(breach) == breach.is_real(council) }
 
+  // No finished slate is passed while it breaks a rule, or faulted while it keeps them all.
+  claim if council.vacancies() == 0 { result.is_empty() == keeps_every_rule(council) } by {
+    no_breach_means_rules_kept(council)
+  }
+
   var found = List<Breach>()
   for id, committee in council.committees {
     invariant every breach: Breach {

@@ -25,6 +25,26 @@ pub spec fn Breach.is_real(self, council: Council) -> Bool {
   }
 }
 
+// The rules as the report prints them, for a council whose seats are all filled.
+pub spec fn keeps_every_rule(council: Council) -> Bool {
+  rules = council.rules
+  (every id, member in council.members {
+    (every committee in member.barred_from { not sits(council, id, committee) })
+      and (every pair in rules.kept_apart {
+        not (sits(council, id, pair.0) and sits(council, id, pair.1))
+      })
+      and (if member.has_vote { votes_held(council, id) >= rules.fewest_seats })
+      and (if rules.most_seats is some(most) { votes_held(council, id) <= most })
+  })
+    and (every party, _ in council.parties {
+      if is_to_control(council, party) {
+        every _, committee in council.committees {
+          2 * party_votes(council, committee, party) > committee.size
+        }
+      }
+    })
+}
+
 // The rule that's broken, and by whom and where, but not how badly.
 pub spec fn Breach.subject(self) -> Breach {
   match self {
@@ -72,8 +92,11 @@ spec fn is_to_control(council: Council, party: PartyId) -> Bool {
 
 // The seats that a party would hold if it were given every vacant one.
 spec fn within_reach(council: Council, committee: Committee, party: PartyId) -> Int {
-  vacant_on(committee)
-    + committee.seats.count((id, seat) => seat.has_vote and council.members.get(id)?.party == party)
+  vacant_on(committee) + party_votes(council, committee, party)
+}
+
+spec fn party_votes(council: Council, committee: Committee, party: PartyId) -> Int {
+  committee.seats.count((id, seat) => seat.has_vote and council.members.get(id)?.party == party)
 }
 
 spec fn Breach.member(self) -> MemberId? {
@@ -96,4 +119,49 @@ proof fn strengths_fit(council: Council, one: PartyId, other: PartyId) {
   prove one == other
     or council.named_voters(one) + council.named_voters(other)
       <= council.members.count((_, it) => it.has_vote)
+}
+
+proof fn no_breach_means_rules_kept(council: Council) {
+  require council.vacancies() == 0
+
+  claim keeps_every_rule(council) == every breach: Breach { not breach.is_real(council) }
+
+  prove every _, committee in council.committees { vacant_on(committee) == 0 }
+  prove every id, member in council.members {
+    every committee in member.barred_from {
+      sits(council, id, committee) == Breach.barred(id, committee).is_real(council)
+    }
+  }
+
+  prove every id, _ in council.members {
+    every pair in council.rules.kept_apart {
+      (sits(council, id, pair.0) and sits(council, id, pair.1))
+        == Breach.kept_apart(id, pair.0, pair.1).is_real(council)
+    }
+  }
+
+  prove every id, _ in council.members {
+    if votes_lacking(council, id) > 0 {
+      Breach.too_few(id, votes_lacking(council, id)).is_real(council)
+    }
+  }
+
+  prove every id, _ in council.members {
+    if council.rules.most_seats is some(most) and votes_held(council, id) > most {
+      Breach.too_many(id, votes_held(council, id) - most).is_real(council)
+    }
+  }
+
+  prove every party, _ in council.parties {
+    every id, committee in council.committees {
+      if is_to_control(council, party)
+          and 2 * party_votes(council, committee, party) <= committee.size {
+        Breach.no_control(
+          party,
+          id,
+          committee.size / 2 + 1 - party_votes(council, committee, party),
+        ).is_real(council)
+      }
+    }
+  }
 }

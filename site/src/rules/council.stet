@@ -137,6 +137,8 @@ pub fn Council.seat_count(self) -> Int {
 }
 
 pub fn Council.vacancies(self) -> Int {
+  claim (result == 0) == every _, committee in @committees { committee.filled() == committee.size }
+
   @committees.values().sum(committee => committee.vacancies())
 }
 
