@@ -37,6 +37,14 @@ pub spec fn Tally.imbalance(self, standing: Standing) -> Int {
   standing.seats_above() + if @can_bring_all_up() { 0 } else { standing.seats_below() }
 }
 
+pub spec fn Tally.wrongs_no_party(self, before: Tally) -> Bool {
+  every now in @standings {
+    any was in before.standings {
+      was.party == now.party and @imbalance(now) <= before.imbalance(was)
+    }
+  }
+}
+
 // A party that's below its range is only `waiting` while the vacant seats could still bring every
 // party up to its own.
 pub type Verdict = fair | waiting | short | over
@@ -117,6 +125,8 @@ pub fn Tally.is_no_worse_than(self, before: Tally) -> Bool {
     }
   }
 
+  claim result == (@wrongs_no_party(before) and @misplaced() <= before.misplaced())
+
   @misplaced() <= before.misplaced()
     and @standings.all(
       now => before.standings.any(
@@ -138,6 +148,10 @@ pub fn share_of(council: Council, party: PartyId, seats: Int) -> Share {
 }
 
 pub fn held_on(council: Council, committee: Committee, party: PartyId) -> Int {
+  claim result == committee.seats.count(
+    (id, seat) => seat.has_vote and council.members.get(id)?.party == party
+  )
+
   committee.seats.count((member, seat) => seat.has_vote and council.party_of(member) == party)
 }
 
@@ -162,6 +176,10 @@ pub fn on_committee(council: Council, committee: Committee) -> Tally {
 // ranges. That's what catches a party that's rounded up on every one of them.
 pub fn overall(council: Council) -> Tally {
   claim result.vacancies == council.committees.values().sum(it => it.size - it.filled())
+  claim every standing in result.standings {
+    standing.share.seats == council.committees.values().sum(it => Int(it.size))
+  }
+
   claim result.standings.map(standing => standing.party) == council.parties.keys()
   claim every standing in result.standings {
     standing.share == share_of(council, standing.party, council.seat_count())
@@ -178,6 +196,8 @@ pub fn overall(council: Council) -> Tally {
 }
 
 fn held_overall(council: Council, party: PartyId) -> Int {
+  claim result == council.committees.values().sum(it => held_on(council, it, party))
+
   council.committees.values().sum(committee => held_on(council, committee, party))
 }
 

@@ -45,6 +45,16 @@ pub spec fn keeps_every_rule(council: Council) -> Bool {
     })
 }
 
+pub spec fn are_no_worse(before: Council, after: Council) -> Bool {
+  every now: Breach {
+    if now.is_real(after) {
+      any was: Breach {
+        was.is_real(before) and was.subject() == now.subject() and now.extent() <= was.extent()
+      }
+    }
+  }
+}
+
 // The rule that's broken, and by whom and where, but not how badly.
 pub spec fn Breach.subject(self) -> Breach {
   match self {

@@ -60,15 +60,21 @@ pub fn suggest(council: Council, limit: Size) -> List<Exchange> {
       and exchange.benefit.is_worthwhile()
   }
 
+  claim every exchange in result {
+    made(council, exchange.handovers) is some(after) and review.does_no_harm(council, after)
+  }
+
   before = review.of(council)
   var chosen = List<Exchange>()
   for proposal in exchange_search.promising(council) {
     if chosen.size == limit { break }
     if chosen.any(it => take_the_same_seat(it, proposal)) { continue }
 
-    after = review.of(made(copy council, proposal.handovers) else continue)
+    changed = made(copy council, proposal.handovers) else continue
+    after = review.of(changed)
     benefit = after.benefit_over(before)
     if after.is_no_worse_than(before) and benefit.is_worthwhile() {
+      proof review.passing_means_no_harm(council, changed)
       chosen.push(Exchange { handovers: proposal.handovers, benefit })
     }
   }

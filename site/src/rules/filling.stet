@@ -6,6 +6,8 @@ import ./slate
 // A seat is left vacant if every name that was found for it would cause a problem.
 pub fn filled(council: Council) -> Council {
   claim result == council or review.of(result).is_no_worse_than(review.of(council))
+  claim result == council or review.does_no_harm(council, result)
+  claim result.has_setup_of(council)
 
   // Every name that the clerk has placed stays as it is.
   claim every id, committee in council.committees {
@@ -19,7 +21,10 @@ pub fn filled(council: Council) -> Council {
 
     var trial = copy accepted
     trial.appoint(nomination.committee, nomination.member) catch _ { continue }
-    if review.of(trial).is_no_worse_than(before) { accepted = trial }
+    if review.of(trial).is_no_worse_than(before) {
+      proof review.passing_means_no_harm(council, trial)
+      accepted = trial
+    }
   }
 
   accepted

@@ -70,6 +70,37 @@ pub fn Review.is_no_worse_than(self, before: Review) -> Bool {
     and @broken_rules.all(breach => before.broken_rules.any(known => known.covers(breach)))
 }
 
+// What's promised of a fill or an exchange. It doesn't speak of a Review, which could leave
+// something out.
+pub spec fn does_no_harm(before: Council, after: Council) -> Bool {
+  (every id, was in before.committees {
+    after.committees.get(id) is some(now)
+      and balance.on_committee(after, now).wrongs_no_party(balance.on_committee(before, was))
+  })
+    and balance.overall(after).wrongs_no_party(balance.overall(before))
+    and (every clash in workload.all_clashes(after) { workload.all_clashes(before).has(clash) })
+    and breaches.are_no_worse(before, after)
+}
+
+pub proof fn passing_means_no_harm(before: Council, after: Council) {
+  require after.has_setup_of(before) and of(after).is_no_worse_than(of(before))
+
+  claim does_no_harm(before, after)
+
+  prove every was in breaches.all(before) { was.is_real(before) }
+  prove every now: Breach {
+    if now.is_real(after) { breaches.all(after).has(now) }
+  }
+
+  prove every now in breaches.all(after) {
+    any was in breaches.all(before) {
+      was.subject() == now.subject() and now.extent() <= was.extent()
+    }
+  }
+
+  prove breaches.are_no_worse(before, after)
+}
+
 // How much of each kind of problem a change mends, and the wish points that it gains or loses.
 pub data Benefit {
   committees: Int = 0,

@@ -27,6 +27,11 @@ pub fn Workload.leaving(self, committee: CommitteeId) -> Workload {
 pub data Clash { member: MemberId, first: CommitteeId, second: CommitteeId }
 
 pub fn meet_together(council: Council, first: CommitteeId, second: CommitteeId) -> Bool {
+  claim result
+    == (council.committees.get(first)?.meeting is some(a)
+      and council.committees.get(second)?.meeting is some(b)
+      and a.clashes_with(b, council.rules.minutes_between_meetings))
+
   one = council.committees.get(first)?.meeting else return false
   other = council.committees.get(second)?.meeting else return false
   one.clashes_with(other, council.rules.minutes_between_meetings)
