@@ -1,5 +1,8 @@
+import random
 import ./council { Handover }
 import ./helpers { change_member, council_of, id_of, meet_at, seat }
+import ./plain { Fault }
+import ./towns
 
 fn after_handover(take council: Council, from: Str, to: Str) -> Review {
   council.hand_over(Handover {
@@ -31,4 +34,43 @@ test "ending a clash is worth a first choice, but passing the clash on is not" {
 
   benefit = after_handover(council, "A1", "A3").benefit_over(of(council))
   expect benefit == Benefit { clashes: 1, wishes: -4 } and benefit.is_worthwhile()
+}
+
+fn faults_in(review: Review, committees: [CommitteeId]) -> List<(Fault, Int)> {
+  var found = List<(Fault, Int)>()
+  for at, tally in review.committees {
+    for it in tally.out_of_range() {
+      found.push((:unfair_on(committees[at], it.party), tally.distance(it)))
+    }
+  }
+
+  for it in review.overall.out_of_range() {
+    found.push((:unfair_overall(it.party), review.overall.distance(it)))
+  }
+
+  for it in review.clashes { found.push((:clash(it.member, it.first, it.second), 1)) }
+  for breach in review.broken_rules {
+    fault: Fault = match breach {
+      :barred(member, committee) => :barred(member, committee)
+      :kept_apart(member, first, second) => :kept_apart(member, first, second)
+      :too_many(member, _) => :too_many(member)
+      :too_few(member, _) => :too_few(member)
+      :no_control(party, committee, _) => :no_control(party, committee)
+    }
+
+    found.push((fault, breach.seats()))
+  }
+
+  found
+}
+
+test "a review finds what a plain judge does, and each fault just once" {
+  set_time_limit(120s)
+  var rng = random.new(each(0..200))
+  town = towns.draft(edit rng, 11)
+  (found, expected) = (of(town), plain.judge(town))
+  faults = faults_in(found, town.committees.keys())
+  expect Map.of(faults, it => it) == expected.faults
+  expect faults.size == expected.faults.size
+  expect found.wish_points == expected.wish_points
 }

@@ -1,0 +1,134 @@
+// A slow, plain judge of a slate, written from README.md. It reads a council's fields, and calls
+// none of the code that works out shares, clashes or breaches.
+import ./council { Committee, CommitteeId, Council, MemberId, PartyId }
+import ./meeting { Meeting }
+
+pub type Fault =
+  | unfair_on(CommitteeId, PartyId)
+  | unfair_overall(PartyId)
+  | clash(MemberId, CommitteeId, CommitteeId)
+  | barred(MemberId, CommitteeId)
+  | kept_apart(MemberId, CommitteeId, CommitteeId)
+  | too_many(MemberId)
+  | too_few(MemberId)
+  | no_control(PartyId, CommitteeId)
+
+// `faults` has the size of each in seats, and `to_mend` is what an exchange should bring down.
+pub data Judgment { faults: Map<Fault, Int> = Map(), to_mend: Int = 0, wish_points: Int = 0 }
+
+pub fn Judgment.is_no_worse_than(self, before: Judgment) -> Bool {
+  @faults.all((fault, size) => size <= (before.faults.get(fault) else 0))
+}
+
+pub fn judge(council: Council) -> Judgment {
+  var found = Judgment {}
+  strengths = strengths_in(council)
+  for id, committee in council.committees {
+    found.weigh_balance(council, strengths, [committee], party => :unfair_on(id, party))
+    for party, strength in strengths {
+      if council.rules.majority_keeps_control and 2 * strength > strengths.values().sum() {
+        others = committee.size - vacant(committee) - held(council, committee, party)
+        found.note(:no_control(party, id), others - (committee.size - 1) / 2)
+      }
+    }
+  }
+
+  found.weigh_balance(
+    council,
+    strengths,
+    council.committees.values(),
+    party => :unfair_overall(party),
+  )
+  found.weigh_members(council)
+  found
+}
+
+fn Judgment.note(edit self, fault: Fault, size: Int) {
+  if size <= 0 { return }
+  @faults[fault] = size
+  @to_mend += size
+}
+
+fn strengths_in(council: Council) -> Map<PartyId, Int> {
+  var found = Map<PartyId, Int>()
+  for id, party in council.parties {
+    found[id] = party.unnamed + council.members.count((_, it) => it.has_vote and it.party == id)
+  }
+
+  found
+}
+
+fn vacant(committee: Committee) -> Int {
+  committee.size - committee.seats.count((_, it) => it.has_vote)
+}
+
+fn held(council: Council, committee: Committee, party: PartyId) -> Int {
+  committee.seats.count((id, seat) => seat.has_vote and council.members.get(id)?.party == party)
+}
+
+fn Judgment.weigh_balance(
+  edit self,
+  council: Council,
+  strengths: Map<PartyId, Int>,
+  committees: [Committee],
+  fault: fn(PartyId) -> Fault,
+) {
+  (seats, vacancies) = (committees.sum(it => Int(it.size)), committees.sum(vacant))
+  voters = max(strengths.values().sum(), 1)
+  var below = List<(PartyId, Int)>()
+  for party, strength in strengths {
+    whole_seats_over =
+      (committees.sum(it => held(council, it, party)) * voters - strength * seats) / voters
+    @note(fault(party), whole_seats_over)
+    if whole_seats_over < 0 { below.push((party, -whole_seats_over)) }
+  }
+
+  if below.sum(it => it.1) > vacancies {
+    for (party, size) in below { @note(fault(party), size) }
+    @to_mend -= vacancies  // Filling can still mend that many.
+  }
+}
+
+fn Judgment.weigh_members(edit self, council: Council) {
+  var lacking = List<(MemberId, Int)>()
+  for id, member in council.members {
+    var sits_on = List<CommitteeId>(), votes = 0
+    for here, committee in council.committees {
+      seat = committee.seats.get(id) else continue
+      if member.barred_from.has(here) { @note(:barred(id, here), 1) }
+      for there in sits_on {
+        if clash(council, here, there) { @note(:clash(id, min(here, there), max(here, there)), 1) }
+      }
+
+      sits_on.push(here)
+      if not seat.has_vote { continue }
+      votes += 1
+      if member.wishes.find(here) is some(rank) { @wish_points += [4, 2, 1][min(rank, 2)] }
+    }
+
+    for (a, b) in council.rules.kept_apart {
+      if sits_on.has(a) and sits_on.has(b) { @note(:kept_apart(id, a, b), 1) }
+    }
+
+    if council.rules.most_seats is some(most) { @note(:too_many(id), votes - most) }
+    if member.has_vote {
+      lacking.push((id, max(council.rules.fewest_seats - votes, 0)))
+    }
+  }
+
+  if lacking.sum(it => it.1) > council.committees.values().sum(vacant) {
+    for (id, size) in lacking { @note(:too_few(id), size) }
+  }
+}
+
+fn clash(council: Council, first: CommitteeId, second: CommitteeId) -> Bool {
+  a = council.committees.get(first)?.meeting else return false
+  b = council.committees.get(second)?.meeting else return false
+  gap = council.rules.minutes_between_meetings
+  if a.day != b.day or a.ends + gap <= b.starts or b.ends + gap <= a.starts { return false }
+  [4, 5].any(weeks => weeks_of(a, weeks).any(week => weeks_of(b, weeks).has(week)))
+}
+
+fn weeks_of(meeting: Meeting, weeks_in_month: Int) -> List<Int> {
+  meeting.weeks.map(week => if week == :last { weeks_in_month } else { Int(week) + 1 })
+}

@@ -1,0 +1,109 @@
+// Random councils like a clerk's own: eight committees, councilors who haven't been named yet,
+// members without a vote, and a board that may be partly filled.
+import random
+import ./council { CommitteeId, Council, Member, Rules, Seat }
+import ./helpers { change_member, council_of }
+import ./meeting { Day, Meeting, Week }
+import ./plain
+
+// It has no rules or meetings, and nobody is seated. Each party has named enough councilors to take
+// its share of any committee.
+pub fn without_rules(edit rng: random.Rng, largest_committee: Int) -> Council {
+  named = List.filled_by(2 + rng.below(4), _ => 1 + rng.below(largest_committee))
+  sizes = List.filled_by(8, _ => 1 + rng.below(min(named.sum(), largest_committee)))
+  var town = council_of(named, sizes)
+  for at, party in town.parties.keys() {
+    strength = named[at] + rng.below(3)
+    if sizes.all(size => size * strength <= named[at] * named.sum()) {
+      town.set_strength(party, strength)
+    }
+  }
+
+  town.add_member(Member { name: "Mayor", party: town.parties.keys()[0], has_vote: false })
+  town.add_member(Member { name: "Youth", party: none, has_vote: false })
+  for member in town.members.values() {
+    wishes = some_of(edit rng, town.committees.keys(), 0, 3)
+    change_member(edit town, member.name, it => it.wishes = wishes)
+  }
+
+  town
+}
+
+pub fn add_rules(edit town: Council, edit rng: random.Rng) {
+  // Limits near the average are the ones that get in the way.
+  average = town.seat_count() / town.members.count((_, it) => it.has_vote)
+  apart = some_of(edit rng, town.committees.keys(), 1, 3)
+  town.set_rules(Rules {
+    fewest_seats: max(average + 1 - rng.below(3), 0),
+    most_seats: if rng.below(3) == 0 { none } else { average + 1 + rng.below(2) },
+    majority_keeps_control: rng.below(2) == 0,
+    minutes_between_meetings: 30 * rng.below(3),
+    kept_apart: apart[1..].map(other => (apart[0], other)),
+  })
+
+  for member in some_of(edit rng, town.members.values(), 0, 4) {
+    bars = some_of(edit rng, town.committees.keys(), 1, 2)
+    change_member(edit town, member.name, it => it.barred_from = bars)
+  }
+
+  for id, committee in copy town.committees {
+    starts = 15 * 60 + 30 * rng.below(10)
+    meeting = Meeting {
+      day: Day.all[rng.below(2)],
+      weeks: some_of(edit rng, Week.all, 1, 2),
+      starts,
+      ends: starts + 60,
+    }
+
+    if rng.below(8) > 0 {
+      town.change_committee(id, committee.name, committee.size, meeting)
+    }
+  }
+}
+
+// Some of those who are seated without a vote have one in council.
+pub fn add_observers(edit town: Council, edit rng: random.Rng) {
+  for id in town.committees.keys() {
+    for member in some_of(edit rng, town.members.keys(), 0, 2) {
+      if town.seat(id, member) is none { town.appoint(id, member, seat: Seat { has_vote: false }) }
+    }
+  }
+}
+
+// A town with rules, in which from a quarter to all of the seats are filled with no regard to them.
+pub fn draft(edit rng: random.Rng, largest_committee: Int) -> Council {
+  var town = without_rules(edit rng, largest_committee)
+  add_rules(edit town, edit rng)
+  quarters_filled = 1 + rng.below(4)
+  voters = town.parties.keys().flat_map(party => town.voters_in(party))
+  for id, committee in copy town.committees {
+    for member in some_of(edit rng, voters, committee.size, committee.size) {
+      if rng.below(4) < quarters_filled {
+        town.appoint(id, member, seat: Seat { is_pinned: rng.below(6) == 0 })
+      }
+    }
+  }
+
+  add_observers(edit town, edit rng)
+  town
+}
+
+fn some_of<T: Copy>(edit rng: random.Rng, items: [T], fewest: Int, most: Int) -> List<T> {
+  var chosen = items.list()
+  rng.shuffle(edit chosen)
+  chosen.truncate(fewest + rng.below(most - fewest + 1))
+  chosen
+}
+
+test "the drafts have every kind of fault, and are both full and partly filled" {
+  var rng = random.new(1)
+  drafts = List.filled_by(40, _ => draft(edit rng, 5))
+  expect 5 <= drafts.count(it => it.vacancies() == 0) <= 20
+  expect drafts.count(it => it.parties.any((_, party) => party.unnamed > 0)) >= 20
+
+  faults = drafts.flat_map(it => plain.judge(it).faults.keys())
+  expect faults.any(it => it is :unfair_on(_, _)) and faults.any(it => it is :unfair_overall(_))
+  expect faults.any(it => it is :clash(_, _, _)) and faults.any(it => it is :no_control(_, _))
+  expect faults.any(it => it is :barred(_, _)) and faults.any(it => it is :kept_apart(_, _, _))
+  expect faults.any(it => it is :too_many(_)) and faults.any(it => it is :too_few(_))
+}
