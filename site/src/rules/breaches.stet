@@ -134,7 +134,7 @@ pub fn seats_lacking(council: Council, load: Workload) -> Int {
   max(council.rules.fewest_seats - load.voting_seats, 0)
 }
 
-fn total_lacking(council: Council) -> Int {
+pub fn total_lacking(council: Council) -> Int {
   claim result == council.members.keys().sum(member => votes_lacking(council, member))
 
   council.members.keys().sum(member => seats_lacking(council, workload.of(council, member)))

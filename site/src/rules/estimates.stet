@@ -41,6 +41,15 @@ pub fn for_committee(
   benefit
 }
 
+// What it mends to give a spare seat to a councilor who has too few. Nobody is reported for that
+// while the vacant seats could go round, so it may mend nothing, or everyone's breach at once.
+pub fn for_making_up_a_seat(council: Council) -> Benefit {
+  lacking = breaches.total_lacking(council)
+  beyond_vacancies = lacking - council.vacancies()
+  if beyond_vacancies <= 0 { return Benefit {} }
+  Benefit { rules: if beyond_vacancies == 1 { lacking } else { 1 } }
+}
+
 pub fn for_member(
   council: Council,
   before: Workload,
@@ -70,9 +79,10 @@ fn clashes_ended(council: Council, before: Workload, after: Workload) -> Int? {
   if now.all(clash => known.has(clash)) { known.size - now.size } else { none }
 }
 
+// Nobody is taken below the fewest seats, since the vacant ones may all be owed to other parties.
 fn rules_mended(council: Council, before: Workload, after: Workload) -> Int? {
   (known, now) = (breaches.of_workload(council, before), breaches.of_workload(council, after))
-  made_up = breaches.seats_lacking(council, before) - breaches.seats_lacking(council, after)
-  if made_up < 0 or not now.all(breach => known.any(it => it.covers(breach))) { return none }
-  made_up + known.sum(it => it.seats()) - now.sum(it => it.seats())
+  if breaches.seats_lacking(council, after) > breaches.seats_lacking(council, before) { return none }
+  if not now.all(breach => known.any(it => it.covers(breach))) { return none }
+  known.sum(it => it.seats()) - now.sum(it => it.seats())
 }

@@ -1,5 +1,6 @@
 // Lists the exchanges that look worth making: one seat that changes hands, or two that are swapped.
 import ./balance
+import ./breaches
 import ./council { Committee, CommitteeId, Council, Handover, MemberId, PartyId }
 import ./estimates
 import ./review { Benefit }
@@ -13,7 +14,7 @@ type Passes = Map<(PartyId, PartyId), Benefit>
 // What it would do for a member to join each committee that they could join without harm.
 type Moves = Map<CommitteeId, Benefit>
 
-data Councilor { party: PartyId, load: Workload, moves: Moves }
+data Councilor { party: PartyId, load: Workload, moves: Moves, has_too_few: Bool }
 
 // A voting seat that isn't pinned. Its `moves` are its holder's, once they've given it up.
 data Holding {
@@ -29,6 +30,7 @@ data Search {
   holdings: List<Holding>,
   overall: Passes,
   by_committee: Map<CommitteeId, Passes>,
+  making_up_a_seat: Benefit,
 }
 
 // The best come first, and among equals the simpler.
@@ -48,6 +50,7 @@ fn Search.replacement(self, holding: Holding, taker: Councilor) -> Exchange? {
     .plus(try taker.moves.get(holding.committee))
     .plus(try @passing(holding, taker.party))
     .plus(try @overall.get((holding.party, taker.party)))
+    .plus(if taker.has_too_few { @making_up_a_seat } else { Benefit {} })
   if not benefit.is_worthwhile() { return none }
   Exchange { handovers: [holding.handed_to(taker.load.member)], benefit }
 }
@@ -88,6 +91,7 @@ fn prepare(council: Council) -> Search {
     councilors,
     overall: passes(council, (from, to) => estimates.for_overall(overall, from, to)),
     by_committee,
+    making_up_a_seat: estimates.for_making_up_a_seat(council),
   }
 }
 
@@ -95,7 +99,7 @@ fn councilor(council: Council, id: MemberId) -> Councilor? {
   member = try council.members.get(id)
   if not member.has_vote { return none }
   load = workload.of(council, id)
-  Councilor { party: try member.party, moves: moves_of(council, load, none), load }
+  Councilor { party: try member.party, moves: moves_of(council, load, none), has_too_few: breaches.seats_lacking(council, load) > 0, load }
 }
 
 fn holdings_of(council: Council, holder: Councilor) -> List<Holding> {

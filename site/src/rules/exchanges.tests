@@ -1,9 +1,12 @@
 import random
 import ./council { CommitteeId, Seat }
 import ./helpers {
-  add_random_rules, change_member, council_of, id_of, random_council, seat, seat_at_random,
+  add_random_rules, change_member, change_rules, council_of, id_of, random_council, seat,
+  seat_at_random,
 }
+import ./plain { Judgment }
 import ./review { Benefit }
+import ./towns
 
 test "a party that's rounded up too often gives a seat to someone who asked for it" {
   var council = council_of([3, 2], [3, 3])
@@ -18,6 +21,15 @@ test "a party that's rounded up too often gives a seat to someone who asked for 
 
   expect suggest(council, 1)
     == [Exchange { handovers: [handover], benefit: Benefit { overall: 2, wishes: 4 } }]
+}
+
+test "a fault is mended before a seat goes to someone who's only waiting for a vacant one" {
+  var council = council_of([4], [1, 1, 1, 1, 1])
+  for at, name in ["A1", "A1", "A2", "A3"] { seat(edit council, at + 1, name) }
+  change_rules(edit council, rules => rules.fewest_seats = 1)
+  change_member(edit council, "A2", member => member.barred_from = [CommitteeId(3)])
+  change_member(edit council, "A4", member => member.wishes = [CommitteeId(1)])
+  expect suggest(council, 1).map(it => it.benefit) == [Benefit { rules: 1 }]
 }
 
 // Every replacement and every swap, whether or not it's possible.
@@ -63,5 +75,46 @@ test "the first suggestion is as good as any that a full review of every exchang
     expect first.map(it => (it.benefit.mended(), it.benefit.wishes)) == best_by_trying_all(council)
     exchange = first else break
     council = made(council, exchange.handovers) else panic("a suggestion can't be made")
+  }
+}
+
+// What an exchange mends and the wish points that it gains, or none if it's impossible or harmful.
+fn plain_worth(town: Council, before: Judgment, handovers: [Handover]) -> (Int, Int)? {
+  changed = try made(town, handovers)
+
+  // Nobody loses a seat that they need, even if some are vacant, since those may be another
+  // party's.
+  for handover in handovers {
+    needed = min(town.voting_seats_of(handover.from), town.rules.fewest_seats)
+    if changed.voting_seats_of(handover.from) < needed { return none }
+  }
+
+  after = plain.judge(changed)
+  if not after.is_no_worse_than(before) { return none }
+  (before.to_mend - after.to_mend, after.wish_points - before.wish_points)
+}
+
+test "in a town's draft, no suggestion does harm, and the first is the best that there is" {
+  set_time_limit(120s)
+  var rng = random.new(each(0..150))
+  var town = towns.draft(edit rng, 5)
+  var round = 0
+  loop {
+    (before, suggested) = (plain.judge(town), suggest(town, 3))
+    worths = suggested.filter_map(it => plain_worth(town, before, it.handovers))
+    expect worths == suggested.map(it => (it.benefit.mended(), it.benefit.wishes))
+    expect worths == worths.sorted().reversed()
+    expect suggested.all(
+      it => Set.of(it.handovers.map(step => step.committee)).size == it.handovers.size
+    )
+
+    // Trying them all is slow, so that's done now and then, and once the suggestions run out.
+    if round % 5 == 0 or suggested.is_empty() {
+      possible = every_exchange(town).filter_map(it => plain_worth(town, before, it))
+      expect worths.first() == possible.filter(it => it > (0, 0)).max()
+    }
+
+    town = made(town, (suggested.first() else break).handovers) else panic("it can't be made")
+    round += 1
   }
 }
