@@ -82,7 +82,10 @@ fn clashes_ended(council: Council, before: Workload, after: Workload) -> Int? {
 // Nobody is taken below the fewest seats, since the vacant ones may all be owed to other parties.
 fn rules_mended(council: Council, before: Workload, after: Workload) -> Int? {
   (known, now) = (breaches.of_workload(council, before), breaches.of_workload(council, after))
-  if breaches.seats_lacking(council, after) > breaches.seats_lacking(council, before) { return none }
+  if breaches.seats_lacking(council, after) > breaches.seats_lacking(council, before) {
+    return none
+  }
+
   if not now.all(breach => known.any(it => it.covers(breach))) { return none }
   known.sum(it => it.seats()) - now.sum(it => it.seats())
 }

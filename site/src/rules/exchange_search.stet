@@ -99,7 +99,12 @@ fn councilor(council: Council, id: MemberId) -> Councilor? {
   member = try council.members.get(id)
   if not member.has_vote { return none }
   load = workload.of(council, id)
-  Councilor { party: try member.party, moves: moves_of(council, load, none), has_too_few: breaches.seats_lacking(council, load) > 0, load }
+  Councilor {
+    party: try member.party,
+    moves: moves_of(council, load, none),
+    has_too_few: breaches.seats_lacking(council, load) > 0,
+    load,
+  }
 }
 
 fn holdings_of(council: Council, holder: Councilor) -> List<Holding> {

@@ -16,15 +16,21 @@ pub fn filled(council: Council) -> Council {
 
   before = review.of(council)
   var accepted = copy council
-  for nomination in slate.propose(council) {
-    if accepted.seat(nomination.committee, nomination.member) is not none { continue }
+  for round in 0..=council.vacancies() {
+    vacancies = accepted.vacancies()
+    proposed = if round == 0 { slate.propose(council) } else { slate.stopgaps(accepted) }
+    for nomination in proposed {
+      if accepted.seat(nomination.committee, nomination.member) is not none { continue }
 
-    var trial = copy accepted
-    trial.appoint(nomination.committee, nomination.member) catch _ { continue }
-    if review.of(trial).is_no_worse_than(before) {
-      proof review.passing_means_no_harm(council, trial)
-      accepted = trial
+      var trial = copy accepted
+      trial.appoint(nomination.committee, nomination.member) catch _ { continue }
+      if review.of(trial).is_no_worse_than(before) {
+        proof review.passing_means_no_harm(council, trial)
+        accepted = trial
+      }
     }
+
+    if round > 0 and accepted.vacancies() == vacancies { break }
   }
 
   accepted

@@ -1,8 +1,10 @@
 import random
-import ./council { CommitteeId }
+import ./council { CommitteeId, Seat }
 import ./helpers {
   add_random_rules, change_member, council_of, id_of, meet_at, random_council, seat_at_random,
 }
+import ./plain
+import ./towns
 
 // This counts for itself, and uses none of the code that works out shares.
 fn is_fair(council: Council) -> Bool {
@@ -23,6 +25,11 @@ fn is_faultless(council: Council) -> Bool {
     and is_fair(council)
     and found.clashes.is_empty()
     and found.broken_rules.is_empty()
+    and is_finished(council)
+}
+
+fn is_finished(town: Council) -> Bool {
+  town.vacancies() == 0 and plain.judge(town).faults.is_empty()
 }
 
 test "with no rules in the way, every seat is filled fairly, by committee and overall" {
@@ -42,6 +49,86 @@ test "where guessing finds a faultless slate despite rules and clashes, so does 
     seat_at_random(edit guess, edit rng, 0)
     expect not is_faultless(guess)
   }
+}
+
+test "filling a town's draft does no harm, and only adds ordinary seats" {
+  set_time_limit(120s)
+  var rng = random.new(each(0..100))
+  town = towns.draft(edit rng, 11)
+  after = filled(town)
+  expect plain.judge(after).is_no_worse_than(plain.judge(town))
+  for id, committee in after.committees {
+    for member, seat in committee.seats { expect seat == (town.seat(id, member) else Seat {}) }
+  }
+
+  // The page says that no name fits the seats that are left.
+  for id, _ in after.committees {
+    for member, _ in after.members {
+      if after.seat(id, member) is not none { continue }
+      var fuller = copy after
+      fuller.appoint(id, member) catch _ { continue }
+      expect not plain.judge(fuller).is_no_worse_than(plain.judge(after))
+    }
+  }
+}
+
+// Seats some people without a vote where that's no fault, and empties some of the voting seats. The
+// wishes are dropped, so that they don't lead straight back to the slate that it was.
+fn partly_undone(take town: Council, edit rng: random.Rng) -> Council {
+  var crowded = copy town
+  towns.add_observers(edit crowded, edit rng)
+  for id, committee in crowded.committees {
+    for member in crowded.observers_on(committee) {
+      town.appoint(id, member, seat: Seat { has_vote: false })
+      if not is_finished(town) { town.unseat(id, member) }
+    }
+  }
+
+  quarters_emptied = 1 + rng.below(3)
+  for id, committee in copy town.committees {
+    for member, seat in committee.seats {
+      if seat.has_vote and rng.below(4) < quarters_emptied { town.unseat(id, member) }
+    }
+  }
+
+  for member in town.members.values() {
+    change_member(edit town, member.name, it => it.wishes = [])
+  }
+
+  town
+}
+
+test "with no rules in the way, a town is filled fairly from nothing, or from part of a fair slate" {
+  set_time_limit(120s)
+  var rng = random.new(each(0..100))
+  finished = filled(towns.without_rules(edit rng, 11))
+  expect is_finished(finished)
+  expect is_finished(filled(partly_undone(finished, edit rng)))
+}
+
+fn finished_town_with_rules(edit rng: random.Rng) -> Council {
+  for _ in 0..200 {
+    var town = towns.without_rules(edit rng, 7)
+    towns.add_rules(edit town, edit rng)
+    town = filled(town)
+    if is_finished(town) { return town }
+  }
+
+  panic("no town could be filled")
+}
+
+test "despite rules and clashes, part of a town's faultless slate is nearly always finished" {
+  set_time_limit(120s)
+  var left_vacant = 0
+  for seed in 0..150 {
+    var rng = random.new(seed)
+    town = filled(partly_undone(finished_town_with_rules(edit rng), edit rng))
+    expect plain.judge(town).faults.is_empty()
+    left_vacant += town.vacancies()
+  }
+
+  // With seed 121, the search runs out of tries one seat short.
+  expect left_vacant <= 1
 }
 
 test "first choices are granted where they can be" {

@@ -14,10 +14,17 @@ pub type Fault =
   | no_control(PartyId, CommitteeId)
 
 // `faults` has the size of each in seats, and `to_mend` is what an exchange should bring down.
-pub data Judgment { faults: Map<Fault, Int> = Map(), to_mend: Int = 0, wish_points: Int = 0 }
+// `beyond_filling` has, for each tally, the seats that are owed and can no longer be given.
+pub data Judgment {
+  faults: Map<Fault, Int> = Map(),
+  to_mend: Int = 0,
+  beyond_filling: List<Int> = [],
+  wish_points: Int = 0,
+}
 
 pub fn Judgment.is_no_worse_than(self, before: Judgment) -> Bool {
   @faults.all((fault, size) => size <= (before.faults.get(fault) else 0))
+    and every at in 0..@beyond_filling.size { @beyond_filling[at] <= before.beyond_filling[at] }
 }
 
 pub fn judge(council: Council) -> Judgment {
@@ -83,6 +90,7 @@ fn Judgment.weigh_balance(
     if whole_seats_over < 0 { below.push((party, -whole_seats_over)) }
   }
 
+  @beyond_filling.push(max(below.sum(it => it.1) - vacancies, 0))
   if below.sum(it => it.1) > vacancies {
     for (party, size) in below { @note(fault(party), size) }
     @to_mend -= vacancies  // Filling can still mend that many.
