@@ -1,4 +1,7 @@
+import random
 import ./helpers { change_member, change_rules, council_of, id_of, meet_at, seat }
+import ./plain
+import ./towns
 
 const first = CommitteeId(1)
 const second = CommitteeId(2)
@@ -71,4 +74,33 @@ test "a trade warns of a clash for the other member too" {
   (a1, a2) = (id_of(council, "A1"), id_of(council, "A2"))
   trade = Placement { member: a1, committee: second, replacing: a2, leaving: first }
   expect trade.preview(council).warnings == [:clash_for(a2)]
+}
+
+test "in a town's draft, a placement that does harm is always warned of" {
+  set_time_limit(120s)
+  var rng = random.new(each(0..60))
+  town = towns.draft(edit rng, 7)
+  before = plain.judge(town)
+  for _ in 0..40 {
+    member = town.members.keys()[rng.below(town.members.size)]
+    committee = town.committees.keys()[rng.below(town.committees.size)]
+    (seated, origins) =
+      (town.committees.get(committee)?.seats.keys() else [], town.committees_of(member))
+    placement = Placement {
+      member,
+      committee,
+      has_vote: rng.below(4) > 0,
+      replacing: seated.get(rng.below(seated.size + 2)),
+      leaving: origins.get(rng.below(origins.size + 2)),
+    }
+
+    after = placement.applied_to(town) catch _ { continue }
+    warnings = placement.preview(town).warnings
+    if plain.judge(after).is_no_worse_than(before) {
+      // Someone who's gaining a vote where they already sit is reminded of a clash that they have.
+      expect warnings.all(it => it is :clash(_) | :clash_for(_))
+    } else {
+      expect not warnings.is_empty()
+    }
+  }
 }

@@ -35,6 +35,17 @@ test "barring someone from a committee that they sit on is reported" {
   expect tab.texts(css(".about-rules li")) == ["Tom Hallworth may not sit on Licensing."]
 }
 
+test "a wish isn't saved for a committee that another tab has removed meanwhile" {
+  (tab, other) = (open_screen("Members"), open_screen("Committees"))
+  tab.click("Edit Tom Hallworth")
+  tab.click("Ask for Ethics")
+  other.click("Remove Ethics")
+  other.click(role(:button, "Remove"))
+  tab.click("Save")
+  expect tab.is_visible("That has been changed or removed in the meantime.")
+  expect tab.is_disabled("Undo")
+}
+
 test "a councilor who loses the vote or leaves stops counting for their party" {
   tab = open_screen("Members")
   tab.click("Edit Tom Hallworth")

@@ -44,3 +44,28 @@ test "a finished report is printed without the page's controls, and fits the pap
   expect not tab.is_visible("Print") and not tab.is_visible("Undo")
   expect tab.bounding_boxes(css(".report table")).all(box => box.x + box.width <= 700.0)
 }
+
+test "a finished report stops saying that no rule is broken once one is" {
+  tab = open_tab("/")
+  tab.click("Clear seats")
+  tab.click("Fill vacant seats")
+  tab.click(role(:tab, "Report"))
+  expect tab.is_visible("None of the council's rules is broken.")
+
+  // 53 seats don't go round 25 councilors at two each.
+  tab.click(role(:tab, "Rules"))
+  tab.type("At most", "2")
+  tab.click(role(:tab, "Report"))
+  expect not tab.is_visible("None of the council's rules is broken.")
+  expect tab.has_text(css(".checks"), "has 1 seat too many.")
+}
+
+test "a finished report's roundings come to the differences in its overall table" {
+  tab = open_tab("/")
+  tab.click("Clear seats")
+  tab.click("Fill vacant seats")
+  tab.click(role(:tab, "Report"))
+  totals = tab.texts(css(".chart .total .amount"))
+  expect totals.size == 4
+  expect totals == tab.texts(css("#report-overall tbody td:nth-child(6)"))
+}
