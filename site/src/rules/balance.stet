@@ -260,6 +260,7 @@ pub proof fn a_member_without_a_vote_never_counts(
   spec after = with_member(before, member)
   claim share_of(after, party, seats) == share_of(before, party, seats)
 
+  // A share is made from these two alone.
   prove after.strength(party) == before.strength(party)
   prove after.voters() == before.voters()
 }

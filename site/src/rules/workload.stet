@@ -72,5 +72,10 @@ pub fn all_clashes(council: Council) -> List<Clash> {
         and meet_together(council, clash.first, clash.second))
   }
 
+  // Only members have seats, so going through them misses nobody.
+  prove every clash: Clash {
+    council.seat(clash.first, clash.member) is none or council.members.keys().has(clash.member)
+  }
+
   council.members.keys().flat_map(member => of(council, member).clashes(council))
 }
