@@ -118,3 +118,11 @@ test "in a town's draft, no suggestion does harm, and the first is the best that
     round += 1
   }
 }
+
+test "a wish isn't granted with a seat that its party could never get back" {
+  // Each party is due two seats. C already has its one on the committee with the vacant seat.
+  var council = council_of([1, 1, 1], [1, 1, 2, 2])
+  for at, names in ["C1", "B1", "A1 B1", "C1"] { seat(edit council, at + 1, names) }
+  change_member(edit council, "A1", member => member.wishes = [CommitteeId(1)])
+  expect suggest(council, 3).filter(it => it.handovers.size == 1) == []
+}

@@ -1,5 +1,5 @@
 import random
-import ./council { CommitteeId, Seat }
+import ./council { CommitteeId, Member, Seat }
 import ./helpers {
   add_random_rules, change_member, council_of, id_of, meet_at, random_council, seat_at_random,
 }
@@ -141,4 +141,16 @@ test "a seat is left vacant if the party that's owed it has nobody free" {
   var council = council_of([1, 1], [2, 2])
   for committee in [1, 2] { meet_at(edit council, committee, 18) }
   expect filled(council).vacancies() == 2
+}
+
+test "a party whose names come late can still have its share" {
+  // Each party is due two seats, and at most one on a committee.
+  var council = council_of([1, 1, 0], [1, 1, 2, 2])
+  late = council.parties.keys()[2]
+  council.set_strength(late, 1)
+  change_member(edit council, "A1", member => member.wishes = [CommitteeId(1), CommitteeId(3)])
+  change_member(edit council, "B1", member => member.wishes = [CommitteeId(2), CommitteeId(3)])
+  council = filled(council)
+  council.add_member(Member { name: "C1", party: late })
+  expect is_faultless(filled(council))
 }

@@ -104,3 +104,11 @@ test "in a town's draft, a placement that does harm is always warned of" {
     }
   }
 }
+
+test "a name is warned of if it leaves no fair way to fill the other seats" {
+  // Each party is due two seats, and C could then only have both on the last committee.
+  var council = council_of([1, 1, 1], [1, 1, 2, 2])
+  for at, names in ["", "B1", "A1 B1"] { seat(edit council, at + 1, names) }
+  unwarned = candidates(council, first, true, none).filter(it => it.warnings.is_empty())
+  expect unwarned.map(it => council.member_name(it.placement.member)) == ["C1"]
+}
