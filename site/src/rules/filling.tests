@@ -1,5 +1,6 @@
 import random
 import ./council { CommitteeId, Member, Seat }
+import ./exchanges
 import ./helpers {
   add_random_rules, change_member, council_of, id_of, meet_at, random_council, seat_at_random,
 }
@@ -104,6 +105,37 @@ test "with no rules in the way, a town is filled fairly from nothing, or from pa
   finished = filled(towns.without_rules(edit rng, 11))
   expect is_finished(finished)
   expect is_finished(filled(partly_undone(finished, edit rng)))
+}
+
+test "with no rules in the way, a town is finished fairly though it's first filled without a party" {
+  set_time_limit(120s)
+  var rng = random.new(each(0..100))
+  var town = towns.without_rules(edit rng, 11)
+  late = town.parties.keys()[rng.below(town.parties.size)]
+  strength = town.strength(late)
+  absent = town.voters_in(late).filter_map(id => town.members.get(id))
+  for id in town.voters_in(late) { town.remove_member(id) }
+  town.set_strength(late, strength)
+
+  town = filled(town)
+  for member in absent { town.add_member(member) }
+  expect is_finished(filled(town))
+}
+
+test "with no rules in the way, following the suggestions never spoils a fair finish" {
+  set_time_limit(120s)
+  var rng = random.new(each(0..100))
+  var town = partly_undone(filled(towns.without_rules(edit rng, 7)), edit rng)
+  for member in town.members.values() {
+    wish = town.committees.keys()[rng.below(town.committees.size)]
+    change_member(edit town, member.name, it => it.wishes = [wish])
+  }
+
+  while exchanges.suggest(town, 1).first() is some(exchange) {
+    town = exchanges.made(town, exchange.handovers) else panic("it can't be made")
+  }
+
+  expect is_finished(filled(town))
 }
 
 fn finished_town_with_rules(edit rng: random.Rng) -> Council {

@@ -15,15 +15,18 @@ pub type Fault =
 
 // `faults` has the size of each in seats, and `to_mend` is what an exchange should bring down.
 // `beyond_filling` has, for each tally, the seats that are owed and can no longer be given.
+// `out_at_best` is the seats by which the parties would be out overall, at the fairest finish.
 pub data Judgment {
   faults: Map<Fault, Int> = Map(),
   to_mend: Int = 0,
   beyond_filling: List<Int> = [],
+  out_at_best: Int = 0,
   wish_points: Int = 0,
 }
 
 pub fn Judgment.is_no_worse_than(self, before: Judgment) -> Bool {
   @faults.all((fault, size) => size <= (before.faults.get(fault) else 0))
+    and @out_at_best <= before.out_at_best
     and every at in 0..@beyond_filling.size { @beyond_filling[at] <= before.beyond_filling[at] }
 }
 
@@ -47,6 +50,7 @@ pub fn judge(council: Council) -> Judgment {
     party => :unfair_overall(party),
   )
   found.weigh_members(council)
+  found.out_at_best = out_at_best(council, strengths)
   found
 }
 
@@ -95,6 +99,61 @@ fn Judgment.weigh_balance(
     for (party, size) in below { @note(fault(party), size) }
     @to_mend -= vacancies  // Filling can still mend that many.
   }
+}
+
+// The fewest and the most seats that a party may have.
+data Span { least: Int, most: Int }
+
+fn fair_spans(strengths: Map<PartyId, Int>, seats: Int) -> List<Span> {
+  voters = max(strengths.values().sum(), 1)
+  strengths.values()
+    .map(it => Span { least: it * seats / voters, most: (it * seats + voters - 1) / voters })
+}
+
+// What each party could end with, if the committee is finished as fairly as it can be.
+fn final_spans(council: Council, strengths: Map<PartyId, Int>, committee: Committee) -> List<Span> {
+  now = strengths.keys().map(party => held(council, committee, party))
+  fair = fair_spans(strengths, committee.size)
+  made_up = List.filled_by(now.size, at => max(now[at], fair[at].least))
+  List.filled_by(now.size, at => if made_up.sum() <= committee.size {
+    Span { least: made_up[at], most: max(now[at], fair[at].most) }
+  } else {
+    Span { least: now[at], most: made_up[at] }
+  })
+}
+
+// A group has a bit for each party that's in it.
+fn together(spans: [Span], group: Int) -> Span {
+  var total = Span { least: 0, most: 0 }
+  for at, span in spans {
+    if ((group >> at) & 1) == 0 { continue }
+    total.least += span.least
+    total.most += span.most
+  }
+
+  total
+}
+
+// This tries every group of parties, for the one that's bound to end furthest below its range and
+// the one that's bound to end furthest above it.
+fn out_at_best(council: Council, strengths: Map<PartyId, Int>) -> Int {
+  finals =
+    council.committees.values().map(it => (Int(it.size), final_spans(council, strengths, it)))
+  fair = fair_spans(strengths, finals.sum(it => it.0))
+  var below = 0, above = 0
+  for group in 0..(1 << strengths.size) {
+    var least = 0, most = 0
+    for (size, spans) in finals {
+      (own, others) = (together(spans, group), together(spans, ~group))
+      least += max(own.least, size - others.most)
+      most += min(own.most, size - others.least)
+    }
+
+    below = max(below, together(fair, group).least - most)
+    above = max(above, least - together(fair, group).most)
+  }
+
+  below + above
 }
 
 fn Judgment.weigh_members(edit self, council: Council) {
