@@ -35,6 +35,7 @@ pub fn warning(council: Council, found: Warning) -> Text {
   match found {
     :committee_balance => "Upsets committee balance"
     :overall_balance => "Upsets overall balance"
+    :no_fair_finish => "Leaves no fair way to finish"
     :clash(other) => "Clashes with {council.committee_name(other)}"
     :clash_for(member) => "Gives {council.member_name(member)} a clash"
     :breach(:barred(_, committee)) => "Barred from {council.committee_name(committee)}"

@@ -2,6 +2,7 @@
 import ./balance
 import ./breaches { Breach }
 import ./council { CommitteeId, Council, MemberId, Refusal, Seat }
+import ./finish
 import ./workload
 
 // If the member both leaves a committee and replaces someone, the two trade places.
@@ -68,6 +69,7 @@ fn refuse_repeat(council: Council, committee: CommitteeId, member: MemberId, has
 pub type Warning =
   | committee_balance
   | overall_balance
+  | no_fair_finish
   | clash(CommitteeId)
   | clash_for(MemberId)
   | breach(Breach)
@@ -106,6 +108,10 @@ fn balance_warnings(before: Council, after: Council) -> List<Warning> {
   if unbalances_one { found.push(:committee_balance) }
   if not balance.overall(after).is_no_worse_than(balance.overall(before)) {
     found.push(:overall_balance)
+  }
+
+  if found.is_empty() and finish.misplaced_at_best(after) > finish.misplaced_at_best(before) {
+    found.push(:no_fair_finish)
   }
 
   found

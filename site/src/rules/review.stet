@@ -2,11 +2,13 @@
 import ./balance { Tally }
 import ./breaches { Breach }
 import ./council { CommitteeId, Council, MemberId }
+import ./finish
 import ./workload { Clash }
 
 pub data Review {
   committees: List<Tally>,
   overall: Tally,
+  misplaced_at_best: Int,
   clashes: List<Clash>,
   broken_rules: List<Breach>,
   wish_points: Int,
@@ -17,6 +19,7 @@ pub fn of(council: Council) -> Review {
     committees: council.committees.values()
       .map(committee => balance.on_committee(council, committee)),
     overall: balance.overall(council),
+    misplaced_at_best: finish.misplaced_at_best(council),
     clashes: workload.all_clashes(council),
     broken_rules: breaches.all(council),
     wish_points: total_wish_points(council),
@@ -51,6 +54,7 @@ pub fn Review.is_no_worse_than(self, before: Review) -> Bool {
   claim if result {
     (every clash in @clashes { before.clashes.has(clash) })
       and @overall.is_no_worse_than(before.overall)
+      and @misplaced_at_best <= before.misplaced_at_best
       and @committees.size == before.committees.size
       and (every at in 0..@committees.size {
         @committees[at].is_no_worse_than(before.committees[at])
@@ -66,6 +70,7 @@ pub fn Review.is_no_worse_than(self, before: Review) -> Bool {
   }
 
   @overall.is_no_worse_than(before.overall)
+    and @misplaced_at_best <= before.misplaced_at_best
     and @clashes.all(clash => before.clashes.has(clash))
     and @broken_rules.all(breach => before.broken_rules.any(known => known.covers(breach)))
 }
@@ -78,6 +83,7 @@ pub spec fn does_no_harm(before: Council, after: Council) -> Bool {
       and balance.on_committee(after, now).wrongs_no_party(balance.on_committee(before, was))
   })
     and balance.overall(after).wrongs_no_party(balance.overall(before))
+    and finish.misplaced_at_best(after) <= finish.misplaced_at_best(before)
     and (every clash in workload.all_clashes(after) { workload.all_clashes(before).has(clash) })
     and breaches.are_no_worse(before, after)
 }

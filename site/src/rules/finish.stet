@@ -1,0 +1,72 @@
+// How fair the finished board could still be.
+//
+// Each tally only counts its own vacant seats. So a party can be waiting for a seat overall, while
+// the only vacant ones are on committees where it has no room. This looks at all the tallies at
+// once. It only counts seats, and doesn't ask which councilors could take them.
+import graph
+import ./balance { Standing, Tally }
+import ./council { Council }
+
+// The fairest ways to finish one committee. Each party ends with at least its `certain` seats, and
+// the `spare` ones can go to any that have `room`. The lists are in the order of the parties.
+data Choices { certain: List<Int>, room: List<Int>, spare: Int }
+
+fn choices_on(tally: Tally) -> Choices {
+  owed = tally.standings.map(it => it.range().shortfall(it.held))
+  if owed.sum() > tally.vacancies {
+    return Choices {
+      certain: tally.standings.map(it => it.held),
+      room: owed,
+      spare: tally.vacancies,
+    }
+  }
+
+  Choices {
+    certain: tally.standings.map(made_up),
+    room: tally.standings.map(it => max(it.range().high - made_up(it), 0)),
+    spare: tally.vacancies - owed.sum(),
+  }
+}
+
+fn made_up(standing: Standing) -> Int { max(standing.held, standing.range().low) }
+
+// The fewest seats that would be misplaced overall, once every committee has been filled as fairly
+// as it can be.
+pub fn misplaced_at_best(council: Council) -> Int {
+  choices = council.committees.values().map(it => choices_on(balance.on_committee(council, it)))
+  var owed = List<Int>(), allowed = List<Int>(), excess = 0
+  for at, standing in balance.overall(council).standings {
+    (range, certain) = (standing.range(), choices.sum(it => it.certain[at]))
+    owed.push(range.shortfall(certain))
+    allowed.push(max(range.high - certain, 0))
+    excess += range.excess(certain)
+  }
+
+  never_given = owed.sum() - most_given(choices, owed)
+  forced_over = choices.sum(it => it.spare) - most_given(choices, allowed)
+  never_given + excess + forced_over
+}
+
+// How many of the spare seats can be given out, if no party takes more than its limit. It's a flow
+// from a source, through the committees and then the parties, to a sink.
+fn most_given(choices: [Choices], limits: [Int]) -> Int {
+  (first_party, source) = (choices.size, choices.size + limits.size)
+  sink = source + 1
+  var ends = List<(Int, Int)>(), capacities = List<u32>()
+  for committee, it in choices {
+    ends.push((source, committee))
+    capacities.push(u32(it.spare))
+    for party, room in it.room {
+      ends.push((committee, first_party + party))
+      capacities.push(u32(room))
+    }
+  }
+
+  for party, limit in limits {
+    ends.push((first_party + party, sink))
+    capacities.push(u32(limit))
+  }
+
+  network = graph.Network.from_edges(sink + 1, ends) else panic("an edge has no node")
+  network.max_flow(source, sink, capacities).total
+}
