@@ -59,3 +59,16 @@ test "a councilor who loses the vote or leaves stops counting for their party" {
   // The share is now 53 × 9 ÷ 24, which is 19 7/8.
   expect tab.texts(css(".roster .held"))[0] == "21 of 19–20 over"
 }
+
+test "saving a member doesn't erase a bar that another tab has entered meanwhile" {
+  (tab, other) = (open_screen("Members"), open_screen("Members"))
+  tab.click("Edit Tom Hallworth")
+  other.click("Edit Tom Hallworth")
+  other.type("May not sit on", "lic")
+  other.click(role(:option, "Licensing"))
+  other.click("Save")
+  tab.click("Ask for Ethics")
+  tab.click("Save")
+  other.click(role(:tab, "Seats"))
+  expect other.texts(css(".about-rules li")) == ["Tom Hallworth may not sit on Licensing."]
+}
