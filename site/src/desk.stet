@@ -1,6 +1,7 @@
 // The council that's being worked on, and what follows from it. It's saved in the browser.
 import storage
 import extra/undo as undoing
+import widgets/dialog
 import widgets/toasts
 import ./example
 import ./findings
@@ -56,6 +57,17 @@ pub fn change_members(make_change: fn(edit Council) fails Refusal) -> ignorable 
   }
 
   is_made
+}
+
+// If another tab changes the council while the question waits, the answer may no longer be about
+// the same thing, since ids are used again.
+pub fn remove_if_confirmed(question: Str, remove: fn(edit Council)) {
+  asked_about = newest()
+  if not await dialog.confirm(question, accept: "Remove", is_destructive: true) { return }
+  change(council => {
+    if council != asked_about { fail Refusal.unknown }
+    remove(edit council)
+  })
 }
 
 pub fn undo() {

@@ -1,8 +1,8 @@
 // The page is open twice, and one tab has a dialog open while the other changes the council.
 import json
-import test_tabs { BrowserTab, css, role }
-import ./rules/council { CommitteeId, Member, MemberId, PartyId }
-import ./rules/helpers { change_member, id_of }
+import test_tabs { BrowserTab, role }
+import ./rules/council { CommitteeId, Member, PartyId }
+import ./rules/helpers { change_member }
 import ./views/steps { open_screen }
 
 with test_tabs

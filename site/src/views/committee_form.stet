@@ -3,7 +3,7 @@ import time { TimeOfDay }
 import widgets/dialog
 import ../desk
 import ../names
-import ../rules/council { Committee, CommitteeId, CommitteeSize }
+import ../rules/council { Committee, CommitteeId, CommitteeSize, Refusal }
 import ../rules/meeting { Day, Meeting, Week }
 import ./parts { DialogTitle }
 
@@ -42,8 +42,16 @@ fn Schedule.meeting(self) -> Meeting? {
   Meeting { day, weeks: @weeks, starts, ends }
 }
 
+// What the form sets, which leaves out who sits on the committee.
+data Details { name: Text, size: CommitteeSize, meeting: Meeting? }
+
+fn details_of(committee: Committee?) -> Details? {
+  committee.map(it => Details { name: it.name, size: it.size, meeting: it.meeting })
+}
+
 // Both `id` and `committee` are none for a new one.
 pub view CommitteeForm(id: CommitteeId?, committee: Committee?, on.close) {
+  var opened_with = details_of(committee)
   var name = committee?.name else ""
   var size: CommitteeSize? = committee?.size
   var schedule = Schedule(committee?.meeting)
@@ -61,7 +69,8 @@ pub view CommitteeForm(id: CommitteeId?, committee: Committee?, on.close) {
       return
     }
 
-    if store(id, names.tidy(@name), @size else return, meeting) { on.close() }
+    entered = Details { name: names.tidy(@name), size: @size else return, meeting }
+    if store(id, @opened_with, entered) { on.close() }
   }
 
   title = committee?.name else "New committee"
@@ -78,10 +87,15 @@ pub view CommitteeForm(id: CommitteeId?, committee: Committee?, on.close) {
   </dialog.AlertDialog>
 }
 
-fn store(id: CommitteeId?, name: Str, size: CommitteeSize, meeting: Meeting?) -> Bool {
+// It's refused if another tab has changed the details, since the form would undo that.
+fn store(id: CommitteeId?, opened_with: Details?, entered: Details) -> Bool {
   desk.change(council => {
-    if id is some(known) { return council.change_committee(known, name, size, meeting) }
-    council.add_committee(name, size, meeting: meeting)
+    if id is some(known) {
+      if details_of(council.committees.get(known)) != opened_with { fail Refusal.unknown }
+      council.change_committee(known, entered.name, entered.size, entered.meeting)
+    } else {
+      council.add_committee(entered.name, entered.size, meeting: entered.meeting)
+    }
   })
 }
 

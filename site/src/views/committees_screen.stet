@@ -2,7 +2,6 @@
 import fields
 import icons { Icon }
 import extra/data_table
-import widgets/dialog
 import ../desk
 import ../rules/council { Committee, CommitteeId }
 import ../rules/workload
@@ -90,7 +89,5 @@ pub view CommitteesScreen() {
 
 fn remove(id: CommitteeId) {
   question = "Remove {desk.council.committee_name(id)} and its appointments?"
-  if await dialog.confirm(question, accept: "Remove", is_destructive: true) {
-    desk.change(council => council.remove_committee(id))
-  }
+  await desk.remove_if_confirmed(question, council => council.remove_committee(id))
 }

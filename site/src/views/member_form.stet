@@ -6,12 +6,13 @@ import widgets/combobox
 import widgets/dialog
 import ../desk
 import ../names
-import ../rules/council { CommitteeId, Member, MemberId }
+import ../rules/council { CommitteeId, Council, Member, MemberId, Refusal }
 import ../words
 import ./new_members { PartyAndVote }
 import ./parts { DialogTitle, IconButton }
 
 pub view MemberForm(id: MemberId, member: Member, on.close) {
+  var opened_with = copy member
   var draft = copy member
   var problem: Text? = none
 
@@ -22,12 +23,11 @@ pub view MemberForm(id: MemberId, member: Member, on.close) {
     if @problem is not none { return }
 
     changed = Member { ..@draft, name: names.tidy(@draft.name) }
-    if desk.change_members(council => council.change_member(id, changed)) { on.close() }
+    if change(id, @opened_with, council => council.change_member(id, changed)) { on.close() }
   }
 
   fn remove() {
-    desk.change_members(council => council.remove_member(id))
-    on.close()
+    if change(id, @opened_with, council => council.remove_member(id)) { on.close() }
   }
 
   <dialog.AlertDialog aria-label={member.name} on.close={on.close()}>
@@ -51,6 +51,14 @@ pub view MemberForm(id: MemberId, member: Member, on.close) {
       </footer>
     </form>
   </dialog.AlertDialog>
+}
+
+// It's refused if another tab has changed the member, since the form would undo that.
+fn change(id: MemberId, opened_with: Member, make_change: fn(edit Council) fails Refusal) -> Bool {
+  desk.change_members(council => {
+    if council.members.get(id) != opened_with { fail Refusal.unknown }
+    make_change(edit council)
+  })
 }
 
 fn committee_name(id: CommitteeId) -> Text { desk.council.committee_name(id) }

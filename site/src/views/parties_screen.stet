@@ -2,7 +2,6 @@
 import fields
 import icons
 import extra/data_table
-import widgets/dialog
 import widgets/toasts
 import ../desk
 import ../names
@@ -115,8 +114,10 @@ fn remove(id: PartyId) {
   members = desk.council.members.count((_, member) => member.party == id)
   question =
     "Remove {desk.council.party_name(id)} and its {members.with_noun("member", "members")}?"
-  if members == 0 or await dialog.confirm(question, accept: "Remove", is_destructive: true) {
+  if members == 0 {
     desk.change(council => council.remove_party(id))
+  } else {
+    await desk.remove_if_confirmed(question, council => council.remove_party(id))
   }
 }
 
