@@ -17,6 +17,13 @@ test "one meeting may follow another at once, unless the council wants a gap" {
   expect not early.clashes_with(on_monday([:first], 19, 20), 60)
 }
 
+test "a gap is kept overnight too" {
+  late = on_monday([:first], 19, 22)
+  next_morning = Meeting { ..on_monday([:first], 8, 9), day: :tuesday }
+  expect late.clashes_with(next_morning, 11 * 60) and next_morning.clashes_with(late, 11 * 60)
+  expect not late.clashes_with(next_morning, 10 * 60)
+}
+
 test "the fourth Monday is often the last" {
   expect on_monday([:fourth], 18, 20).clashes_with(on_monday([:last], 18, 20), 0)
 }
