@@ -188,6 +188,7 @@ fn Judgment.weigh_members(edit self, council: Council) {
   }
 }
 
+// The random towns meet in the daytime, with short gaps. meeting.tests tries longer ones.
 fn clash(council: Council, first: CommitteeId, second: CommitteeId) -> Bool {
   a = council.committees.get(first)?.meeting else return false
   b = council.committees.get(second)?.meeting else return false

@@ -17,7 +17,7 @@ fn sittings(day: Day, week: Week) -> List<Sitting> {
   found.sorted_by(it => it.meeting.starts)
 }
 
-// The names of those who are due at another meeting on this very day.
+// The names of those for whom this very sitting can clash with another meeting.
 fn Sitting.double_booked(self) -> List<Text> {
   var found = List<Text>()
   for clash in desk.clashes {
