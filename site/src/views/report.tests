@@ -1,5 +1,5 @@
 import test_tabs { css, open_tab, role }
-import ./steps { open_screen, rows }
+import ./steps { figures, open_screen, rows }
 
 with test_tabs
 
@@ -68,4 +68,16 @@ test "a finished report's roundings come to the differences in its overall table
   totals = tab.texts(css(".chart .total .amount"))
   expect totals.size == 4
   expect totals == tab.texts(css("#report-overall tbody td:nth-child(6)"))
+}
+
+test "a finished report doesn't pass over a councilor who has no seat for want of a name" {
+  tab = open_screen("Parties")
+  tab.type("Strength of Civic Alliance", "11")
+  tab.click(role(:tab, "Seats"))
+  tab.click("Clear seats")
+  tab.click("Fill vacant seats")
+  expect figures(tab)[..5] == ["53 of 53", "Fair", "Fair", "No clashes", "1 breach"]
+  tab.click(role(:tab, "Report"))
+  expect tab.texts(css(".checks .danger"))
+    == ["Civic Alliance has 1 councilor still to be named, and so without a seat."]
 }
