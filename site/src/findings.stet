@@ -21,7 +21,10 @@ spec fn is_well(council: Council, topic: Topic) -> Bool {
     }
     :overall => balance.overall(council).is_fair()
     :clashes => workload.all_clashes(council).is_empty()
+    // Whatever the rules promise a councilor, they promise to one who hasn't been named too.
     :rules => breaches.keeps_every_rule(council)
+      and (council.rules.fewest_seats == 0
+        or every _, party in council.parties { party.unnamed == 0 })
   }
 }
 

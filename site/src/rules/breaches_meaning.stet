@@ -25,7 +25,8 @@ pub spec fn Breach.is_real(self, council: Council) -> Bool {
   }
 }
 
-// The rules as the report prints them, for a council whose seats are all filled.
+// The rules as the report prints them, for the named members of a council whose seats are all
+// filled.
 pub spec fn keeps_every_rule(council: Council) -> Bool {
   rules = council.rules
   (every id, member in council.members {
