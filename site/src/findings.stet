@@ -36,7 +36,8 @@ pub fn about(council: Council, topic: Topic) -> List<Text> {
     :committees => about_committees(council)
     :overall => about_overall(council)
     :clashes => workload.all_clashes(council).map(clash => describe_clash(council, clash))
-    :rules => breaches.all(council).map(breach => describe_breach(council, breach))
+    :rules =>
+      breaches.all(council).map(breach => describe_breach(council, breach)) + about_unnamed(council)
   }
 }
 
@@ -66,6 +67,16 @@ fn about_overall(council: Council) -> List<Text> {
     .out_of_range()
     .map(
       standing => "{describe_standing(council, standing, "in all")} {describe_rounding(council, standing.party)}"
+    )
+}
+
+// Nobody can be seated without a name. No exchange could mend that, so it isn't a Breach.
+fn about_unnamed(council: Council) -> List<Text> {
+  if council.vacancies() > 0 or council.rules.fewest_seats == 0 { return [] }
+  council.parties.values()
+    .filter(party => party.unnamed > 0)
+    .map(
+      party => "{party.name} has {party.unnamed.with_noun("councilor", "councilors")} still to be named, and so without a seat."
     )
 }
 

@@ -1,6 +1,7 @@
 // The figures along the top of the board. Committee and overall balance each have their own.
 import icons { Icon }
 import ../desk
+import ../findings
 import ../rules/balance
 
 pub view Summary() {
@@ -9,6 +10,7 @@ pub view Summary() {
     (_, committee) => balance.on_committee(@council, committee).misplaced() > 0
   )
   live parties_out = desk.overall.out_of_range().size
+  live breaches = findings.about(@council, :rules).size
   live vacancies = desk.overall.vacancies
   live in_range = if @vacancies > 0 { "Fair so far" } else { "Fair" }
 
@@ -37,9 +39,9 @@ pub view Summary() {
     />
     <Check
       title="Council's rules"
-      faults={desk.broken_rules.size}
+      faults={@breaches}
       good="Kept"
-      bad={desk.broken_rules.size.with_noun("breach", "breaches")}
+      bad={@breaches.with_noun("breach", "breaches")}
     />
     <FirstChoices/>
   </dl>
