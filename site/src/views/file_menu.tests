@@ -78,6 +78,13 @@ test "the spreadsheet has a row for each seat, and says who has no vote" {
   expect text.contains("Finance,Mayor Edith Marsh,Civic Alliance,no")
 }
 
+test "the spreadsheet is marked as UTF-8, so that Excel keeps the accents in a name" {
+  tab = open_tab("/")
+  tab.click("File")
+  tab.click("Export for a spreadsheet")
+  expect tab.downloads()[0].body.starts_with("\u{feff}Committee,")
+}
+
 test "the clerk is told if what was saved can't be read" {
   tab = open_tab("/")
   tab.store(:local, "council", "damaged")
