@@ -13,5 +13,6 @@ pub fn of(council: Council) -> Text {
     }
   }
 
-  out.take_text()
+  // Excel needs the byte-order mark to read the file as UTF-8.
+  "\u{feff}{out.take_text()}"
 }
