@@ -32,6 +32,14 @@ test "two parties can't have one name" {
   expect tab.is_visible("“progress” is already listed.")
 }
 
+test "two parties can't have the same initials" {
+  tab = open_screen("Parties")
+  tab.type("Initials of Riverside", "civ")
+  tab.press("enter")
+  expect tab.texts(css(".party-tag")) == ["CIV", "PRO", "GRN", "RIV"]
+  expect tab.value("Initials of Riverside") == "RIV" and tab.is_visible("“CIV” is already listed.")
+}
+
 test "removing a party asks first, and vacates its seats" {
   tab = open_screen("Parties")
   tab.click("Remove Riverside")
