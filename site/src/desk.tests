@@ -1,9 +1,9 @@
 // The page is open twice, and one tab has a dialog open while the other changes the council.
 import json
-import test_tabs { BrowserTab, role }
+import test_tabs { role }
 import ./rules/council { CommitteeId, Member, PartyId }
 import ./rules/helpers { change_member }
-import ./views/steps { open_screen }
+import ./views/steps { open_screen, saved_in }
 
 with test_tabs
 
@@ -44,10 +44,6 @@ fn changed_behind(dialog: Dialog, is_replaced: Bool) -> Council {
   }
 
   town
-}
-
-fn saved_in(tab: BrowserTab) -> Council {
-  json.decode<Council>(tab.stored(:local, "council") else "")
 }
 
 test "no dialog changes or removes something that's no longer as it was when the dialog opened" {

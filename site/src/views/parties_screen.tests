@@ -1,5 +1,7 @@
+import random
 import test_tabs { css, role }
-import ./steps { figures, open_screen }
+import unicode
+import ./steps { figures, open_screen, saved_in }
 
 with test_tabs
 
@@ -38,6 +40,32 @@ test "two parties can't have the same initials" {
   tab.press("enter")
   expect tab.texts(css(".party-tag")) == ["CIV", "PRO", "GRN", "RIV"]
   expect tab.value("Initials of Riverside") == "RIV" and tab.is_visible("“CIV” is already listed.")
+}
+
+test "whatever is typed, each party has a name and initials of its own" {
+  set_time_limit(120s)
+  var rng = random.new(each(0..3))
+  tab = open_screen("Parties")
+  for _ in 0..12 {
+    typed =
+      ["civ", " C I V", "Progress", "progress ", "Pro", "Grn", "\u{a0}", "École"][rng.below(8)]
+    party = saved_in(tab).parties.values()[rng.below(4)].name
+    match rng.below(3) {
+      0 => tab.type("Name of {party}", typed)
+      1 => tab.type("Initials of {party}", typed)
+      else => {
+        tab.type("New party", typed)
+        tab.type("Councilors with a vote", "1")
+      }
+    }
+
+    tab.press("enter")
+    parties = saved_in(tab).parties.values()
+    for labels in [parties.map(it => it.name), parties.map(it => it.initials)] {
+      expect labels.all(it => not unicode.trim(it).is_empty())
+      expect Set.of(labels.map(it => unicode.lower(it))).size == parties.size
+    }
+  }
 }
 
 test "removing a party asks first, and vacates its seats" {

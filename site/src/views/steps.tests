@@ -1,10 +1,18 @@
 // Steps that several of the page's tests take.
+import json
 import test_tabs { BrowserTab, css, open_tab, role }
+import ../example
+import ../rules/council { Council }
 
 pub fn open_screen(title: Str) -> BrowserTab {
   tab = open_tab("/")
   tab.click(role(:tab, title))
   tab
+}
+
+// The example isn't saved until it has been changed.
+pub fn saved_in(tab: BrowserTab) -> Council {
+  json.decode<Council>(tab.stored(:local, "council") else return example.town())
 }
 
 pub fn figures(tab: BrowserTab) -> List<Text> { tab.texts(css(".summary dd")) }
