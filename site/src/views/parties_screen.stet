@@ -64,11 +64,7 @@ view Cell(line: Line, field: Str) {
     "initials" => <input
       aria-label="Initials of {line.name}"
       value={line.initials}
-      on.change={
-        if not value.is_blank() {
-          change(id, party => party.initials = names.first_letters(value, 4))
-        }
-      }
+      on.change={set_initials(id, value)}
     />
     "color" => <select
       aria-label="Color of {line.name}"
@@ -108,6 +104,19 @@ fn rename(id: PartyId, typed: Str) {
   others = desk.council.parties.keys().filter(it => it != id).map(it => desk.council.party_name(it))
   if names.problem(typed, others) is some(problem) { return toasts.show(problem, kind: :warning) }
   change(id, party => party.name = names.tidy(typed))
+}
+
+fn set_initials(id: PartyId, typed: Str) {
+  initials = names.first_letters(typed, 4)
+  if initials.is_empty() { return }
+  others = desk.council.parties.keys()
+    .filter(it => it != id)
+    .filter_map(it => desk.council.parties.get(it)?.initials)
+  if names.problem(initials, others) is some(problem) {
+    return toasts.show(problem, kind: :warning)
+  }
+
+  change(id, party => party.initials = initials)
 }
 
 fn remove(id: PartyId) {
