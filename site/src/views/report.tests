@@ -81,3 +81,14 @@ test "a finished report doesn't pass over a councilor who has no seat for want o
   expect tab.texts(css(".checks .danger"))
     == ["Civic Alliance has 1 councilor still to be named, and so without a seat."]
 }
+
+test "the printed roundings give each committee's whole name" {
+  tab = open_screen("Committees")
+  tab.click("Edit Planning")
+  tab.type("Name", "Planning and Development")
+  tab.click("Save")
+  tab.click(role(:tab, "Report"))
+  tab.resize(700, 1000)
+  tab.set_printing(true)
+  expect not tab.overflows_horizontally(css(".step > span"))
+}
