@@ -1,3 +1,4 @@
+import json
 import test_tabs { BrowserTab, css, open_tab, role }
 import ./views/steps { figures }
 
@@ -49,6 +50,35 @@ test "every screen fits a phone, with the example or with nothing" {
     tab.click(role(:tab, screen.title))
     expect not tab.overflows_horizontally(css("html"))
   }
+}
+
+// The example, with every party, committee and member given a long name that ends as it did.
+fn with_long_names() -> Text {
+  json.encode(example.town())
+    .replace(`"name":"`, `"name":"Featherstonehaugh and Stadtentwicklungsausschuss `)
+}
+
+test "no screen cuts a long name off, on a phone, a laptop or paper" {
+  set_time_limit(120s)
+  tab = open_tab("/")
+  tab.store(:local, "council", with_long_names())
+  tab.resize(each(390, 1100), 800)
+  for screen in Screen.all {
+    tab.click(role(:tab, screen.title))
+    expect cut_off(tab) == []
+  }
+
+  tab.resize(700, 1000)
+  tab.set_printing(true)
+  expect cut_off(tab) == []
+}
+
+// The kinds of element that hold a name, and are too narrow for it.
+fn cut_off(tab: BrowserTab) -> List<Text> {
+  holders: List<Text> = [
+    "html", "h1", "h3", "h4", "li", "td", "th", ".name", ".step > span", ".entry span", ".sitting",
+  ]
+  holders.filter(it => tab.is_visible(css(it)) and tab.overflows_horizontally(css(it)))
 }
 
 test "random use breaks nothing" {
