@@ -73,10 +73,21 @@ test "no screen cuts a long name off, on a phone, a laptop or paper" {
   expect cut_off(tab) == []
 }
 
-// The kinds of element that hold a name, and are too narrow for it.
+// The kinds of element that hold a name, and are too narrow for it. An icon's button is meant to
+// overhang its cell.
 fn cut_off(tab: BrowserTab) -> List<Text> {
   holders: List<Text> = [
-    "html", "h1", "h3", "h4", "li", "td", "th", ".name", ".step > span", ".entry span", ".sitting",
+    "html",
+    "h1",
+    "h3",
+    "h4",
+    "li",
+    "td:not(:has(> button.icon))",
+    "th",
+    ".name",
+    ".step > span",
+    ".entry span",
+    ".sitting",
   ]
   holders.filter(it => tab.is_visible(css(it)) and tab.overflows_horizontally(css(it)))
 }

@@ -20,7 +20,7 @@ pub view CommitteeGrid() {
   })
 
   live columns = [
-    data_table.column("committee", "Committee"),
+    data_table.column("committee", "Committee", cell_class: "wrap"),
     data_table.column("seats", "Seats", width: 90),
     data_table.column("vacant", "Vacant", width: 90),
   ]

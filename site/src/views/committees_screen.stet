@@ -13,7 +13,7 @@ data Line { id: Int, name: Text, size: Int, meets: Text, clashes: Text }
 pub Line is fields.Fields
 
 const columns = [
-  data_table.column("name", "Committee"),
+  data_table.column("name", "Committee", cell_class: "wrap"),
   data_table.column("size", "Voting seats", width: 130),
   data_table.column("meets", "Meets", sortable: false, width: 300, cell_class: "wrap"),
   data_table.column("clashes", "Clashes with", cell_class: "wrap"),

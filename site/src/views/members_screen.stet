@@ -21,8 +21,8 @@ data Line {
 pub Line is fields.Fields
 
 const columns = [
-  data_table.column("name", "Name"),
-  data_table.column("party", "Party", filter: true),
+  data_table.column("name", "Name", cell_class: "wrap"),
+  data_table.column("party", "Party", filter: true, cell_class: "wrap"),
   data_table.column("wishes", "Preferences, in order", cell_class: "wrap"),
   data_table.column("committees", "Sits on", cell_class: "wrap"),
   data_table.column("seats", "Voting seats", width: 130),

@@ -49,4 +49,7 @@ footer span { flex: 1; border-top: 1px solid var(--input); color: var(--muted-fo
 
 @media print {
   .report-tools { display: none }
+
+  /* On a screen a table's frame overhangs the text, but paper has no room beside it. */
+  .report :global(.share-table) { margin-inline: 0; padding-inline: 0 }
 }

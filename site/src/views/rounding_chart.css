@@ -9,11 +9,11 @@ figcaption { display: grid; gap: 0.15rem; margin: 0 0 0.5rem; color: var(--foreg
 figcaption small { color: var(--muted-foreground); font-size: 0.75rem }
 
 .step { display: grid; grid-template-columns: 5.2rem minmax(0, 1fr) 3.3rem; align-items: center }
-.step > span:first-child { overflow: hidden; text-overflow: ellipsis; white-space: nowrap }
+.step > span:first-child { padding-block: 0.1rem; line-height: 1.15; overflow-wrap: anywhere }
 .amount { font-size: 0.875rem; text-align: end }
 .total { border-top: 1px solid var(--input); font-weight: 700 }
 
-.track { print-color-adjust: exact; position: relative; height: 1.55rem }
+.track { print-color-adjust: exact; position: relative; align-self: stretch; min-height: 1.55rem }
 
 .band {
   position: absolute;
@@ -22,7 +22,7 @@ figcaption small { color: var(--muted-foreground); font-size: 0.75rem }
   background: linear-gradient(var(--input) 0 0) center / 1px 100% no-repeat, var(--desk);
 }
 
-.bar { position: absolute; inset-block: 0.3rem; min-width: 2px; border-radius: 2px; background: var(--party) }
+.bar { position: absolute; inset-block: calc(50% - 0.475rem); min-width: 2px; border-radius: 2px; background: var(--party) }
 .bar.loss { background: color-mix(in srgb, var(--party) 25%, var(--card)); box-shadow: inset 0 0 0 1px var(--party) }
 
 .axis { position: relative; grid-column: 2; height: 1.1rem; color: var(--muted-foreground); font-size: 0.7rem }
