@@ -35,6 +35,19 @@ test "a copy doesn't open if its pair names a missing committee, or the same one
     and tab.is_disabled("Undo")
 }
 
+test "a copy that repeats a wish or a pair lists it once" {
+  tab = open_tab("/")
+  edited = json.encode(example.town())
+    .replace("[[2,6]]", "[[2,6],[6,2]]")
+    .replace(`"wishes":[1,3]`, `"wishes":[1,3,1]`)
+  open_copy(tab, edited)
+  tab.click(role(:tab, "Rules"))
+  expect tab.texts(css(".list div")) == ["Finance and Audit"]
+  tab.click(role(:tab, "Members"))
+  tab.click("Edit Tom Hallworth")
+  expect tab.texts(css(".wish span")) == ["Planning", "Public Works"]
+}
+
 // There's no committee 9.
 const first_version = `{"name":"Elmby","rules":{"most_seats":2,"kept_apart":[[1,9],[1,2],[2,2]]},`
   + `"parties":[[1,{"name":"Oak","initials":"O","color":"green"}]],`
