@@ -1,5 +1,8 @@
+import random
 import test_tabs { BrowserTab, css, open_tab, role }
-import ./steps { figures }
+import ../rules/helpers { change_member, change_rules }
+import ../rules/towns
+import ./steps { figures, saved_in }
 
 with test_tabs
 
@@ -46,6 +49,30 @@ test "a copy that repeats a wish or a pair lists it once" {
   tab.click(role(:tab, "Members"))
   tab.click("Edit Tom Hallworth")
   expect tab.texts(css(".wish span")) == ["Planning", "Public Works"]
+}
+
+// Says about half of them again, at the end.
+fn with_repeats<T: Copy + Owned>(edit rng: random.Rng, items: [T], again: fn(T) -> T) -> List<T> {
+  items.list() + items.filter(_ => rng.below(2) == 0).map(again)
+}
+
+test "however a copy repeats its wishes, bars and pairs, it opens as it would without that" {
+  set_time_limit(120s)
+  var rng = random.new(each(0..8))
+  town = towns.draft(edit rng, 5)
+  var edited = copy town
+  for member in town.members.values() {
+    change_member(edit edited, member.name, it => {
+      it.wishes = with_repeats(edit rng, member.wishes, id => id)
+      it.barred_from = with_repeats(edit rng, member.barred_from, id => id)
+    })
+  }
+
+  pairs = with_repeats(edit rng, town.rules.kept_apart, pair => (pair.1, pair.0))
+  change_rules(edit edited, it => it.kept_apart = with_repeats(edit rng, pairs, pair => pair))
+  tab = open_tab("/")
+  open_copy(tab, json.encode(edited))
+  expect saved_in(tab) == town
 }
 
 // There's no committee 9.
