@@ -9,6 +9,7 @@ import widgets/toasts
 import ../desk
 import ../example
 import ../rules/council { Council }
+import ../rules/repeats
 import ../screens
 import ../spreadsheet
 import ./parts { DialogTitle }
@@ -66,7 +67,7 @@ action open_file(file: File) {
   text = await Files.read_text(file)
   opened = json.try_decode<Council>(text else "")
     else return toasts.show("That isn't a council that was saved from this page.", kind: :error)
-  if await replace_with(opened) { screens.show(:seats) }
+  if await replace_with(repeats.dropped(opened)) { screens.show(:seats) }
 }
 
 // Asks first, unless none of the clerk's own work would go.

@@ -101,7 +101,7 @@ view KeptApart() {
     (some(a), some(b)) = (@one, @other) else return
     pair = (min(a, b), max(a, b))
     change(rules => {
-      if not rules.kept_apart.has(pair) { rules.kept_apart.push(pair) }
+      if not rules.kept_apart.has((pair.1, pair.0)) { rules.kept_apart.push_unique(pair) }
     })
 
     (@one, @other) = (none, none)
