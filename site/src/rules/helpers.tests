@@ -17,6 +17,17 @@ pub fn council_of(strengths: [Int], sizes: [Int]) -> Council {
   made
 }
 
+// Each committee has a name, a size and the members who are seated on it.
+pub fn board_of(strengths: [Int], committees: [(Str, Int, Str)]) -> Council {
+  var made = council_of(strengths, [])
+  for at, (name, size, members) in committees {
+    made.add_committee(name, size)
+    seat(edit made, at + 1, members)
+  }
+
+  made
+}
+
 pub fn id_of(council: Council, name: Str) -> MemberId {
   council.members.keys().first_where(id => council.member_name(id) == name)
     else panic("no such member")

@@ -1,12 +1,19 @@
 // Steps that several of the page's tests take.
 import json
-import test_tabs { BrowserTab, css, open_tab, role }
+import test_tabs { BrowserTab, css, open_blank_tab, open_tab, role }
 import ../example
 import ../rules/council { Council }
 
 pub fn open_screen(title: Str) -> BrowserTab {
   tab = open_tab("/")
   tab.click(role(:tab, title))
+  tab
+}
+
+pub fn open_board(town: Council) -> BrowserTab {
+  tab = open_blank_tab()
+  tab.store(:local, "council", json.encode(town))
+  tab.visit("/")
   tab
 }
 

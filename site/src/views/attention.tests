@@ -1,0 +1,50 @@
+// Boards that are stuck, though no party is out of its range and no rule is broken.
+import test_tabs { css, role }
+import ../rules/council { Council, Seat }
+import ../rules/helpers { board_of }
+import ./steps { figures, open_board }
+
+with test_tabs
+
+const no_fair_way = "The seats already given leave no fair way to fill the rest."
+
+// A is due two seats on Parks, and five in all.
+fn with_parks_empty(on_finance: Str) -> Council {
+  board_of([4, 4], [("Planning", 3, "A1 A2 B1"), ("Finance", 3, on_finance), ("Parks", 4, "")])
+}
+
+test "a board with no fair finish says so, and its first suggestion reopens one" {
+  tab = open_board(with_parks_empty("A3 A4 B2"))
+  expect figures(tab)[..3] == ["6 of 10", "Fair so far", "No fair finish"]
+  expect tab.texts(css(".summary .failing dt")) == ["Overall balance"]
+  expect tab.texts(css(".attention li")) == [no_fair_way]
+  tab.click(role(:tab, "Report"))
+  expect tab.texts(css(".checks .danger")) == ["6 of 10 seats filled.", no_fair_way]
+
+  tab.click(role(:tab, "Seats"))
+  expect tab.texts(css(".suggestion:first-of-type small")) == ["A", "B"]
+  expect tab.texts(css(".effect"))[0] == "Reopens a fair finish."
+  tab.click(css(".suggestion:first-of-type button"))
+  expect figures(tab)[..3] == ["6 of 10", "Fair so far", "Fair so far"]
+  tab.click("Fill vacant seats")
+  expect figures(tab)[..3] == ["10 of 10", "Fair", "Fair"]
+}
+
+test "with every name pinned, there's still no fair finish, and no exchange" {
+  var town = with_parks_empty("A3 A4 B2")
+  for id, committee in copy town.committees {
+    for member, _ in committee.seats { town.appoint(id, member, seat: Seat { is_pinned: true }) }
+  }
+
+  tab = open_board(town)
+  expect figures(tab)[2] == "No fair finish" and tab.count(css(".suggestion")) == 0
+  tab.click("Fill vacant seats")
+  expect figures(tab)[..3] == ["9 of 10", "Fair so far", "No fair finish"]
+  expect tab.texts(css("#committee-3 .held")) == ["1 of 2", "2 of 2"]
+}
+
+test "a board that can still be finished fairly needs no attention" {
+  tab = open_board(with_parks_empty("A3 B2 B3"))
+  expect figures(tab)[1..3] == ["Fair so far", "Fair so far"]
+  expect tab.texts(css(".attention p")) == ["Nothing so far, with 4 seats still to fill."]
+}
