@@ -2,6 +2,7 @@
 import ./rules/balance { Standing }
 import ./rules/breaches { Breach }
 import ./rules/council { Council, PartyId }
+import ./rules/finish
 import ./rules/rounding
 import ./rules/workload { Clash }
 import ./words
@@ -31,6 +32,11 @@ spec fn is_well(council: Council, topic: Topic) -> Bool {
 pub fn about(council: Council, topic: Topic) -> List<Text> {
   // A finished report says that all is well just when it is.
   claim if council.vacancies() == 0 { result.is_empty() == is_well(council, topic) }
+
+  // While seats are vacant, a balance is only passed if the rest can still be filled fairly.
+  claim if topic == :overall and result.is_empty() and council.vacancies() > 0 {
+    finish.misplaced_at_best(council) == 0 or not about_committees(council).is_empty()
+  }
 
   match topic {
     :committees => about_committees(council)

@@ -78,8 +78,9 @@ test "the first suggestion is as good as any that a full review of every exchang
   }
 }
 
-// What an exchange mends and the wish points that it gains, or none if it's impossible or harmful.
-fn plain_worth(town: Council, before: Judgment, handovers: [Handover]) -> (Int, Int)? {
+// Whether an exchange reopens a fair finish, what it mends and the wish points that it gains. It's
+// none if the exchange is impossible or harmful.
+fn plain_worth(town: Council, before: Judgment, handovers: [Handover]) -> (Bool, Int, Int)? {
   changed = try made(town, handovers)
 
   // Nobody loses a seat that they need, even if some are vacant, since those may be another
@@ -91,18 +92,29 @@ fn plain_worth(town: Council, before: Judgment, handovers: [Handover]) -> (Int, 
 
   after = plain.judge(changed)
   if not after.is_no_worse_than(before) { return none }
-  (before.to_mend - after.to_mend, after.wish_points - before.wish_points)
+  reopens = not before.has_party_out() and before.out_at_best > 0 and after.out_at_best == 0
+  (reopens, after.mended_since(before), after.wish_points - before.wish_points)
 }
 
 test "in a town's draft, no suggestion does harm, and the first is the best that there is" {
   set_time_limit(120s)
   var rng = random.new(each(0..150))
-  var town = towns.draft(edit rng, 5)
+  follow_suggestions(towns.draft(edit rng, 5))
+}
+
+test "where there may be no fair finish, the first suggestion is still the best that there is" {
+  set_time_limit(120s)
+  var rng = random.new(each(0..100))
+  follow_suggestions(towns.shortsighted(edit rng, 5))
+}
+
+fn follow_suggestions(take town: Council) {
   var round = 0
   loop {
     (before, suggested) = (plain.judge(town), suggest(town, 3))
     worths = suggested.filter_map(it => plain_worth(town, before, it.handovers))
-    expect worths == suggested.map(it => (it.benefit.mended(), it.benefit.wishes))
+    expect worths.map(it => (it.1, it.2))
+      == suggested.map(it => (it.benefit.mended(), it.benefit.wishes))
     expect worths == worths.sorted().reversed()
     expect suggested.all(
       it => Set.of(it.handovers.map(step => step.committee)).size == it.handovers.size
@@ -111,7 +123,7 @@ test "in a town's draft, no suggestion does harm, and the first is the best that
     // Trying them all is slow, so that's done now and then, and once the suggestions run out.
     if round % 5 == 0 or suggested.is_empty() {
       possible = every_exchange(town).filter_map(it => plain_worth(town, before, it))
-      expect worths.first() == possible.filter(it => it > (0, 0)).max()
+      expect worths.first() == possible.filter(it => it > (false, 0, 0)).max()
     }
 
     town = made(town, (suggested.first() else break).handovers) else panic("it can't be made")

@@ -30,6 +30,16 @@ pub fn Judgment.is_no_worse_than(self, before: Judgment) -> Bool {
     and every at in 0..@beyond_filling.size { @beyond_filling[at] <= before.beyond_filling[at] }
 }
 
+pub fn Judgment.has_party_out(self) -> Bool {
+  @faults.any((fault, _) => fault is :unfair_on(_, _) | :unfair_overall(_))
+}
+
+// The lack of a fair finish is a fault to mend only while no party is out of its range.
+pub fn Judgment.mended_since(self, before: Judgment) -> Int {
+  before.to_mend - @to_mend
+    + if before.has_party_out() { 0 } else { before.out_at_best - @out_at_best }
+}
+
 pub fn judge(council: Council) -> Judgment {
   var found = Judgment {}
   strengths = strengths_in(council)
@@ -108,6 +118,40 @@ fn fair_spans(strengths: Map<PartyId, Int>, seats: Int) -> List<Span> {
   voters = max(strengths.values().sum(), 1)
   strengths.values()
     .map(it => Span { least: it * seats / voters, most: (it * seats + voters - 1) / voters })
+}
+
+// Tries every way to give the vacant seats to parties, for one that meets every range.
+pub fn has_fair_finish(council: Council) -> Bool {
+  strengths = strengths_in(council)
+  var totals = Set.of([List.filled(strengths.size, 0)])
+  for _, committee in council.committees {
+    var next = Set<List<Int>>()
+    for ending in fair_endings(council, strengths, committee) {
+      for total in totals { next.add(List.filled_by(total.size, at => total[at] + ending[at])) }
+    }
+
+    totals = next
+  }
+
+  fair = fair_spans(strengths, council.committees.values().sum(it => Int(it.size)))
+  totals.any(total => every at in 0..fair.size { fair[at].least <= total[at] <= fair[at].most })
+}
+
+// Each way in which the parties could fairly share a committee, with the seats that they hold.
+fn fair_endings(
+  council: Council,
+  strengths: Map<PartyId, Int>,
+  committee: Committee,
+) -> List<List<Int>> {
+  var endings: List<List<Int>> = [[]]
+  for at, span in fair_spans(strengths, committee.size) {
+    least = max(span.least, held(council, committee, strengths.keys()[at]))
+    var longer = List<List<Int>>()
+    for seats in least..=span.most { longer.append(endings.map(it => it + [seats])) }
+    endings = longer
+  }
+
+  endings.filter(it => it.sum() == committee.size)
 }
 
 // What each party could end with, if the committee is finished as fairly as it can be.

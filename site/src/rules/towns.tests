@@ -88,6 +88,27 @@ pub fn draft(edit rng: random.Rng, largest_committee: Int) -> Council {
   town
 }
 
+// A town whose clerk has taken most of the committees in turn, and placed names on them for as long
+// as no party was out of its range. She hasn't looked ahead, so there may be no fair finish.
+pub fn shortsighted(edit rng: random.Rng, largest_committee: Int) -> Council {
+  var town = without_rules(edit rng, largest_committee)
+  if rng.below(2) == 0 { add_rules(edit town, edit rng) }
+  voters = town.parties.keys().flat_map(party => town.voters_in(party))
+  for id in some_of(edit rng, town.committees.keys(), 5, 7) {
+    // Going down the roll favors the parties that come first.
+    for member in if rng.below(3) == 0 {
+      some_of(edit rng, voters, 0, voters.size)
+    } else {
+      voters
+    } {
+      town.appoint(id, member, seat: Seat { is_pinned: rng.below(6) == 0 }) catch _ { break }
+      if plain.judge(town).has_party_out() { town.unseat(id, member) }
+    }
+  }
+
+  town
+}
+
 fn some_of<T: Copy>(edit rng: random.Rng, items: [T], fewest: Int, most: Int) -> List<T> {
   var chosen = items.list()
   rng.shuffle(edit chosen)
@@ -106,4 +127,9 @@ test "the drafts have every kind of fault, and are both full and partly filled" 
   expect faults.any(it => it is :clash(_, _, _)) and faults.any(it => it is :no_control(_, _))
   expect faults.any(it => it is :barred(_, _)) and faults.any(it => it is :kept_apart(_, _, _))
   expect faults.any(it => it is :too_many(_)) and faults.any(it => it is :too_few(_))
+}
+
+test "a shortsighted clerk often leaves a fair finish, and often doesn't" {
+  var rng = random.new(1)
+  expect 10 <= List.filled_by(40, _ => shortsighted(edit rng, 5)).count(plain.has_fair_finish) <= 30
 }

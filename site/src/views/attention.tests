@@ -1,7 +1,10 @@
 // Boards that are stuck, though no party is out of its range and no rule is broken.
+import random
 import test_tabs { css, role }
 import ../rules/council { Council, Seat }
 import ../rules/helpers { board_of }
+import ../rules/plain
+import ../rules/towns
 import ./steps { figures, open_board }
 
 with test_tabs
@@ -47,4 +50,15 @@ test "a board that can still be finished fairly needs no attention" {
   tab = open_board(with_parks_empty("A3 B2 B3"))
   expect figures(tab)[1..3] == ["Fair so far", "Fair so far"]
   expect tab.texts(css(".attention p")) == ["Nothing so far, with 4 seats still to fill."]
+}
+
+test "both balances read as fair just when the vacant seats can still meet every range" {
+  set_time_limit(120s)
+  var rng = random.new(each(0..20))
+  town = towns.shortsighted(edit rng, 5)
+  is_fair = plain.has_fair_finish(town)
+  tab = open_board(town)
+  expect figures(tab)[1..3]
+    == ["Fair so far", if is_fair { "Fair so far" } else { "No fair finish" }]
+  expect tab.is_visible(no_fair_way) == not is_fair
 }
