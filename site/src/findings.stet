@@ -35,12 +35,16 @@ pub fn about(council: Council, topic: Topic) -> List<Text> {
 
   // While seats are vacant, a balance is only passed if the rest can still be filled fairly.
   claim if topic == :overall and result.is_empty() and council.vacancies() > 0 {
-    finish.misplaced_at_best(council) == 0 or not about_committees(council).is_empty()
+    if about_committees(council) returns faults {
+      if finish.misplaced_at_best(council) returns misplaced {
+        misplaced == 0 or not faults.is_empty()
+      }
+    }
   }
 
   match topic {
     :committees => about_committees(council)
-    :overall => about_overall(council)
+    :overall => about_overall(council) + about_finish(council)
     :clashes => workload.all_clashes(council).map(clash => describe_clash(council, clash))
     :rules =>
       breaches.all(council).map(breach => describe_breach(council, breach)) + about_unnamed(council)
@@ -74,6 +78,15 @@ fn about_overall(council: Council) -> List<Text> {
     .map(
       standing => "{describe_standing(council, standing, "in all")} {describe_rounding(council, standing.party)}"
     )
+}
+
+fn about_finish(council: Council) -> List<Text> {
+  if not finish.is_dead_end(council) { return [] }
+  if council.voters() == 0 {
+    return ["No councilor has a vote, so there's no fair way to fill the seats."]
+  }
+
+  ["The seats already given leave no fair way to fill the rest."]
 }
 
 // Nobody can be seated without a name. No exchange could mend that, so it isn't a Breach.

@@ -135,6 +135,19 @@ pub fn Tally.is_no_worse_than(self, before: Tally) -> Bool {
     )
 }
 
+// The tally once a party has taken this many of the vacant seats, or given some up if it's
+// negative.
+pub fn Tally.with_seats(self, party: PartyId, more: Int) -> Tally {
+  Tally {
+    standings: @standings.map(it => if it.party == party {
+      Standing { ..it, held: it.held + more }
+    } else {
+      it
+    }),
+    vacancies: @vacancies - more,
+  }
+}
+
 pub fn share_of(council: Council, party: PartyId, seats: Int) -> Share {
   spec with_a_vote = council.members.values().filter(member => member.has_vote)
   spec total = with_a_vote.size + council.parties.values().sum(it => Int(it.unnamed))

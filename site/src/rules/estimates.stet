@@ -11,12 +11,7 @@ import ./workload { Workload }
 fn passing_a_seat(before: Tally, from: PartyId, to: PartyId) -> Int? {
   if from == to { return 0 }
 
-  var after = copy before
-  for edit standing in after.standings {
-    if standing.party == from { standing.held -= 1 }
-    if standing.party == to { standing.held += 1 }
-  }
-
+  after = before.with_seats(from, -1).with_seats(to, 1)
   if after.is_no_worse_than(before) { before.misplaced() - after.misplaced() } else { none }
 }
 

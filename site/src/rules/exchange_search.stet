@@ -3,6 +3,7 @@ import ./balance
 import ./breaches
 import ./council { Committee, CommitteeId, Council, Handover, MemberId, PartyId }
 import ./estimates
+import ./finish
 import ./review { Benefit }
 import ./workload { Workload }
 
@@ -13,6 +14,9 @@ type Passes = Map<(PartyId, PartyId), Benefit>
 
 // What it would do for a member to join each committee that they could join without harm.
 type Moves = Map<CommitteeId, Benefit>
+
+// One party passes a seat on a committee to another, and in a swap gets one back elsewhere.
+data Trade { committee: CommitteeId, from: PartyId, to: PartyId, back_on: CommitteeId? = none }
 
 data Councilor { party: PartyId, load: Workload, moves: Moves, has_too_few: Bool }
 
@@ -31,9 +35,12 @@ data Search {
   overall: Passes,
   by_committee: Map<CommitteeId, Passes>,
   making_up_a_seat: Benefit,
+  // It's empty unless the board has no fair finish.
+  toward_a_finish: Map<Trade, Benefit>,
 }
 
-// The best come first, and among equals the simpler.
+// The best come first, and among equals the simpler. Any that reopens a fair finish leads, so that
+// it's never passed over for another that takes the same seat.
 pub fn promising(council: Council) -> List<Exchange> {
   search = prepare(council)
   var found = List<Exchange>()
@@ -42,7 +49,14 @@ pub fn promising(council: Council) -> List<Exchange> {
     found.append(search.holdings[..at].filter_map(other => search.swap(other, holding)))
   }
 
-  found.sorted_by(it => (-it.benefit.mended(), -it.benefit.wishes, it.handovers.size))
+  found.sorted_by(
+    it => (
+      not it.benefit.reopens_finish,
+      -it.benefit.mended(),
+      -it.benefit.wishes,
+      it.handovers.size,
+    )
+  )
 }
 
 fn Search.replacement(self, holding: Holding, taker: Councilor) -> Exchange? {
@@ -51,6 +65,7 @@ fn Search.replacement(self, holding: Holding, taker: Councilor) -> Exchange? {
     .plus(try @passing(holding, taker.party))
     .plus(try @overall.get((holding.party, taker.party)))
     .plus(if taker.has_too_few { @making_up_a_seat } else { Benefit {} })
+    .plus(@looking_ahead(holding, taker.party, none))
   if not benefit.is_worthwhile() { return none }
   Exchange { handovers: [holding.handed_to(taker.load.member)], benefit }
 }
@@ -61,12 +76,19 @@ fn Search.swap(self, one: Holding, other: Holding) -> Exchange? {
     .plus(try other.moves.get(one.committee))
     .plus(try @passing(one, other.party))
     .plus(try @passing(other, one.party))
+    .plus(@looking_ahead(one, other.party, other.committee))
   if not benefit.is_worthwhile() { return none }
   Exchange { handovers: [one.handed_to(other.member), other.handed_to(one.member)], benefit }
 }
 
 fn Search.passing(self, holding: Holding, to: PartyId) -> Benefit? {
   (try @by_committee.get(holding.committee)).get((holding.party, to))
+}
+
+fn Search.looking_ahead(self, holding: Holding, to: PartyId, back_on: CommitteeId?) -> Benefit {
+  if @toward_a_finish.is_empty() { return Benefit {} }
+  @toward_a_finish.get(Trade { committee: holding.committee, from: holding.party, to, back_on })
+    else Benefit {}
 }
 
 fn Holding.handed_to(self, to: MemberId) -> Handover {
@@ -86,13 +108,52 @@ fn prepare(council: Council) -> Search {
       passes(council, (from, to) => estimates.for_committee(council, committee, tally, from, to))
   }
 
+  holdings = councilors.flat_map(it => holdings_of(council, it))
   Search {
-    holdings: councilors.flat_map(it => holdings_of(council, it)),
+    toward_a_finish: trades_toward_a_finish(council, holdings, by_committee),
+    holdings,
     councilors,
     overall: passes(council, (from, to) => estimates.for_overall(overall, from, to)),
     by_committee,
     making_up_a_seat: estimates.for_making_up_a_seat(council),
   }
+}
+
+// The look-ahead only counts seats, so it's asked once for each trade, whoever makes it.
+fn trades_toward_a_finish(
+  council: Council,
+  holdings: [Holding],
+  by_committee: Map<CommitteeId, Passes>,
+) -> Map<Trade, Benefit> {
+  var found = Map<Trade, Benefit>()
+  if not finish.is_dead_end(council) { return found }
+
+  held = Set.of(holdings.map(it => (it.committee, it.party)))
+  var single = List<Trade>()
+  for committee, harmless in by_committee {
+    for (from, to), _ in harmless {
+      if from != to and held.has((committee, from)) { single.push(Trade { committee, from, to }) }
+    }
+  }
+
+  now = finish.tallies(council)
+  before = now.misplaced_at_best()
+  for at, one in single {
+    after = one.made_on(now)
+    found[one] = review.toward_a_finish(before, after.misplaced_at_best())
+    for other in single[..at] {
+      if other.from != one.to or other.to != one.from { continue }
+      benefit = review.toward_a_finish(before, other.made_on(after).misplaced_at_best())
+      found[Trade { ..one, back_on: other.committee }] = benefit
+      found[Trade { ..other, back_on: one.committee }] = benefit
+    }
+  }
+
+  found
+}
+
+fn Trade.made_on(self, tallies: finish.Tallies) -> finish.Tallies {
+  tallies.with_seats(@committee, @from, -1).with_seats(@committee, @to, 1)
 }
 
 fn councilor(council: Council, id: MemberId) -> Councilor? {

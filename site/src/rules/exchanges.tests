@@ -113,8 +113,8 @@ fn follow_suggestions(take town: Council) {
   loop {
     (before, suggested) = (plain.judge(town), suggest(town, 3))
     worths = suggested.filter_map(it => plain_worth(town, before, it.handovers))
-    expect worths.map(it => (it.1, it.2))
-      == suggested.map(it => (it.benefit.mended(), it.benefit.wishes))
+    expect worths
+      == suggested.map(it => (it.benefit.reopens_finish, it.benefit.mended(), it.benefit.wishes))
     expect worths == worths.sorted().reversed()
     expect suggested.all(
       it => Set.of(it.handovers.map(step => step.committee)).size == it.handovers.size

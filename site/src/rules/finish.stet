@@ -5,7 +5,35 @@
 // once. It only counts seats, and doesn't ask which councilors could take them.
 import graph
 import ./balance { Standing, Tally }
-import ./council { Council }
+import ./council { CommitteeId, Council, PartyId }
+
+// All that the look-ahead needs of a board. Seats can be tried out on it without naming anyone.
+pub data Tallies { committees: Map<CommitteeId, Tally>, overall: Tally }
+
+pub fn tallies(council: Council) -> Tallies {
+  var committees = Map<CommitteeId, Tally>()
+  for id, committee in council.committees {
+    committees[id] = balance.on_committee(council, committee)
+  }
+
+  Tallies { committees, overall: balance.overall(council) }
+}
+
+pub fn Tallies.with_seats(self, committee: CommitteeId, party: PartyId, more: Int) -> Tallies {
+  var committees = @committees
+  edit tally = committees.get(committee) else panic("no such committee")
+  tally = tally.with_seats(party, more)
+  Tallies { committees, overall: @overall.with_seats(party, more) }
+}
+
+// Whether no party is out of its range yet, but some party will be however the rest is filled.
+pub fn is_dead_end(council: Council) -> Bool {
+  council.vacancies() > 0
+    and council.committees.values()
+      .all(it => balance.on_committee(council, it).out_of_range().is_empty())
+    and balance.overall(council).out_of_range().is_empty()
+    and misplaced_at_best(council) != 0
+}
 
 // The fairest ways to finish one committee. Each party ends with at least its `certain` seats, and
 // the `spare` ones can go to any that have `room`. The lists are in the order of the parties.
@@ -32,10 +60,12 @@ fn made_up(standing: Standing) -> Int { max(standing.held, standing.range().low)
 
 // The fewest seats that would be misplaced overall, once every committee has been filled as fairly
 // as it can be.
-pub fn misplaced_at_best(council: Council) -> Int {
-  choices = council.committees.values().map(it => choices_on(balance.on_committee(council, it)))
+pub fn misplaced_at_best(council: Council) -> Int { tallies(council).misplaced_at_best() }
+
+pub fn Tallies.misplaced_at_best(self) -> Int {
+  choices = @committees.map((_, tally) => choices_on(tally))
   var owed = List<Int>(), allowed = List<Int>(), excess = 0
-  for at, standing in balance.overall(council).standings {
+  for at, standing in @overall.standings {
     (range, certain) = (standing.range(), choices.sum(it => it.certain[at]))
     owed.push(range.shortfall(certain))
     allowed.push(max(range.high - certain, 0))

@@ -36,7 +36,8 @@ pub fn Judgment.has_party_out(self) -> Bool {
 
 // The lack of a fair finish is a fault to mend only while no party is out of its range.
 pub fn Judgment.mended_since(self, before: Judgment) -> Int {
-  before.to_mend - @to_mend
+  before.to_mend
+    - @to_mend
     + if before.has_party_out() { 0 } else { before.out_at_best - @out_at_best }
 }
 
@@ -127,7 +128,9 @@ pub fn has_fair_finish(council: Council) -> Bool {
   for _, committee in council.committees {
     var next = Set<List<Int>>()
     for ending in fair_endings(council, strengths, committee) {
-      for total in totals { next.add(List.filled_by(total.size, at => total[at] + ending[at])) }
+      for total in totals {
+        next.add(List.filled_by(total.size, at => total[at] + ending[at]))
+      }
     }
 
     totals = next

@@ -111,13 +111,30 @@ pub proof fn passing_means_no_harm(before: Council, after: Council) {
 pub data Benefit {
   committees: Int = 0,
   overall: Int = 0,
+  // Seats that are no longer bound to end up misplaced, and whether that's the last of them.
+  finish: Int = 0,
+  reopens_finish: Bool = false,
   clashes: Int = 0,
   rules: Int = 0,
   wishes: Int = 0,
 }
 
+// What it mends to bring down the seats that would be misplaced at best.
+pub fn toward_a_finish(before: Int, after: Int) -> Benefit {
+  Benefit { finish: before - after, reopens_finish: before > 0 and after == 0 }
+}
+
 pub fn Review.benefit_over(self, before: Review) -> Benefit {
+  // Once a party is out of its range, that's the fault, and it isn't counted twice.
+  has_party_out = before.overall.misplaced() > 0 or before.committees.any(it => it.misplaced() > 0)
+  ahead = if has_party_out {
+    Benefit {}
+  } else {
+    toward_a_finish(before.misplaced_at_best, @misplaced_at_best)
+  }
+
   Benefit {
+    ..ahead,
     committees: before.committees.sum(it => it.misplaced()) - @committees.sum(it => it.misplaced()),
     overall: before.overall.misplaced() - @overall.misplaced(),
     clashes: before.clashes.size - @clashes.size,
@@ -130,13 +147,15 @@ pub fn Benefit.plus(self, other: Benefit) -> Benefit {
   Benefit {
     committees: @committees + other.committees,
     overall: @overall + other.overall,
+    finish: @finish + other.finish,
+    reopens_finish: @reopens_finish or other.reopens_finish,
     clashes: @clashes + other.clashes,
     rules: @rules + other.rules,
     wishes: @wishes + other.wishes,
   }
 }
 
-pub fn Benefit.mended(self) -> Int { @committees + @overall + @clashes + @rules }
+pub fn Benefit.mended(self) -> Int { @committees + @overall + @finish + @clashes + @rules }
 
 // Mending a problem comes before anyone's wishes.
 pub fn Benefit.is_worthwhile(self) -> Bool { (@mended(), @wishes) > (0, 0) }

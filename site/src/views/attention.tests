@@ -1,7 +1,7 @@
 // Boards that are stuck, though no party is out of its range and no rule is broken.
 import random
-import test_tabs { css, role }
-import ../rules/council { Council, Seat }
+import test_tabs { css, role, wait }
+import ../rules/council { Council, Member, Seat }
 import ../rules/helpers { board_of }
 import ../rules/plain
 import ../rules/towns
@@ -61,4 +61,32 @@ test "both balances read as fair just when the vacant seats can still meet every
   expect figures(tab)[1..3]
     == ["Fair so far", if is_fair { "Fair so far" } else { "No fair finish" }]
   expect tab.is_visible(no_fair_way) == not is_fair
+}
+
+test "where one exchange can't reopen a fair finish, two can, and each says what it does" {
+  tab = open_board(
+    board_of(
+      [4, 4],
+      [
+        ("Planning", 1, "A1"), ("Finance", 1, "A2"), ("Audit", 1, "A3"), ("Ethics", 1, "A4"),
+        ("Parks", 4, ""),
+      ],
+    )
+  )
+  for effect in ["Brings a fair finish closer.", "Reopens a fair finish."] {
+    expect figures(tab)[2] == "No fair finish" and tab.texts(css(".effect"))[0] == effect
+    tab.click(css(".suggestion:first-of-type button"))
+    wait(1s)
+  }
+
+  expect figures(tab)[1..3] == ["Fair so far", "Fair so far"]
+}
+
+test "a council in which nobody has a vote isn't blamed for the seats that it has given" {
+  var town = board_of([], [("Parks", 3, "")])
+  town.add_member(Member { name: "Youth", party: none, has_vote: false })
+  tab = open_board(town)
+  expect figures(tab)[2] == "No fair finish"
+  expect tab.texts(css(".about-overall li"))
+    == ["No councilor has a vote, so there's no fair way to fill the seats."]
 }

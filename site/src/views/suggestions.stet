@@ -76,6 +76,12 @@ fn effects(benefit: Benefit) -> List<Text> {
   var found = List<Text>()
   if benefit.committees > 0 { found.push("Helps committee balance.") }
   if benefit.overall > 0 { found.push("Helps overall balance.") }
+  if benefit.finish > 0 {
+    found.push(
+      if benefit.reopens_finish { "Reopens a fair finish." } else { "Brings a fair finish closer." }
+    )
+  }
+
   if benefit.clashes > 0 {
     found.push("Ends {benefit.clashes.with_noun("clash", "clashes")}.")
   }

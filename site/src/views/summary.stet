@@ -3,6 +3,7 @@ import icons { Icon }
 import ../desk
 import ../findings
 import ../rules/balance
+import ../rules/finish
 
 pub view Summary() {
   live council = desk.council
@@ -10,6 +11,7 @@ pub view Summary() {
     (_, committee) => balance.on_committee(@council, committee).misplaced() > 0
   )
   live parties_out = desk.overall.out_of_range().size
+  live is_dead_end = finish.is_dead_end(@council)
   live breaches = findings.about(@council, :rules).size
   live vacancies = desk.overall.vacancies
   live in_range = if @vacancies > 0 { "Fair so far" } else { "Fair" }
@@ -27,9 +29,15 @@ pub view Summary() {
     />
     <Check
       title="Overall balance"
-      faults={@parties_out}
+      faults={@parties_out + Int(@is_dead_end)}
       good={@in_range}
-      bad="{@parties_out.with_noun("party", "parties")} out"
+      bad={
+        if @is_dead_end {
+          "No fair finish"
+        } else {
+          "{@parties_out.with_noun("party", "parties")} out"
+        }
+      }
     />
     <Check
       title="Meetings"
