@@ -1,11 +1,11 @@
 // Boards that are stuck, though no party is out of its range and no rule is broken.
 import random
 import test_tabs { css, role, wait }
-import ../rules/council { Council, Member, Seat }
-import ../rules/helpers { board_of }
+import ../rules/council { CommitteeId, Council, Member, PartyId, Seat }
+import ../rules/helpers { board_of, change_member, meet_at }
 import ../rules/plain
 import ../rules/towns
-import ./steps { figures, open_board }
+import ./steps { figures, open_board, replace_on }
 
 with test_tabs
 
@@ -44,6 +44,8 @@ test "with every name pinned, there's still no fair finish, and no exchange" {
   tab.click("Fill vacant seats")
   expect figures(tab)[..3] == ["9 of 10", "Fair so far", "No fair finish"]
   expect tab.texts(css("#committee-3 .held")) == ["1 of 2", "2 of 2"]
+  expect tab.texts(css(".attention li"))
+    == [no_fair_way, "Parks has a vacant seat that no name fits. No party has room for it."]
 }
 
 test "a board that can still be finished fairly needs no attention" {
@@ -89,4 +91,40 @@ test "a council in which nobody has a vote isn't blamed for the seats that it ha
   expect figures(tab)[2] == "No fair finish"
   expect tab.texts(css(".about-overall li"))
     == ["No councilor has a vote, so there's no fair way to fill the seats."]
+}
+
+test "a seat that no name fits is explained for as long as that's so" {
+  var town = board_of([4, 2], [("Planning", 3, "A1 A2 B1"), ("Finance", 3, "")])
+  for committee in [1, 2] { meet_at(edit town, committee, 18) }
+  change_member(edit town, "B2", it => it.barred_from = [CommitteeId(2)])
+  tab = open_board(town)
+  expect tab.texts(css(".attention p")) == ["Nothing so far, with 3 seats still to fill."]
+
+  tab.click("Fill vacant seats")
+  expect tab.texts(css("#committee-2 .seat")) == ["A3", "A4"]
+  entry = "Finance has a vacant seat that no name fits. "
+    + "Only B has room, and its councilors are stopped by a clash with Planning and by a bar."
+  expect tab.texts(css(".attention li, .attention p")) == [entry]
+  tab.reload()
+  expect tab.texts(css(".attention li, .attention p")) == [entry]
+  tab.click(role(:tab, "Report"))
+  expect tab.texts(css(".checks .danger")) == ["5 of 6 seats filled.", entry]
+
+  tab.click(role(:tab, "Seats"))
+  replace_on(tab, "Planning", "B1", "B2")
+  expect tab.texts(css(".attention li, .attention p"))
+    == ["Nothing so far, with 1 seat still to fill."]
+  tab.click("Fill vacant seats")
+  expect figures(tab)[0] == "6 of 6"
+}
+
+test "seats that wait for a party's names are explained" {
+  var town = board_of([4, 0], [("Planning", 3, ""), ("Finance", 3, "")])
+  town.set_strength(PartyId(2), 2)
+  tab = open_board(town)
+  tab.click("Fill vacant seats")
+  expect figures(tab)[..3] == ["4 of 6", "Fair so far", "Fair so far"]
+  expect tab.texts(css(".no-fit li")) == ["Planning", "Finance"].map(
+    name => "{name} has a vacant seat that no name fits. Only B has room, and it has names still to enter."
+  )
 }
