@@ -109,6 +109,31 @@ pub fn shortsighted(edit rng: random.Rng, largest_committee: Int) -> Council {
   town
 }
 
+// A town with rules, in which names have been placed at random for as long as they did no harm. So
+// several seats may be left that no name fits. Some of the names that were there first do harm.
+pub fn nearly_full(edit rng: random.Rng, largest_committee: Int) -> Council {
+  var town = draft(edit rng, largest_committee)
+  if rng.below(3) > 0 { town.clear_seats() }
+  if rng.below(3) == 0 {
+    late = town.parties.keys()[rng.below(town.parties.size)]
+    strength = town.strength(late)
+    for id in town.voters_in(late)[rng.below(2)..] { town.remove_member(id) }
+    town.set_strength(late, strength)
+  }
+
+  var judged = plain.judge(town)
+  for _ in 0..town.seat_count() * (2 + rng.below(10)) {
+    id = town.committees.keys()[rng.below(town.committees.size)]
+    member = town.members.keys()[rng.below(town.members.size)]
+    if town.seat(id, member) is not none { continue }
+    town.appoint(id, member) catch _ { continue }
+    now = plain.judge(town)
+    if now.is_no_worse_than(judged) { judged = now } else { town.unseat(id, member) }
+  }
+
+  town
+}
+
 fn some_of<T: Copy>(edit rng: random.Rng, items: [T], fewest: Int, most: Int) -> List<T> {
   var chosen = items.list()
   rng.shuffle(edit chosen)

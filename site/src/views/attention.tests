@@ -3,6 +3,7 @@ import random
 import test_tabs { css, role, wait }
 import ../rules/council { CommitteeId, Council, Member, PartyId, Seat }
 import ../rules/helpers { board_of, change_member, meet_at }
+import ../rules/placement
 import ../rules/plain
 import ../rules/towns
 import ./steps { figures, open_board, replace_on }
@@ -127,4 +128,23 @@ test "seats that wait for a party's names are explained" {
   expect tab.texts(css(".no-fit li")) == ["Planning", "Finance"].map(
     name => "{name} has a vacant seat that no name fits. Only B has room, and it has names still to enter."
   )
+}
+
+test "the board and the report list just the committees whose every candidate is warned of" {
+  set_time_limit(120s)
+  var rng = random.new(each(0..20))
+  town = towns.nearly_full(edit rng, 5)
+  without_a_fit = town.committees.keys().filter(
+    id => town.committees.get(id)?.vacancies() != 0
+      and placement.candidates(town, id, true, none).all(it => not it.warnings.is_empty())
+  )
+
+  tab = open_board(town)
+  entries = tab.texts(css(".no-fit li"))
+  expect entries.map(it => it.cut_text(" has a vacant seat").0.text())
+    == without_a_fit.map(id => town.committee_name(id))
+  expect entries.all(it => it.split('.').list().size == 3)
+  expect entries.is_empty() or not tab.has_text(css(".attention"), "Nothing so far")
+  tab.click(role(:tab, "Report"))
+  expect tab.texts(css(".checks .no-fit")) == entries
 }
