@@ -14,6 +14,12 @@ pub table refusal(reason: Refusal) -> Str {
 
 pub fn seats(count: Int) -> Text { count.with_noun("seat", "seats") }
 
+// Writes, for example, "A, B and C".
+pub fn list(items: [Text], last_joint: Str) -> Text {
+  if items.size < 2 { return items.join("") }
+  "{items[..items.size - 1].join(", ")} {last_joint} {items[items.size - 1]}"
+}
+
 // Names a place in someone's wishes, where the first is 0.
 pub fn choice(position: Int) -> Text {
   number = position + 1

@@ -2,7 +2,7 @@
 import ./balance
 import ./breaches { Breach }
 import ./council { CommitteeId, Council, MemberId, Refusal, Seat }
-import ./finish
+import ./finish { Tallies }
 import ./workload
 
 // If the member both leaves a committee and replaces someone, the two trade places.
@@ -95,22 +95,19 @@ pub fn Placement.preview(self, council: Council) -> Preview {
     placement: self,
     wish: member.wishes.find(@committee),
     is_owed: @has_vote and is_below and changes_party,
-    warnings: balance_warnings(council, after) + @member_warnings(council, after),
+    warnings: balance_warnings(finish.tallies(council), finish.tallies(after))
+      + @member_warnings(council, after),
   }
 }
 
-fn balance_warnings(before: Council, after: Council) -> List<Warning> {
+pub fn balance_warnings(before: Tallies, after: Tallies) -> List<Warning> {
   var found = List<Warning>()
   unbalances_one = before.committees.any(
-    (id, was) => after.committees.get(id) is some(now)
-      and not balance.on_committee(after, now).is_no_worse_than(balance.on_committee(before, was))
+    (id, was) => after.committees.get(id) is some(now) and not now.is_no_worse_than(was)
   )
   if unbalances_one { found.push(:committee_balance) }
-  if not balance.overall(after).is_no_worse_than(balance.overall(before)) {
-    found.push(:overall_balance)
-  }
-
-  if found.is_empty() and finish.misplaced_at_best(after) > finish.misplaced_at_best(before) {
+  if not after.overall.is_no_worse_than(before.overall) { found.push(:overall_balance) }
+  if found.is_empty() and after.misplaced_at_best() > before.misplaced_at_best() {
     found.push(:no_fair_finish)
   }
 

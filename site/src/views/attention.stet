@@ -2,11 +2,13 @@
 import ../desk
 import ../findings { Topic }
 import ../obstacles
+import ../vacancies
 import ../words
 
 pub view Attention() {
   live found = Topic.all.map(topic => (topic, findings.about(desk.council, topic)))
   live in_the_way = obstacles.all(desk.council)
+  live without_a_fit = vacancies.without_a_fit(desk.council)
 
   <section class="panel attention">
     <h2>"Needs attention"</h2>
@@ -22,7 +24,15 @@ pub view Attention() {
         for index, sentence in sentences key index { <li>{sentence}</li> }
       </ul>
     }
-    if @in_the_way.is_empty() and @found.all(((_, sentences)) => sentences.is_empty()) {
+    if not @without_a_fit.is_empty() {
+      <h3 class="eyebrow">"Vacant seats"</h3>
+      <ul class="no-fit">
+        for index, entry in @without_a_fit key index { <li>{entry}</li> }
+      </ul>
+    }
+    if @in_the_way.is_empty()
+        and @without_a_fit.is_empty()
+        and @found.all(((_, sentences)) => sentences.is_empty()) {
       <p class="muted">
         if desk.overall.vacancies > 0 {
           "Nothing so far, with {words.seats(desk.overall.vacancies)} still to fill."

@@ -5,6 +5,7 @@ import ../desk
 import ../findings { Topic }
 import ../rules/balance
 import ../rules/council { Committee, CommitteeId }
+import ../vacancies
 import ../words
 import ./parts { MemberName }
 import ./rounding_chart { RoundingCharts }
@@ -45,6 +46,9 @@ view Checks() {
       <dd class.danger={desk.overall.vacancies > 0}>
         "{desk.council.seat_count() - desk.overall.vacancies} of {words.seats(desk.council.seat_count())} filled."
       </dd>
+      for at, entry in vacancies.without_a_fit(desk.council) key at {
+        <dd class="danger no-fit">{entry}</dd>
+      }
       for topic in Topic.all {
         sentences = findings.about(desk.council, topic)
         <dt>{topic.title}</dt>
