@@ -2,7 +2,8 @@ import random
 import ./council { CommitteeId, Member, Seat }
 import ./exchanges
 import ./helpers {
-  add_random_rules, change_member, council_of, id_of, meet_at, random_council, seat_at_random,
+  add_random_rules, change_member, change_rules, council_of, id_of, meet_at, meet_on,
+  random_council, seat_at_random,
 }
 import ./plain
 import ./towns
@@ -185,4 +186,29 @@ test "a party whose names come late can still have its share" {
   council = filled(council)
   council.add_member(Member { name: "C1", party: late })
   expect is_faultless(filled(council))
+}
+
+test "a town is finished though every councilor is needed on one evening" {
+  var town = council_of([10, 8, 3, 2, 1], [3, 10, 11, 3, 4, 5])
+  change_rules(edit town, rules => {
+    rules.fewest_seats = 1
+    rules.most_seats = 2
+  })
+
+  for committee in 1..=3 { meet_on(edit town, committee, :monday, [:first]) }
+  for committee in 4..=6 { meet_on(edit town, committee, :thursday, [:first]) }
+  expect filled(town).vacancies() == 0 and is_finished(filled(town))
+}
+
+test "a town is finished though one committee meets on both of its busy evenings" {
+  var town = council_of([8, 7, 4, 3, 2], [4, 10, 10, 12, 12, 11, 9, 3])
+  change_rules(edit town, rules => {
+    rules.fewest_seats = 1
+    rules.most_seats = 4
+  })
+
+  for committee in 1..=2 { meet_on(edit town, committee, :tuesday, [:third]) }
+  meet_on(edit town, 3, :tuesday, [:third, :fourth])
+  meet_on(edit town, 4, :tuesday, [:fourth])
+  expect filled(town).vacancies() == 0 and is_finished(filled(town))
 }

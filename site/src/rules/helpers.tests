@@ -1,7 +1,7 @@
 // Small councils for the rules' tests.
 import random
 import ./council { CommitteeId, Council, Member, MemberId, Party, Rules, Seat }
-import ./meeting { Meeting }
+import ./meeting { Day, Meeting, Week }
 
 // The parties are A, B, C and so on, and A's members are A1, A2 and so on. The committees are
 // numbered from 1.
@@ -57,6 +57,13 @@ pub fn change_rules(edit council: Council, change: fn(edit Rules)) {
 pub fn meet_at(edit council: Council, number: Int, hour: Int) {
   committee = council.committees.get(CommitteeId(number)) else panic("no such committee")
   meeting = Meeting { day: :monday, weeks: [:first], starts: hour * 60, ends: (hour + 2) * 60 }
+  council.change_committee(CommitteeId(number), committee.name, committee.size, meeting)
+}
+
+// The committee meets from 18:00 to 20:00.
+pub fn meet_on(edit council: Council, number: Int, day: Day, weeks: List<Week>) {
+  committee = council.committees.get(CommitteeId(number)) else panic("no such committee")
+  meeting = Meeting { day, weeks, starts: 18 * 60, ends: 20 * 60 }
   council.change_committee(CommitteeId(number), committee.name, committee.size, meeting)
 }
 
