@@ -212,3 +212,13 @@ test "a town is finished though one committee meets on both of its busy evenings
   meet_on(edit town, 4, :tuesday, [:fourth])
   expect filled(town).vacancies() == 0 and is_finished(filled(town))
 }
+
+test "a town with busy evenings is finished from nothing, or from part of a faultless slate" {
+  set_time_limit(120s)
+  var rng = random.new(each(0..40))
+  var town = towns.busy(edit rng)
+  expect is_finished(town)
+  expect is_finished(filled(partly_undone(copy town, edit rng)))
+  town.clear_seats()
+  expect is_finished(filled(town))
+}

@@ -2,9 +2,11 @@
 // members without a vote, and a board that may be partly filled.
 import random
 import ./council { CommitteeId, Council, Member, Rules, Seat }
-import ./helpers { change_member, council_of }
+import ./filling
+import ./helpers { change_member, council_of, meet_on }
 import ./meeting { Day, Meeting, Week }
 import ./plain
+import ./workload
 
 // It has no rules or meetings, and nobody is seated. Each party has named enough councilors to take
 // its share of any committee.
@@ -129,6 +131,68 @@ pub fn nearly_full(edit rng: random.Rng, largest_committee: Int) -> Council {
     town.appoint(id, member) catch _ { continue }
     now = plain.judge(town)
     if now.is_no_worse_than(judged) { judged = now } else { town.unseat(id, member) }
+  }
+
+  town
+}
+
+// A faultless slate for up to 40 councilors, nearly all of whom are needed on some evening. The names
+// are dealt out, and the rules then drawn tight around them, so no search has had to find it.
+pub fn busy(edit rng: random.Rng) -> Council {
+  loop {
+    var town = dealt_out(edit rng, with_busy_evenings(edit rng)) else continue
+    loads = town.members.keys().map(id => town.voting_seats_of(id))
+    town.set_rules(Rules { fewest_seats: loads.min() else 0, most_seats: loads.max() else 0 })
+    for id, member in copy town.members {
+      elsewhere = town.committees.keys().filter(it => town.seat(it, id) is none)
+      bars = if rng.below(4) == 0 { some_of(edit rng, elsewhere, 1, 2) } else { [] }
+      change_member(edit town, member.name, it => it.barred_from = bars)
+    }
+
+    return town
+  }
+}
+
+fn with_busy_evenings(edit rng: random.Rng) -> Council {
+  strengths = List.filled_by(3 + rng.below(5), _ => 1 + rng.below(14))
+  if not 15 <= strengths.sum() <= 40 { return with_busy_evenings(edit rng) }
+
+  // There are three evenings. A committee meets on one or two, or now and then has no set meeting.
+  evenings = [Week.first, Week.second, Week.third]
+  weeks = List.filled_by(8, _ => some_of(edit rng, evenings, 1, 1 + rng.below(2)).filter(_ => rng.below(8) > 0))
+  var sizes = List.filled(8, 2)
+  for _ in 0..200 {
+    at = rng.below(8)
+    is_full = weeks[at].any(week => List.filled_by(8, it => if weeks[it].has(week) { sizes[it] } else { 0 }).sum() >= strengths.sum())
+    if not is_full and sizes[at] < 15 { sizes[at] += 1 }
+  }
+
+  var town = council_of(strengths, sizes)
+  for member in town.members.values() {
+    wishes = some_of(edit rng, town.committees.keys(), 0, 3)
+    change_member(edit town, member.name, it => it.wishes = wishes)
+  }
+
+  // It's filled before it has any meetings, just for a fair number of seats for each party.
+  town = filling.filled(town)
+  for at, own in weeks {
+    if not own.is_empty() { meet_on(edit town, at + 1, :tuesday, own) }
+  }
+
+  town
+}
+
+// Gives each seat to a councilor of the same party who's free, or returns none if there isn't one.
+fn dealt_out(edit rng: random.Rng, shared: Council) -> Council? {
+  var town = shared
+  town.clear_seats()
+  for id in shared.committees.keys().sorted_by(it => -(shared.committees.get(it)?.meeting?.weeks.size else 0)) {
+    for holder in shared.committees.get(id)?.seats.keys() else [] {
+      free = some_of(edit rng, town.voters_in(try town.party_of(holder)), 40, 40).filter(
+        member => town.committees_of(member).all(it => it != id and not workload.meet_together(town, it, id))
+      )
+      town.appoint(id, try free.min_by(member => town.voting_seats_of(member)))
+    }
   }
 
   town
