@@ -3,7 +3,7 @@ import ./council { CommitteeId, Member, Seat }
 import ./exchanges
 import ./helpers {
   add_random_rules, change_member, change_rules, council_of, id_of, meet_at, meet_on,
-  random_council, seat_at_random,
+  random_council, seat, seat_at_random,
 }
 import ./plain
 import ./towns
@@ -150,18 +150,14 @@ fn finished_town_with_rules(edit rng: random.Rng) -> Council {
   panic("no town could be filled")
 }
 
-test "despite rules and clashes, part of a town's faultless slate is nearly always finished" {
+// These are the 400 towns that README.md speaks of.
+test "despite rules and clashes, a town is finished from part of a faultless slate, or from nothing" {
   set_time_limit(120s)
-  var left_vacant = 0
-  for seed in 0..150 {
-    var rng = random.new(seed)
-    town = filled(partly_undone(finished_town_with_rules(edit rng), edit rng))
-    expect plain.judge(town).faults.is_empty()
-    left_vacant += town.vacancies()
-  }
-
-  // With seed 121, the search runs out of tries one seat short.
-  expect left_vacant <= 1
+  var rng = random.new(each(0..400))
+  var town = partly_undone(finished_town_with_rules(edit rng), edit rng)
+  expect is_finished(filled(town))
+  town.clear_seats()
+  expect is_finished(filled(town))
 }
 
 test "first choices are granted where they can be" {
@@ -221,4 +217,34 @@ test "a town with busy evenings is finished from nothing, or from part of a faul
   expect is_finished(filled(partly_undone(copy town, edit rng)))
   town.clear_seats()
   expect is_finished(filled(town))
+}
+
+test "a busy town is filled the same way each time, and most first choices are still granted" {
+  set_time_limit(120s)
+  var rng = random.new(each(0..10))
+  var town = towns.busy(edit rng)
+  town.clear_seats()
+  after = filled(town)
+  expect filled(town) == after
+
+  asked = town.members.count((_, it) => not it.wishes.is_empty())
+  granted = town.members.count(
+    (id, it) => it.wishes.first() is some(wish) and after.seat(wish, id) is not none
+  )
+  expect 2 * granted > asked
+}
+
+test "a busy town is filled around a clash and a breach that the clerk has chosen to keep" {
+  var town = council_of([8, 7, 4, 3, 2], [4, 10, 10, 12, 12, 11, 9, 3])
+  change_rules(edit town, rules => {
+    rules.fewest_seats = 1
+    rules.most_seats = 4
+  })
+
+  for committee in 1..=2 { meet_on(edit town, committee, :tuesday, [:third]) }
+  meet_on(edit town, 3, :tuesday, [:third, :fourth])
+  meet_on(edit town, 4, :tuesday, [:fourth])
+  for committee in [2, 3, 5, 6, 7] { seat(edit town, committee, "A1") }
+  after = filled(town)
+  expect after.vacancies() == 0 and plain.judge(after).faults == plain.judge(town).faults
 }

@@ -37,9 +37,9 @@ pub fn is_dead_end(council: Council) -> Bool {
 
 // The fairest ways to finish one committee. Each party ends with at least its `certain` seats, and
 // the `spare` ones can go to any that have `room`. The lists are in the order of the parties.
-data Choices { certain: List<Int>, room: List<Int>, spare: Int }
+pub data Choices { certain: List<Int>, room: List<Int>, spare: Int }
 
-fn choices_on(tally: Tally) -> Choices {
+pub fn choices_on(tally: Tally) -> Choices {
   owed = tally.standings.map(it => it.range().shortfall(it.held))
   if owed.sum() > tally.vacancies {
     return Choices {

@@ -23,7 +23,7 @@ pub data Nomination { member: MemberId, committee: CommitteeId }
 const unowed_seat_cost = 1_000_000
 
 // Each of a councilor's seats costs this much more than their last, which spreads the work.
-const workload_cost = 3
+pub const workload_cost = 3
 
 type Node =
   | source
@@ -83,11 +83,15 @@ fn member_edges(council: Council, id: MemberId, party: PartyId) -> List<Edge> {
 
   for committee, _ in council.committees {
     if not can_join(council, load, committee) { continue }
-    cost = review.first_choice_points - review.wish_points(council, id, committee)
+    cost = wish_cost(council, id, committee)
     edges.push(Edge { from: :member(id), to: :place(party, committee), capacity: 1, cost })
   }
 
   edges
+}
+
+pub fn wish_cost(council: Council, member: MemberId, committee: CommitteeId) -> Int {
+  review.first_choice_points - review.wish_points(council, member, committee)
 }
 
 fn committee_edges(council: Council, id: CommitteeId, committee: Committee) -> List<Edge> {

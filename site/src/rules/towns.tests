@@ -136,8 +136,8 @@ pub fn nearly_full(edit rng: random.Rng, largest_committee: Int) -> Council {
   town
 }
 
-// A faultless slate for up to 40 councilors, nearly all of whom are needed on some evening. The names
-// are dealt out, and the rules then drawn tight around them, so no search has had to find it.
+// A faultless slate for up to 40 councilors, nearly all of whom are needed on some evening. The
+// names are dealt out, and the rules then drawn tight around them, so no search has had to find it.
 pub fn busy(edit rng: random.Rng) -> Council {
   loop {
     var town = dealt_out(edit rng, with_busy_evenings(edit rng)) else continue
@@ -159,11 +159,17 @@ fn with_busy_evenings(edit rng: random.Rng) -> Council {
 
   // There are three evenings. A committee meets on one or two, or now and then has no set meeting.
   evenings = [Week.first, Week.second, Week.third]
-  weeks = List.filled_by(8, _ => some_of(edit rng, evenings, 1, 1 + rng.below(2)).filter(_ => rng.below(8) > 0))
+  weeks = List.filled_by(
+    8,
+    _ => some_of(edit rng, evenings, 1, 1 + rng.below(2)).filter(_ => rng.below(8) > 0),
+  )
   var sizes = List.filled(8, 2)
   for _ in 0..200 {
     at = rng.below(8)
-    is_full = weeks[at].any(week => List.filled_by(8, it => if weeks[it].has(week) { sizes[it] } else { 0 }).sum() >= strengths.sum())
+    is_full = weeks[at].any(
+      week => List.filled_by(8, it => if weeks[it].has(week) { sizes[it] } else { 0 }).sum()
+        >= strengths.sum()
+    )
     if not is_full and sizes[at] < 15 { sizes[at] += 1 }
   }
 
@@ -186,10 +192,12 @@ fn with_busy_evenings(edit rng: random.Rng) -> Council {
 fn dealt_out(edit rng: random.Rng, shared: Council) -> Council? {
   var town = shared
   town.clear_seats()
-  for id in shared.committees.keys().sorted_by(it => -(shared.committees.get(it)?.meeting?.weeks.size else 0)) {
+  for id in shared.committees.keys()
+      .sorted_by(it => -(shared.committees.get(it)?.meeting?.weeks.size else 0)) {
     for holder in shared.committees.get(id)?.seats.keys() else [] {
       free = some_of(edit rng, town.voters_in(try town.party_of(holder)), 40, 40).filter(
-        member => town.committees_of(member).all(it => it != id and not workload.meet_together(town, it, id))
+        member => town.committees_of(member)
+          .all(it => it != id and not workload.meet_together(town, it, id))
       )
       town.appoint(id, try free.min_by(member => town.voting_seats_of(member)))
     }

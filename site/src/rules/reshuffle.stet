@@ -1,0 +1,220 @@
+// Looks for a way to fill every vacant seat, for when slate.stet's search has stopped short.
+//
+// It starts from the flow's slate, which is full but has clashes, and tries replacements and swaps
+// among those names at random. It keeps a change that adds no fault, and now and then one that
+// does, since the way out of one clash may lead through another. The seed and the number of steps
+// are fixed, so a board always gives the same slate.
+import random
+import ./balance { Tally }
+import ./breaches
+import ./council { Committee, CommitteeId, Council }
+import ./finish
+import ./seat_flow { Nomination, can_join }
+import ./share { Bounds }
+import ./workload
+
+// After this many steps it gives up. Towns that can be finished seldom need a fifth of them.
+const most_steps = 500_000
+
+// The steps that are then spent on suiting people's wishes again.
+const polishing_steps = 200_000
+
+// A change is kept one time in this many for each fault that it adds.
+const odds_against_a_fault = 1000
+
+// It's empty if no full slate was found.
+pub fn propose(council: Council) -> List<Nomination> {
+  start = seat_flow.solve(seat_flow.all_edges(council), []).nominations
+  if start.is_empty() or start.size < council.vacancies() { return [] }
+
+  var draft = draft_of(council, start), rng = random.new(0)
+  for _ in 0..most_steps {
+    if draft.faults == 0 { break }
+    change = draft.random_change(edit rng) else continue
+    before = draft.faults
+    draft.make(change)
+    if not is_let_through(draft.faults - before, edit rng) { draft.undo(change) }
+  }
+
+  if draft.faults > 0 { return [] }
+  for _ in 0..polishing_steps {
+    change = draft.random_change(edit rng) else continue
+    before = draft.cost
+    draft.make(change)
+    if draft.faults > 0 or draft.cost > before { draft.undo(change) }
+  }
+
+  draft.seats.map(at => draft.cells[at].nomination)
+}
+
+fn is_let_through(added_faults: Int, edit rng: random.Rng) -> Bool {
+  for _ in 0..added_faults {
+    if rng.below(odds_against_a_fault) != 0 { return false }
+  }
+
+  true
+}
+
+// Seats that are counted together, such as a party's on one committee, and how many there may be.
+data Count { held: Int, allowed: Bounds }
+
+fn Count.faults(self) -> Int { @allowed.shortfall(@held) + @allowed.excess(@held) }
+
+// Returns the faults that this adds, which is negative if it mends some.
+fn Count.add(edit self, more: Int) -> Int {
+  before = @faults()
+  @held += more
+  @faults() - before
+}
+
+// One councilor on one committee.
+data Cell {
+  nomination: Nomination,
+  can_join: Bool,
+  cost: Int,
+  // Which counts it adds to: the party's on the committee, the party's overall and the councilor's.
+  on_committee: Int,
+  overall: Int,
+  own: Int,
+  // The councilor's other cells that can't be taken along with this one.
+  rivals: List<Int>,
+}
+
+// A name for every vacant seat, with running totals, so that a step needn't look at the rest.
+data Draft {
+  // There's a row for each councilor, and a column for each committee.
+  cells: List<Cell>,
+  columns: Int,
+  is_taken: List<Bool>,
+  // The cell that's taken for each vacant seat.
+  seats: List<Int>,
+  counts: List<Count>,
+  faults: Int,
+  // What the flow would charge for these names, by their wishes and their workloads.
+  cost: Int = 0,
+}
+
+// A seat goes from one cell to another in the same column. A swap takes two of these.
+data Move { seat: Int, from: Int, to: Int }
+data Change { first: Move, second: Move? = none }
+
+fn Draft.random_change(self, edit rng: random.Rng) -> Change? {
+  seat = rng.below(@seats.size)
+  if rng.below(2) == 0 {
+    return Change { first: try @to_row(seat, rng.below(@cells.size / @columns)) }
+  }
+
+  other = rng.below(@seats.size)
+  Change {
+    first: try @to_row(seat, @seats[other] / @columns),
+    second: try @to_row(other, @seats[seat] / @columns),
+  }
+}
+
+fn Draft.to_row(self, seat: Int, row: Int) -> Move? {
+  from = @seats[seat]
+  to = row * @columns + from % @columns
+  if @cells[to].can_join and not @is_taken[to] { Move { seat, from, to } } else { none }
+}
+
+fn Draft.make(edit self, change: Change) {
+  @give(change.first.seat, change.first.to)
+  if change.second is some(it) { @give(it.seat, it.to) }
+}
+
+fn Draft.undo(edit self, change: Change) {
+  @give(change.first.seat, change.first.from)
+  if change.second is some(it) { @give(it.seat, it.from) }
+}
+
+fn Draft.give(edit self, seat: Int, cell: Int) {
+  @set_taken(@seats[seat], false)
+  @set_taken(cell, true)
+  @seats[seat] = cell
+}
+
+fn Draft.set_taken(edit self, at: Int, is_taken: Bool) {
+  cell = @cells[at]
+  more = if is_taken { 1 } else { -1 }
+  other_seats = @counts[cell.own].held - Int(not is_taken)
+  @cost += more * (cell.cost + other_seats * seat_flow.workload_cost)
+  @faults += more * cell.rivals.count(rival => @is_taken[rival])
+  @faults += @counts[cell.on_committee].add(more)
+  @faults += @counts[cell.overall].add(more)
+  @faults += @counts[cell.own].add(more)
+  @is_taken[at] = is_taken
+}
+
+// A fault that the board has already isn't counted, so long as it gets no worse.
+fn draft_of(council: Council, start: [Nomination]) -> Draft {
+  (parties, committees) = (council.parties.keys(), council.committees.keys())
+  var counts = counts_in(balance.overall(council))
+    + council.committees.values().flat_map(it => counts_on(council, it))
+
+  can_seat_everyone = breaches.total_lacking(council) <= council.vacancies()
+  fewest: Int = if can_seat_everyone { council.rules.fewest_seats } else { 0 }
+  rival_columns = committees.map(
+    one => committees
+      .filter(other => exclude_each_other(council, one, other))
+      .filter_map(other => committees.find(other))
+  )
+  var cells = List<Cell>()
+  for party_at, party in parties {
+    for member in council.voters_in(party) {
+      (load, row_start) = (workload.of(council, member), cells.size)
+      for column, committee in committees {
+        cells.push(Cell {
+          nomination: Nomination { member, committee },
+          can_join: can_join(council, load, committee),
+          cost: seat_flow.wish_cost(council, member, committee),
+          on_committee: (column + 1) * parties.size + party_at,
+          overall: party_at,
+          own: counts.size,
+          rivals: rival_columns[column].map(it => row_start + it),
+        })
+      }
+
+      most = max(council.most_seats_each(), load.voting_seats)
+      counts.push(Count { held: load.voting_seats, allowed: Bounds { low: fewest, high: most } })
+    }
+  }
+
+  var draft = Draft {
+    is_taken: List.filled(cells.size, false),
+    seats: start.map(
+      it => cells.find_where(cell => cell.nomination == it) else panic("no such cell")
+    ),
+    cells,
+    columns: committees.size,
+    faults: counts.sum(it => it.faults()),
+    counts,
+  }
+
+  for at in copy draft.seats { draft.set_taken(at, true) }
+  draft
+}
+
+fn counts_in(tally: Tally) -> List<Count> {
+  choices = finish.choices_on(tally)
+  List.filled_by(tally.standings.size, at => Count {
+    held: tally.standings[at].held,
+    allowed: Bounds { low: choices.certain[at], high: choices.certain[at] + choices.room[at] },
+  })
+}
+
+fn counts_on(council: Council, committee: Committee) -> List<Count> {
+  var counts = counts_in(balance.on_committee(council, committee))
+  if breaches.controlling_party(council) is some(party)
+      and council.parties.keys().find(party) is some(at) {
+    within_reach =
+      min(breaches.majority_of(committee.size), counts[at].held + committee.vacancies())
+    counts[at].allowed.low = max(counts[at].allowed.low, within_reach)
+  }
+
+  counts
+}
+
+fn exclude_each_other(council: Council, one: CommitteeId, other: CommitteeId) -> Bool {
+  (one != other and workload.meet_together(council, one, other))
+    or council.rules.kept_apart.any(pair => pair == (one, other) or pair == (other, one))
+}
