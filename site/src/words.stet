@@ -10,6 +10,7 @@ pub table refusal(reason: Refusal) -> Str {
   :already_seated      => "Nobody can have two seats on one committee."
   :has_no_vote         => "A member without a vote can't hold a voting seat."
   :same_committee      => "A committee can't be kept apart from itself."
+  :no_seat_to_move => "That party has no seat there to give to another."
 }
 
 pub fn seats(count: Int) -> Text { count.with_noun("seat", "seats") }

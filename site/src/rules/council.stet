@@ -1,9 +1,10 @@
 // Everything that the clerk enters. Other modules can read a Council, but can only change it
 // through its methods, and each of those has to keep the claims below.
 import json { Json }
+import ./allotment { Allotment }
 import ./meeting { Meeting, Minute }
 
-part council_seating, council_setup, council_upgrade
+part council_allotment, council_seating, council_setup, council_upgrade
 
 pub type PartyId = distinct Int
 pub type MemberId = distinct Int
@@ -59,6 +60,8 @@ pub type Council {
   pub readonly parties: Map<PartyId, Party>,
   pub readonly members: Map<MemberId, Member>,
   pub readonly committees: Map<CommitteeId, Committee>,
+  // It may be out of date, and then binds nothing.
+  pub readonly allotment: Allotment? = none,
 }
   // Everyone who has a vote is in a party, so the parties' strengths leave nobody out.
   claim every _, member in @members { has_known_party(member, @parties) }
@@ -87,6 +90,7 @@ pub type Refusal =
   | already_seated
   | has_no_vote
   | same_committee
+  | no_seat_to_move
 
 pub fn Council.new() -> Council {
   Council { parties: Map(), members: Map(), committees: Map() }

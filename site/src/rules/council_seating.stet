@@ -18,6 +18,7 @@ pub spec fn Council.has_setup_of(self, other: Council) -> Bool {
     and identical(@rules, other.rules)
     and identical(@parties, other.parties)
     and identical(@members, other.members)
+    and identical(@allotment, other.allotment)
     and @committees.keys() == other.committees.keys()
     and (every id, was in other.committees {
       @committees.get(id) is some(now)

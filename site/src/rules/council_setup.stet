@@ -16,7 +16,11 @@ pub fn Council.add_party(edit self, take party: Party) -> ignorable PartyId {
 
   claim identical(self, Council { ..old self, parties: @parties })
 
-  id = PartyId(next_number(@parties.keys().map(key => Int(key))))
+  // It doesn't inherit the seats that were allotted to a party that has gone.
+  claim if @allotment is some(kept) { not kept.strengths.has(result) }
+
+  taken = @parties.keys() + (@allotment?.strengths.keys() else [])
+  id = PartyId(next_number(taken.map(key => Int(key))))
   @parties[id] = party
   id
 }
@@ -152,7 +156,11 @@ pub fn Council.add_committee(
   claim @committees.get(result) is some(added) and added.size == size and added.meeting == meeting
   claim not (old @committees).has(result) and @has_seats_of(old self)
 
-  id = CommitteeId(next_number(@committees.keys().map(key => Int(key))))
+  // It doesn't inherit the allotment of a committee that has gone.
+  claim if @allotment is some(kept) { not kept.rows.has(result) }
+
+  taken = @committees.keys() + (@allotment?.rows.keys() else [])
+  id = CommitteeId(next_number(taken.map(key => Int(key))))
   @committees[id] = Committee { name, size, meeting }
   id
 }
@@ -179,7 +187,7 @@ pub fn Council.change_committee(
   committee.meeting = meeting
 }
 
-// The id may be used again, so nothing that names it is left behind.
+// The id may be used again, so no pair, wish or bar that names it is left behind.
 pub fn Council.remove_committee(edit self, id: CommitteeId) {
   claim not @committees.has(id)
   claim every other: CommitteeId {

@@ -1,6 +1,7 @@
 // Small councils for the rules' tests.
 import random
-import ./council { CommitteeId, Council, Member, MemberId, Party, Rules, Seat }
+import ./allotment { Allotment, Figure, Row }
+import ./council { CommitteeId, Council, Member, MemberId, Party, PartyId, Rules, Seat }
 import ./meeting { Day, Meeting, Week }
 
 // The parties are A, B, C and so on, and A's members are A1, A2 and so on. The committees are
@@ -15,6 +16,37 @@ pub fn council_of(strengths: [Int], sizes: [Int]) -> Council {
 
   for index, size in sizes { made.add_committee("Committee {index + 1}", size) }
   made
+}
+
+// The same, with no names entered.
+pub fn unnamed_council_of(strengths: [Int], sizes: [Int]) -> Council {
+  var made = council_of(strengths.map(_ => 0), sizes)
+  for at, party in made.parties.keys() { made.set_strength(party, strengths[at]) }
+  made
+}
+
+// Gives the council a table that's written a committee at a time, such as "2 1; 1 2".
+pub fn allot(edit council: Council, written: Str) {
+  parties = council.parties.keys()
+  var rows = Map<CommitteeId, Row>()
+  for at, line in written.split(';').list() {
+    var figures = Map<PartyId, Figure>()
+    for column, word in line.words().list() {
+      figures[parties[column]] = word.to_int() else panic("that isn't a number")
+    }
+
+    rows[council.committees.keys()[at]] = Row { size: council.committees.values()[at].size, figures }
+  }
+
+  strengths = Map.of(parties, party => (party, council.strength(party)))
+  council.set_allotment(Allotment.of(strengths, rows) else panic("it doesn't add up"))
+}
+
+// The table that's in force, written in that way.
+pub fn allotted(council: Council) -> Text? {
+  (try council.allotment_in_force()).rows.values()
+    .map(row => row.figures.values().map(it => "{it}").join(" "))
+    .join("; ")
 }
 
 // Each committee has a name, a size and the members who are seated on it.

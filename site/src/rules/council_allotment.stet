@@ -1,0 +1,40 @@
+// Keeping a table of allotted seats with the council. No change to it moves a name.
+part of council
+
+// The table, while the parties, committees, strengths and sizes are those that it was made for.
+pub fn Council.allotment_in_force(self) -> read Allotment? {
+  // It gives out exactly each committee's seats.
+  claim if result is some(allotment) {
+    every id, committee in @committees {
+      @parties.keys().sum(party => allotment.seats(id, party)) == committee.size
+    }
+  }
+
+  if @allotment is some(kept) and @fits(kept) { kept } else { none }
+}
+
+pub fn Council.is_allotted(self) -> Bool { @allotment_in_force() is not none }
+
+pub fn Council.has_outdated_allotment(self) -> Bool { @allotment is not none and not @is_allotted() }
+
+pub fn Council.fits(self, allotment: Allotment) -> Bool {
+  allotment.strengths.keys() == @parties.keys()
+    and allotment.rows.keys() == @committees.keys()
+    and allotment.strengths.all((party, strength) => @strength(party) == strength)
+    and allotment.rows.all((id, row) => @committees.get(id)?.size == row.size)
+}
+
+pub fn Council.set_allotment(edit self, take allotment: Allotment?) {
+  claim identical(self, Council { ..old self, allotment })
+
+  @allotment = allotment
+}
+
+pub fn Council.move_allotted_seat(edit self, committee: CommitteeId, from: PartyId, to: PartyId) {
+  claim identical(self, Council { ..old self, allotment: @allotment })
+  claim if fails { self == old self } else { @is_allotted() }
+
+  var allotment: Allotment = copy (@allotment_in_force() else fail Refusal.unknown)
+  allotment.move_seat(committee, from, to)
+  @allotment = allotment
+}
