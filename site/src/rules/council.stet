@@ -91,6 +91,8 @@ pub type Refusal =
   | has_no_vote
   | same_committee
   | no_seat_to_move
+  | no_voters
+  | no_committees
 
 pub fn Council.new() -> Council {
   Council { parties: Map(), members: Map(), committees: Map() }
