@@ -7,6 +7,7 @@ import widgets/tooltips
 import ./desk
 import ./example
 import ./screens { Screen }
+import ./views/allotment_screen { AllotmentScreen }
 import ./views/balance_screen { BalanceScreen }
 import ./views/board { Board }
 import ./views/committees_screen { CommitteesScreen }
@@ -59,6 +60,7 @@ view Page() {
           :committees => <CommitteesScreen/>
           :members => <MembersScreen/>
           :rules => <RulesScreen/>
+          :allotment => <AllotmentScreen/>
           :seats
             if desk.council.committees.is_empty()
               or desk.council.members.is_empty() => <FirstSteps/>

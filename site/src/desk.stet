@@ -5,6 +5,7 @@ import widgets/dialog
 import widgets/toasts
 import ./example
 import ./findings
+import ./rules/allotment { Allotment }
 import ./rules/balance
 import ./rules/breaches
 import ./rules/council { Council, Refusal }
@@ -17,6 +18,7 @@ var history = undoing.History<Council>.new(max_steps: 200)
 live saved = storage.slot("council", example.town(), on.outside_change: @history.clear())
 
 pub live council = @saved.value
+pub live allotment: Allotment? = copy @council.allotment_in_force()
 pub live overall = balance.overall(@council)
 pub live clashes = workload.all_clashes(@council)
 pub live broken_rules = breaches.all(@council)

@@ -5,6 +5,7 @@ pub table Screen | title: Str {
   committees     | "Committees"
   members        | "Members"
   rules          | "Rules"
+  allotment      | "Allotment"
   seats          | "Seats"
   balance        | "Balance"
   report         | "Report"

@@ -15,6 +15,8 @@ pub table refusal(reason: Refusal) -> Str {
   :no_committees => "No table can be proposed, since there are no committees."
 }
 
+pub const outdated_allotment = "The allotment is out of date, and binds nothing. It was made for other parties, committees, strengths or sizes."
+
 pub fn seats(count: Int) -> Text { count.with_noun("seat", "seats") }
 
 // Writes, for example, "A, B and C".

@@ -132,7 +132,7 @@ view KeptApart() {
   </Panel>
 }
 
-view CommitteeChoice(label: Str, edit chosen: CommitteeId?) {
+pub view CommitteeChoice(label: Str, edit chosen: CommitteeId?) {
   <label>
     {label}
     <select value={edit @chosen}>

@@ -17,6 +17,25 @@ pub fn open_board(town: Council) -> BrowserTab {
   tab
 }
 
+pub fn open_allotment(town: Council) -> BrowserTab {
+  tab = open_board(town)
+  tab.click(role(:tab, "Allotment"))
+  tab
+}
+
+pub fn propose_for(town: Council) -> BrowserTab {
+  tab = open_allotment(town)
+  tab.click("Propose")
+  tab
+}
+
+pub fn move_seat(tab: BrowserTab, committee: Str, from: Str, to: Str) {
+  tab.type("On committee", committee)
+  tab.type("From party", from)
+  tab.type("To party", to)
+  tab.click("Move a seat")
+}
+
 // The example isn't saved until it has been changed.
 pub fn saved_in(tab: BrowserTab) -> Council {
   json.decode<Council>(tab.stored(:local, "council") else return example.town())

@@ -1,0 +1,77 @@
+// Where each committee's seats are allotted to parties, before anyone is named.
+import icons { Icon }
+import ../desk
+import ../rules/council { CommitteeId, PartyId }
+import ../rules/proposal
+import ../words
+import ./allotment_table { AllotmentTable }
+import ./parts { Panel }
+import ./rules_screen { CommitteeChoice }
+
+pub view AllotmentScreen() {
+  live why_not = proposal.why_not(desk.council)
+
+  <div class="sheet">
+    <Panel
+      title="Allotment"
+      note="The voting seats that each party is to have on each committee. Changing the table never moves a name."
+    >
+      view buttons() {
+        if desk.council.allotment is not none {
+          <button on.click={desk.change(council => council.set_allotment(none))}>
+            "Remove the table"
+          </button>
+        }
+        <button
+          class="primary"
+          disabled={@why_not is not none}
+          on.click={desk.change(council => council.set_allotment(proposal.of(council)))}
+        >
+          <Icon name={icons.scale}/>"Propose"
+        </button>
+      }
+      if @why_not is some(reason) { <p class="alert">{words.refusal(reason)}</p> }
+      if desk.council.has_outdated_allotment() {
+        <p class="alert warning">{words.outdated_allotment}</p>
+      }
+      if desk.council.allotment is some(kept) {
+        if desk.allotment is not none { <MoveForm/> }
+        <AllotmentTable allotment={kept}/>
+      } else {
+        <p class="empty">"There's no table, so names are placed by the fair ranges."</p>
+      }
+    </Panel>
+  </div>
+}
+
+view MoveForm() {
+  var committee: CommitteeId? = none
+  var from: PartyId? = none
+  var to: PartyId? = none
+
+  fn move_seat() {
+    (some(id), some(giver), some(taker)) = (@committee, @from, @to) else return
+    desk.change(council => council.move_allotted_seat(id, giver, taker))
+  }
+
+  <form class="inline-form" on.submit={move_seat()}>
+    <CommitteeChoice label="On committee" chosen={edit @committee}/>
+    <PartyChoice label="From party" chosen={edit @from}/>
+    <PartyChoice label="To party" chosen={edit @to}/>
+    <button disabled={@committee is none or @from is none or @to is none or @from == @to}>
+      "Move a seat"
+    </button>
+  </form>
+}
+
+view PartyChoice(label: Str, edit chosen: PartyId?) {
+  <label>
+    {label}
+    <select value={edit @chosen}>
+      <option value="">"Choose…"</option>
+      for id, party in desk.council.parties key id {
+        <option value="{Int(id)}">{party.name}</option>
+      }
+    </select>
+  </label>
+}
