@@ -155,7 +155,7 @@ fn draft_of(council: Council, start: [Nomination]) -> Draft {
   fewest: Int = if can_seat_everyone { council.rules.fewest_seats } else { 0 }
   rival_columns = committees.map(
     one => committees
-      .filter(other => exclude_each_other(council, one, other))
+      .filter(other => workload.exclude_each_other(council, one, other))
       .filter_map(other => committees.find(other))
   )
   var cells = List<Cell>()
@@ -212,9 +212,4 @@ fn counts_on(council: Council, committee: Committee) -> List<Count> {
   }
 
   counts
-}
-
-fn exclude_each_other(council: Council, one: CommitteeId, other: CommitteeId) -> Bool {
-  (one != other and workload.meet_together(council, one, other))
-    or council.rules.kept_apart.any(pair => pair == (one, other) or pair == (other, one))
 }

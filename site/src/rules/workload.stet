@@ -42,6 +42,12 @@ pub fn clashing_committees(council: Council, id: CommitteeId) -> List<CommitteeI
   council.committees.keys().filter(other => other != id and meet_together(council, id, other))
 }
 
+// Whether nobody may sit on both, because they clash or are kept apart.
+pub fn exclude_each_other(council: Council, one: CommitteeId, other: CommitteeId) -> Bool {
+  (one != other and meet_together(council, one, other))
+    or council.rules.kept_apart.any(pair => pair == (one, other) or pair == (other, one))
+}
+
 // A seat without a vote can clash too, since its holder still has to be in the room. Each pair is
 // reported once, with the lower id first.
 pub fn Workload.clashes(self, council: Council) -> List<Clash> {

@@ -1,5 +1,6 @@
 // Where each committee's seats are allotted to parties, before anyone is named.
 import icons { Icon }
+import ../allotment_notes
 import ../desk
 import ../rules/council { CommitteeId, PartyId }
 import ../rules/proposal
@@ -35,12 +36,27 @@ pub view AllotmentScreen() {
         <p class="alert warning">{words.outdated_allotment}</p>
       }
       if desk.council.allotment is some(kept) {
-        if desk.allotment is not none { <MoveForm/> }
+        if desk.allotment is not none { <MoveForm/><Notes/> }
         <AllotmentTable allotment={kept}/>
       } else {
         <p class="empty">"There's no table, so names are placed by the fair ranges."</p>
       }
     </Panel>
+  </div>
+}
+
+view Notes() {
+  live notes = allotment_notes.all(desk.council)
+
+  <div role="status">
+    if @notes.is_empty() {
+      <p class="muted">"This table is in force, and there's nothing to point out."</p>
+    } else {
+      <p class="muted">"This table is in force. The council may wish to know that:"</p>
+      <ul class="remarks">
+        for at, note in @notes key at { <li>{note}</li> }
+      </ul>
+    }
   </div>
 }
 

@@ -71,3 +71,9 @@ test "two tabs can each move a seat, but not the same last one" {
   move_seat(other, "Committee 1", "B", "A")
   expect allotted(saved_in(tab)) == "3 0; 1 2"
 }
+
+test "it points out that two equally strong parties have different totals" {
+  tab = propose_for(unnamed_council_of([4, 4], [3, 3, 3]))
+  expect allotted(saved_in(tab)) == "2 1; 2 1; 1 2"
+  expect tab.texts(css(".remarks li")) == ["A and B are equally strong, but have 5 seats and 4."]
+}
