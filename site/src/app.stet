@@ -8,6 +8,7 @@ import ./desk
 import ./example
 import ./screens { Screen }
 import ./views/allotment_screen { AllotmentScreen }
+import ./views/attention { EarlyAttention }
 import ./views/balance_screen { BalanceScreen }
 import ./views/board { Board }
 import ./views/committees_screen { CommitteesScreen }
@@ -63,7 +64,7 @@ view Page() {
           :allotment => <AllotmentScreen/>
           :seats
             if desk.council.committees.is_empty()
-              or desk.council.members.is_empty() => <FirstSteps/>
+              or desk.council.members.is_empty() => { <FirstSteps/><EarlyAttention/> }
           :seats => <Board/>
           :balance => <BalanceScreen/>
           :report => <Report/>

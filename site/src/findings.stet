@@ -1,8 +1,9 @@
 // What's wrong with the appointments, in sentences. The board and the printed report share these.
 import ./rules/balance { Standing }
 import ./rules/breaches { Breach }
-import ./rules/council { Council, PartyId }
+import ./rules/council { CommitteeId, Council, PartyId }
 import ./rules/finish
+import ./rules/quotas { Quota }
 import ./rules/rounding
 import ./rules/workload { Clash }
 import ./words
@@ -12,6 +13,12 @@ pub table Topic | title: Str          | all_clear: Str {
   overall       | "Overall balance"   | "Every party is within its range across all the seats."
   clashes       | "Meetings"          | "Nobody has clashing meetings."
   rules         | "Council's rules"   | "None of the council's rules is broken."
+  allotment     | "Allotment"         | "No party holds more seats than it's allotted."
+}
+
+// The allotment is only checked while a table is in force.
+pub fn topics(council: Council) -> List<Topic> {
+  Topic.all.filter(topic => topic != :allotment or council.is_allotted())
 }
 
 // What each topic's `all_clear` tells the reader.
@@ -26,12 +33,22 @@ spec fn is_well(council: Council, topic: Topic) -> Bool {
     :rules => breaches.keeps_every_rule(council)
       and (council.rules.fewest_seats == 0
         or every _, party in council.parties { party.unnamed == 0 })
+    :allotment => if council.allotment_in_force() is some(allotment) {
+      every id, committee in council.committees {
+        every party, _ in council.parties {
+          balance.held_on(council, committee, party) <= allotment.seats(id, party)
+        }
+      }
+    }
   }
 }
 
 pub fn about(council: Council, topic: Topic) -> List<Text> {
   // A finished report says that all is well just when it is.
   claim if council.vacancies() == 0 { result.is_empty() == is_well(council, topic) }
+
+  // A party that's above its allotted seats is reported at once.
+  claim if topic == :allotment { result.is_empty() == is_well(council, topic) }
 
   // While seats are vacant, a balance is only passed if the rest can still be filled fairly.
   claim if topic == :overall and result.is_empty() and council.vacancies() > 0 {
@@ -48,6 +65,7 @@ pub fn about(council: Council, topic: Topic) -> List<Text> {
     :clashes => workload.all_clashes(council).map(clash => describe_clash(council, clash))
     :rules =>
       breaches.all(council).map(breach => describe_breach(council, breach)) + about_unnamed(council)
+    :allotment => quotas.exceeded(council).map(quota => describe_excess(council, quota))
   }
 }
 
@@ -64,9 +82,9 @@ fn about_committees(council: Council) -> List<Text> {
     balance.on_committee(council, committee).out_of_range().is_empty()
   }
 
-  council.committees.values().flat_map(committee => {
-    standings = balance.on_committee(council, committee).out_of_range()
-    standings.map(standing => describe_standing(council, standing, "on {committee.name}"))
+  council.committees.keys().flat_map(id => {
+    standings = balance.on_committee(council, council.committees[id]).out_of_range()
+    standings.map(standing => describe_standing(council, standing, id))
   })
 }
 
@@ -76,7 +94,7 @@ fn about_overall(council: Council) -> List<Text> {
   balance.overall(council)
     .out_of_range()
     .map(
-      standing => "{describe_standing(council, standing, "in all")} {describe_rounding(council, standing.party)}"
+      standing => "{describe_standing(council, standing, none)} {describe_rounding(council, standing.party)}"
     )
 }
 
@@ -99,10 +117,21 @@ fn about_unnamed(council: Council) -> List<Text> {
     )
 }
 
-fn describe_standing(council: Council, standing: Standing, place: Str) -> Text {
+fn describe_standing(council: Council, standing: Standing, committee: CommitteeId?) -> Text {
+  place = if committee is some(id) { "on {council.committee_name(id)}" } else { "in all" }
   side = if standing.held > standing.range().high { "above" } else { "below" }
   "{council.party_name(standing.party)} has {words.seats(standing.held)} {place}, "
-    + "{side} its fair range of {standing.range().text()}."
+    + "{side} its fair range of {standing.range().text()}{mark(council, standing.party, committee)}."
+}
+
+// What's added to a fault of balance or of the majority rule, on one committee or else overall.
+pub fn mark(council: Council, party: PartyId, committee: CommitteeId?) -> Str {
+  if quotas.is_as_allotted(council, party, committee) { ", as allotted" } else { "" }
+}
+
+fn describe_excess(council: Council, quota: Quota) -> Text {
+  "{council.party_name(quota.party)} holds {words.seats(quota.held)} on "
+    + "{council.committee_name(quota.committee)}, and is allotted {quota.allotted}."
 }
 
 pub fn describe_rounding(council: Council, party: PartyId) -> Text {
@@ -128,6 +157,6 @@ pub fn describe_breach(council: Council, breach: Breach) -> Text {
     :too_few(member, lacking) => "{council.member_name(member)} has {words.seats(lacking)} too few."
     :no_control(party, committee, lacking) =>
       "{council.party_name(party)} is {words.seats(lacking)} short of a majority on "
-        + "{council.committee_name(committee)}."
+        + "{council.committee_name(committee)}{mark(council, party, committee)}."
   }
 }

@@ -208,7 +208,7 @@ pub fn overall(council: Council) -> Tally {
   Tally { standings, vacancies: council.vacancies() }
 }
 
-fn held_overall(council: Council, party: PartyId) -> Int {
+pub fn held_overall(council: Council, party: PartyId) -> Int {
   claim result == council.committees.values().sum(it => held_on(council, it, party))
 
   council.committees.values().sum(committee => held_on(council, committee, party))

@@ -6,3 +6,5 @@ li {
   border-left: 2px solid var(--destructive);
   list-style: none;
 }
+
+.early { max-width: 42rem; margin: 0.75rem auto 0 }

@@ -7,11 +7,13 @@ import ../words
 
 pub view Attention() {
   live found = Topic.all.map(topic => (topic, findings.about(desk.council, topic)))
+  live is_outdated = desk.council.has_outdated_allotment()
   live in_the_way = obstacles.all(desk.council)
   live without_a_fit = vacancies.without_a_fit(desk.council)
 
   <section class="panel attention">
     <h2>"Needs attention"</h2>
+    if @is_outdated { <Outdated/> }
     if not @in_the_way.is_empty() {
       <h3 class="eyebrow">"No exchange can mend this"</h3>
       <ul class="obstacles">
@@ -30,7 +32,8 @@ pub view Attention() {
         for index, entry in @without_a_fit key index { <li>{entry}</li> }
       </ul>
     }
-    if @in_the_way.is_empty()
+    if not @is_outdated
+        and @in_the_way.is_empty()
         and @without_a_fit.is_empty()
         and @found.all(((_, sentences)) => sentences.is_empty()) {
       <p class="muted">
@@ -42,4 +45,16 @@ pub view Attention() {
       </p>
     }
   </section>
+}
+
+// Until there are names and committees there's no board, but a table can already be out of date.
+pub view EarlyAttention() {
+  if desk.council.has_outdated_allotment() {
+    <section class="panel attention early"><h2>"Needs attention"</h2><Outdated/></section>
+  }
+}
+
+view Outdated() {
+  <h3 class="eyebrow">{Topic.allotment.title}</h3>
+  <ul class="outdated"><li>{words.outdated_allotment}</li></ul>
 }

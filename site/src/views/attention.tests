@@ -2,7 +2,7 @@
 import random
 import test_tabs { css, role, wait }
 import ../rules/council { CommitteeId, Council, Member, PartyId, Seat }
-import ../rules/helpers { board_of, change_member, meet_at }
+import ../rules/helpers { allot, board_of, change_member, change_rules, meet_at }
 import ../rules/placement
 import ../rules/plain
 import ../rules/towns
@@ -147,4 +147,51 @@ test "the board and the report list just the committees whose every candidate is
   expect entries.is_empty() or not tab.has_text(css(".attention"), "Nothing so far")
   tab.click(role(:tab, "Report"))
   expect tab.texts(css(".checks .no-fit")) == entries
+}
+
+test "a party above its allotted seats is a fault, and one that's out of range as allotted is marked" {
+  var town = board_of(
+    [4, 2],
+    [("Planning", 3, "A1 B1 B2"), ("Finance", 3, "A2 A3 A4"), ("Parks", 3, "B1 B2")],
+  )
+  change_rules(edit town, rules => rules.majority_keeps_control = true)
+  allot(edit town, "1 2; 2 1; 2 1")
+  tab = open_board(town)
+  expect figures(tab)[..6]
+    == ["8 of 9", "3 of 3 out", "2 parties out", "No clashes", "2 breaches", "2 faults"]
+  expect tab.texts(css(".about-committees li")) == [
+    "A has 1 seat on Planning, below its fair range of 2, as allotted.",
+    "B has 2 seats on Planning, above its fair range of 1, as allotted.",
+    "A has 3 seats on Finance, above its fair range of 2.",
+    "B has 0 seats on Finance, below its fair range of 1.",
+    "A has 0 seats on Parks, below its fair range of 2.",
+    "B has 2 seats on Parks, above its fair range of 1.",
+  ]
+  expect tab.texts(css(".about-overall li")).map(it => it.cut('.').0.text()) == [
+    "A has 4 seats in all, below its fair range of 6",
+    "B has 4 seats in all, above its fair range of 3, as allotted",
+  ]
+  expect tab.texts(css(".about-rules li")) == [
+    "A is 1 seat short of a majority on Planning, as allotted.",
+    "A is 1 seat short of a majority on Parks.",
+  ]
+  faults: List<Text> = [
+    "A holds 3 seats on Finance, and is allotted 2.",
+    "B holds 2 seats on Parks, and is allotted 1.",
+  ]
+  expect tab.texts(css(".about-allotment li")) == faults
+  tab.click(role(:tab, "Report"))
+  expect tab.texts(css(".checks dt")).last() == "Allotment"
+  expect tab.texts(css(".checks dd")).reversed()[..2] == faults.reversed()
+}
+
+test "a table that's out of date needs attention, but binds nothing" {
+  var town = board_of([4, 2], [("Planning", 3, "A1 A2 B1")])
+  allot(edit town, "1 2")
+  town.set_strength(PartyId(1), 5)
+  tab = open_board(town)
+  expect tab.texts(css(".attention li, .attention p")) == [words.outdated_allotment]
+  expect not tab.has_text(css(".summary"), "Allotment")
+  tab.click(role(:tab, "Report"))
+  expect not tab.has_text(css(".report"), "llot")
 }

@@ -1,17 +1,10 @@
 import random
-import test_tabs { BrowserTab, css, open_tab, role }
+import test_tabs { css, open_tab, role }
 import ../rules/helpers { change_member, change_rules }
 import ../rules/towns
-import ./steps { figures, saved_in }
+import ./steps { figures, open_copy, saved_in }
 
 with test_tabs
-
-fn open_copy(tab: BrowserTab, contents: [u8]) {
-  tab.add_file("council.json", "application/json", contents)
-  tab.click("File")
-  tab.click("Open a saved copy…")
-  tab.drop_files(css(".drop-zone"), ["council.json"])
-}
 
 test "a saved copy opens in another browser" {
   tab = open_tab("/")

@@ -2,7 +2,7 @@
 import icons { Icon }
 import locale
 import ../desk
-import ../findings { Topic }
+import ../findings
 import ../rules/balance
 import ../rules/council { Committee, CommitteeId }
 import ../vacancies
@@ -49,7 +49,7 @@ view Checks() {
       for at, entry in vacancies.without_a_fit(desk.council) key at {
         <dd class="danger no-fit">{entry}</dd>
       }
-      for topic in Topic.all {
+      for topic in findings.topics(desk.council) {
         sentences = findings.about(desk.council, topic)
         <dt>{topic.title}</dt>
         for at, sentence in sentences key at { <dd class="danger">{sentence}</dd> }

@@ -36,6 +36,13 @@ pub fn move_seat(tab: BrowserTab, committee: Str, from: Str, to: Str) {
   tab.click("Move a seat")
 }
 
+pub fn open_copy(tab: BrowserTab, contents: [u8]) {
+  tab.add_file("council.json", "application/json", contents)
+  tab.click("File")
+  tab.click("Open a saved copy…")
+  tab.drop_files(css(".drop-zone"), ["council.json"])
+}
+
 // The example isn't saved until it has been changed.
 pub fn saved_in(tab: BrowserTab) -> Council {
   json.decode<Council>(tab.stored(:local, "council") else return example.town())

@@ -27,3 +27,7 @@ dd {
 
 @media (width < 62rem) { .summary { grid-template-columns: repeat(3, 1fr) } }
 @media (width < 34rem) { .summary { grid-template-columns: repeat(2, 1fr) } }
+
+/* With a seventh figure, the last takes the rest of its row. */
+@media (width >= 62rem) { .allotted { grid-template-columns: repeat(7, 1fr) } }
+@media (width < 62rem) { .allotted > :global(:last-child) { grid-column: 1 / -1 } }

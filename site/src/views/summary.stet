@@ -13,10 +13,11 @@ pub view Summary() {
   live parties_out = desk.overall.out_of_range().size
   live is_dead_end = finish.is_dead_end(@council)
   live breaches = findings.about(@council, :rules).size
+  live excesses = findings.about(@council, :allotment).size
   live vacancies = desk.overall.vacancies
   live in_range = if @vacancies > 0 { "Fair so far" } else { "Fair" }
 
-  <dl class="summary">
+  <dl class="summary" class.allotted={desk.allotment is not none}>
     <div>
       <dt>"Seats filled"</dt>
       <dd>"{@council.seat_count() - @vacancies} of {@council.seat_count()}"</dd>
@@ -51,6 +52,14 @@ pub view Summary() {
       good="Kept"
       bad={@breaches.with_noun("breach", "breaches")}
     />
+    if desk.allotment is not none {
+      <Check
+        title="Allotment"
+        faults={@excesses}
+        good="No faults"
+        bad={@excesses.with_noun("fault", "faults")}
+      />
+    }
     <FirstChoices/>
   </dl>
 }
