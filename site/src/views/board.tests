@@ -1,5 +1,6 @@
 import test_tabs { css, open_tab }
-import ./steps { figures }
+import ../rules/helpers { allot, board_of }
+import ./steps { figures, open_board }
 
 with test_tabs
 
@@ -33,4 +34,17 @@ test "a cleared board is filled without a fault, around a pinned seat" {
   expect figures(tab) == ["53 of 53", "Fair", "Fair", "No clashes", "Kept", "24 of 25"]
   expect tab.is_visible("Filled 52 seats.") and tab.is_disabled("Fill vacant seats")
   expect tab.is_visible("Tom Hallworth on Licensing")
+}
+
+test "under a table, each party's count is against its allotted number" {
+  var town =
+    board_of([4, 2], [("Planning", 3, "A1 B1 B2"), ("Finance", 3, "A2 A3 A4"), ("Parks", 6, "")])
+  allot(edit town, "1 2; 2 1; 6 0")
+  tab = open_board(town)
+  expect tab.texts(css(".committee .held"))
+    == ["1 of 1", "2 of 2", "3 of 2 over", "0 of 1", "0 of 6", "0 of 0"]
+  expect tab.texts(css(".committee .badge"))
+    == ["Out of balance, as allotted", "Out of balance", "6 vacant"]
+  expect tab.texts(css(".roster .held")) == ["4 of 9", "2 of 3"]
+  expect tab.is_visible("Seats held, and the number allotted.")
 }

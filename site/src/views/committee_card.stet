@@ -3,9 +3,10 @@ import icons { Icon }
 import ../desk
 import ../rules/balance { Tally }
 import ../rules/council { Committee, CommitteeId, MemberId }
+import ../rules/quotas
 import ../words
 import ./hand { Hand }
-import ./parts { Held, IconButton, PartyTag }
+import ./parts { Allotted, Held, IconButton, PartyTag }
 import ./seat_chip { SeatChip }
 import ./seating { Opening }
 
@@ -22,7 +23,7 @@ pub view CommitteeCard(id: CommitteeId, committee: Committee) {
   >
     <header>
       <h3>{committee.name}</h3>
-      <Status tally={@tally}/>
+      <Status id={id} tally={@tally}/>
       <IconButton
         icon={icons.user_plus}
         class="small"
@@ -35,7 +36,11 @@ pub view CommitteeCard(id: CommitteeId, committee: Committee) {
       <div class="party-row">
         <div class="count">
           <PartyTag party={standing.party}/>
-          <Held standing={standing} verdict={@tally.verdict(standing)}/>
+          if desk.allotment is some(allotment) {
+            <Allotted held={standing.held} allotted={allotment.seats(id, standing.party)}/>
+          } else {
+            <Held standing={standing} verdict={@tally.verdict(standing)}/>
+          }
         </div>
         <Names committee={id} members={desk.council.voters_on(committee, standing.party)}/>
       </div>
@@ -50,9 +55,12 @@ pub view CommitteeCard(id: CommitteeId, committee: Committee) {
   </section>
 }
 
-view Status(tally: Tally) {
+view Status(id: CommitteeId, tally: Tally) {
   if tally.misplaced() > 0 {
-    <span class="badge danger">"Out of balance"</span>
+    <span class="badge danger">
+      "Out of balance"
+      if tally.out_of_range().all(it => quotas.is_as_allotted(desk.council, it.party, id)) { ", as allotted" }
+    </span>
   } else if tally.vacancies > 0 {
     <span class="badge">"{tally.vacancies} vacant"</span>
   } else {

@@ -2,6 +2,7 @@
 import fields
 import extra/data_table
 import ../desk
+import ../findings
 import ../rules/balance { Tally }
 import ../rules/council { CommitteeId, PartyId }
 import ./parts { Exact, Held }
@@ -44,7 +45,7 @@ pub view CommitteeGrid() {
     view cell(line, field) {
       if field.starts_with("party-")
           and desk.council.committees.get(CommitteeId(line.id)) is some(committee) {
-        <PartyCell tally={balance.on_committee(desk.council, committee)} field={field}/>
+        <PartyCell id={CommitteeId(line.id)} tally={balance.on_committee(desk.council, committee)} field={field}/>
       } else {
         "{@table.cell_text(line, field)}"
       }
@@ -52,9 +53,10 @@ pub view CommitteeGrid() {
   </data_table.Table>
 }
 
-view PartyCell(tally: Tally, field: Str) {
+view PartyCell(id: CommitteeId, tally: Tally, field: Str) {
   standing = tally.standings.first_where(it => field_for(it.party) == field) else return
 
   <Held standing={standing} verdict={tally.verdict(standing)}/>
+  if tally.verdict(standing) is :short | :over { {findings.mark(desk.council, standing.party, id)} }
   <small class="muted">" · share "<Exact text={standing.share.exact().text()}/></small>
 }

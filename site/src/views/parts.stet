@@ -48,6 +48,15 @@ pub view Held(standing: Standing, verdict: Verdict) {
   </span>
 }
 
+// The seats that a party holds against its allotted number, as in "2 of 3".
+pub view Allotted(held: Int, allotted: Int) {
+  <span class="held" class.over={held > allotted} data-tip="Seats held, and the number allotted">
+    <b>"{held}"</b>
+    " of {allotted}"
+    if held > allotted { <b>" over"</b> }
+  </span>
+}
+
 // Sets a fraction's text, such as "+2 3/5", with its numerator raised and its denominator lowered.
 pub view Exact(text: Str) {
   (before, below) = text.cut('/')

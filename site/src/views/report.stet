@@ -101,6 +101,7 @@ view Appointments(id: CommitteeId, committee: Committee) {
     <ShareTable
       tally={balance.on_committee(desk.council, committee)}
       label="Shares of {committee.name}"
+      committee={id}
     />
   </section>
 }

@@ -4,7 +4,7 @@ import ../rules/council { MemberId }
 import ../words
 import ./gauge { Gauge }
 import ./hand { Hand }
-import ./parts { Held, PartyTag, color_class }
+import ./parts { Allotted, Held, PartyTag, color_class }
 
 pub view Roster() {
   live without_vote =
@@ -14,15 +14,22 @@ pub view Roster() {
     <section class="panel">
       <hgroup>
         <h2>"Overall seats"</h2>
-        <p class="muted">"Seats held, and the fair range."</p>
+        <p class="muted">
+          if desk.allotment is none { "Seats held, and the fair range." } else { "Seats held, and the number allotted." }
+        </p>
       </hgroup>
       for standing in desk.overall.standings {
+        allotted = desk.allotment?.total(standing.party)
         <div>
           <span class="tagged">
             <PartyTag party={standing.party}/>
-            <Held standing={standing} verdict={desk.overall.verdict(standing)}/>
+            if allotted is some(total) {
+              <Allotted held={standing.held} allotted={total}/>
+            } else {
+              <Held standing={standing} verdict={desk.overall.verdict(standing)}/>
+            }
           </span>
-          <Gauge standing={standing}/>
+          <Gauge standing={standing} allotted={allotted}/>
         </div>
       }
     </section>

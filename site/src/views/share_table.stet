@@ -1,8 +1,10 @@
-// The arithmetic behind one tally, with a row for each party.
+// The arithmetic behind one committee's tally or the overall one, with a row for each party.
 import fields
 import extra/data_table
 import ../desk
+import ../findings
 import ../rules/balance { Standing, Tally }
+import ../rules/council { CommitteeId }
 import ./parts { Exact, PartyTag }
 
 data Line { party: Text, position: Int }
@@ -18,7 +20,7 @@ const columns = [
   data_table.column("verdict", "Result", width: 145, has_data: false),
 ]
 
-pub view ShareTable(tally: Tally, label: Str) {
+pub view ShareTable(tally: Tally, label: Str, committee: CommitteeId? = none) {
   live lines = List.filled_by(tally.standings.size, position => Line {
     party: desk.council.party_name(tally.standings[position].party),
     position,
@@ -34,13 +36,13 @@ pub view ShareTable(tally: Tally, label: Str) {
   >
     view cell(line, field) {
       if tally.standings.get(line.position) is some(standing) {
-        <Cell tally={tally} standing={standing} field={field}/>
+        <Cell committee={committee} tally={tally} standing={standing} field={field}/>
       }
     }
   </data_table.Table>
 }
 
-view Cell(tally: Tally, standing: Standing, field: Str) {
+view Cell(committee: CommitteeId?, tally: Tally, standing: Standing, field: Str) {
   share = standing.share
 
   match field {
@@ -53,15 +55,16 @@ view Cell(tally: Tally, standing: Standing, field: Str) {
     "range" => "{standing.range().text()}"
     "held" => <b>"{standing.held}"</b>
     "gain" => <Exact text={share.gain(standing.held).signed_text()}/>
-    else => <Result tally={tally} standing={standing}/>
+    else => <Result committee={committee} tally={tally} standing={standing}/>
   }
 }
 
-view Result(tally: Tally, standing: Standing) {
+view Result(committee: CommitteeId?, tally: Tally, standing: Standing) {
   match tally.verdict(standing) {
     :fair => <span class="success">"Within range"</span>
     :waiting => <span class="muted">"Owed {standing.range().shortfall(standing.held)}"</span>
     :short => <b class="danger">"{tally.distance(standing)} short"</b>
     :over => <b class="danger">"{tally.distance(standing)} over"</b>
   }
+  if tally.verdict(standing) is :short | :over { {findings.mark(desk.council, standing.party, committee)} }
 }
