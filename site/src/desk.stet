@@ -9,6 +9,7 @@ import ./rules/allotment { Allotment }
 import ./rules/balance
 import ./rules/breaches
 import ./rules/council { Council, Refusal }
+import ./rules/quotas
 import ./rules/workload
 import ./words
 
@@ -23,8 +24,12 @@ pub live overall = balance.overall(@council)
 pub live clashes = workload.all_clashes(@council)
 pub live broken_rules = breaches.all(@council)
 
-pub live has_faults =
+// Under a table, filling the seats again would leave the balance and the majority as it has them.
+pub live has_faults_to_mend = if @allotment is none {
   findings.Topic.all.any(topic => not findings.about(@council, topic).is_empty())
+} else {
+  not (quotas.exceeded(@council).is_empty() and @clashes.is_empty() and breaches.binding(@council).is_empty())
+}
 
 pub live is_unreadable = @saved.is_unreadable
 pub live can_undo = @history.can_undo()

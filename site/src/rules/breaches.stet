@@ -79,6 +79,14 @@ pub fn all(council: Council) -> List<Breach> {
   found
 }
 
+// The breaches that warnings, fills and exchanges have to avoid.
+pub fn binding(council: Council) -> List<Breach> {
+  claim every breach: Breach { result.has(breach) == breach.is_binding(council) }
+
+  found = all(council)
+  if council.is_allotted() { found.filter(it => it is not :no_control(_, _, _)) } else { found }
+}
+
 // The rules that one member breaks by the seats that they have.
 pub fn of_workload(council: Council, load: Workload) -> List<Breach> {
   claim if is_current(council, load) {

@@ -46,9 +46,14 @@ pub spec fn keeps_every_rule(council: Council) -> Bool {
     })
 }
 
+// A table of allotted seats takes the place of the majority rule, and of no other.
+pub spec fn Breach.is_binding(self, council: Council) -> Bool {
+  @is_real(council) and not (council.is_allotted() and self is :no_control(_, _, _))
+}
+
 pub spec fn are_no_worse(before: Council, after: Council) -> Bool {
   every now: Breach {
-    if now.is_real(after) {
+    if now.is_binding(after) {
       any was: Breach {
         was.is_real(before) and was.subject() == now.subject() and now.extent() <= was.extent()
       }

@@ -4,6 +4,7 @@
 import ./balance { Tally }
 import ./breaches
 import ./council { Committee, CommitteeId, Council, PartyId }
+import ./quotas { Quota }
 import ./review { Benefit }
 import ./workload { Workload }
 
@@ -34,6 +35,12 @@ pub fn for_committee(
   }
 
   benefit
+}
+
+// Under a table, this takes the place of both the estimates above.
+pub fn for_allotment(from: Quota, to: Quota) -> Benefit? {
+  if from.party == to.party { return Benefit {} }
+  if to.room() > 0 { Benefit { allotment: min(from.excess(), 1) } } else { none }
 }
 
 // What it mends to give a spare seat to a councilor who has too few. Nobody is reported for that

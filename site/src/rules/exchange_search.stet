@@ -4,6 +4,7 @@ import ./breaches
 import ./council { Committee, CommitteeId, Council, Handover, MemberId, PartyId }
 import ./estimates
 import ./finish
+import ./quotas
 import ./review { Benefit }
 import ./workload { Workload }
 
@@ -35,7 +36,7 @@ data Search {
   overall: Passes,
   by_committee: Map<CommitteeId, Passes>,
   making_up_a_seat: Benefit,
-  // It's empty unless the board has no fair finish.
+  // It's empty unless the board has no fair finish, and no table.
   toward_a_finish: Map<Trade, Benefit>,
 }
 
@@ -100,23 +101,34 @@ fn prepare(council: Council) -> Search {
   councilors = council.members.keys()
     .filter_map(id => councilor(council, id))
     .sorted_by(it => it.load.voting_seats)
-  overall = balance.overall(council)
-  var by_committee = Map<CommitteeId, Passes>()
-  for id, committee in council.committees {
-    tally = balance.on_committee(council, committee)
-    by_committee[id] =
-      passes(council, (from, to) => estimates.for_committee(council, committee, tally, from, to))
-  }
-
+  by_committee = Map.of(council.committees.keys(), id => (id, passes_on(council, id)))
   holdings = councilors.flat_map(it => holdings_of(council, it))
   Search {
     toward_a_finish: trades_toward_a_finish(council, holdings, by_committee),
     holdings,
     councilors,
-    overall: passes(council, (from, to) => estimates.for_overall(overall, from, to)),
+    overall: passes_overall(council),
     by_committee,
     making_up_a_seat: estimates.for_making_up_a_seat(council),
   }
+}
+
+fn passes_on(council: Council, id: CommitteeId) -> Passes {
+  if council.allotment_in_force() is some(allotment) {
+    quota = Map.of(council.parties.keys(), party => (party, quotas.of(council, allotment, id, party)))
+    return passes(council, (from, to) => estimates.for_allotment(quota[from], quota[to]))
+  }
+
+  committee = council.committees[id]
+  tally = balance.on_committee(council, committee)
+  passes(council, (from, to) => estimates.for_committee(council, committee, tally, from, to))
+}
+
+// A table binds committee by committee, so under one the totals don't come into it.
+fn passes_overall(council: Council) -> Passes {
+  if council.is_allotted() { return passes(council, (_, _) => Benefit {}) }
+  overall = balance.overall(council)
+  passes(council, (from, to) => estimates.for_overall(overall, from, to))
 }
 
 // The look-ahead only counts seats, so it's asked once for each trade, whoever makes it.
@@ -126,7 +138,7 @@ fn trades_toward_a_finish(
   by_committee: Map<CommitteeId, Passes>,
 ) -> Map<Trade, Benefit> {
   var found = Map<Trade, Benefit>()
-  if not finish.is_dead_end(council) { return found }
+  if council.is_allotted() or not finish.is_dead_end(council) { return found }
 
   held = Set.of(holdings.map(it => (it.committee, it.party)))
   var single = List<Trade>()

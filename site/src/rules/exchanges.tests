@@ -108,6 +108,23 @@ test "where there may be no fair finish, the first suggestion is still the best 
   follow_suggestions(towns.shortsighted(edit rng, 5))
 }
 
+test "under a table, no suggestion does harm, and the first is the best that there is" {
+  set_time_limit(120s)
+  var rng = random.new(each(0..60))
+  town = if each(true, false) { towns.draft(edit rng, 5) } else { towns.shortsighted(edit rng, 5) }
+  follow_suggestions(towns.with_allotment(town, edit rng))
+}
+
+test "a table that's out of date changes no suggestion" {
+  set_time_limit(120s)
+  var rng = random.new(each(0..20))
+  var town = towns.with_allotment(towns.draft(edit rng, 5), edit rng)
+  town.add_committee("Harbor", 3)
+  suggested = suggest(town, 3)
+  town.set_allotment(none)
+  expect suggest(town, 3) == suggested
+}
+
 fn follow_suggestions(take town: Council) {
   var round = 0
   loop {

@@ -12,6 +12,7 @@ pub type Fault =
   | too_many(MemberId)
   | too_few(MemberId)
   | no_control(PartyId, CommitteeId)
+  | over_allotted(CommitteeId, PartyId)
 
 // `faults` has the size of each in seats, and `to_mend` is what an exchange should bring down.
 // `beyond_filling` has, for each tally, the seats that are owed and can no longer be given.
@@ -41,9 +42,23 @@ pub fn Judgment.mended_since(self, before: Judgment) -> Int {
     + if before.has_party_out() { 0 } else { before.out_at_best - @out_at_best }
 }
 
+// A table in force takes the place of the ranges, the fair finish and the majority rule.
 pub fn judge(council: Council) -> Judgment {
   var found = Judgment {}
   strengths = strengths_in(council)
+  if council.allotment is some(kept)
+      and kept.strengths == strengths
+      and kept.rows.map((id, it) => (id, it.size)) == council.committees.map((id, it) => (id, it.size)) {
+    for id, row in kept.rows {
+      for party, figure in row.figures {
+        found.note(:over_allotted(id, party), held(council, council.committees[id], party) - figure)
+      }
+    }
+
+    found.weigh_members(council)
+    return found
+  }
+
   for id, committee in council.committees {
     found.weigh_balance(council, strengths, [committee], party => :unfair_on(id, party))
     for party, strength in strengths {

@@ -7,6 +7,8 @@ pub data Quota { committee: CommitteeId, party: PartyId, held: Int, allotted: In
 
 pub fn Quota.excess(self) -> Int { max(@held - @allotted, 0) }
 
+pub fn Quota.room(self) -> Int { max(@allotted - @held, 0) }
+
 pub fn of(council: Council, allotment: Allotment, committee: CommitteeId, party: PartyId) -> Quota {
   Quota {
     committee,
@@ -43,4 +45,11 @@ pub fn is_as_allotted(council: Council, party: PartyId, committee: CommitteeId?)
   }
 
   balance.held_overall(council, party) == allotment.total(party)
+}
+
+// Whether no party has been taken above its allotted seats, or further above.
+pub fn are_no_worse(before: [Quota], after: [Quota]) -> Bool {
+  after.all(
+    now => before.any(was => was.committee == now.committee and was.party == now.party and now.held <= was.held)
+  )
 }

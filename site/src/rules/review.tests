@@ -38,14 +38,21 @@ test "ending a clash is worth a first choice, but passing the clash on is not" {
 
 fn faults_in(review: Review, committees: [CommitteeId]) -> List<(Fault, Int)> {
   var found = List<(Fault, Int)>()
-  for at, tally in review.committees {
-    for it in tally.out_of_range() {
-      found.push((:unfair_on(committees[at], it.party), tally.distance(it)))
-    }
-  }
+  match review.sharing {
+    :by_ranges(ranges) => {
+      for at, tally in ranges.committees {
+        for it in tally.out_of_range() {
+          found.push((:unfair_on(committees[at], it.party), tally.distance(it)))
+        }
+      }
 
-  for it in review.overall.out_of_range() {
-    found.push((:unfair_overall(it.party), review.overall.distance(it)))
+      for it in ranges.overall.out_of_range() {
+        found.push((:unfair_overall(it.party), ranges.overall.distance(it)))
+      }
+    }
+    :by_allotment(exceeded) => for it in exceeded {
+      found.push((:over_allotted(it.committee, it.party), it.excess()))
+    }
   }
 
   for it in review.clashes { found.push((:clash(it.member, it.first, it.second), 1)) }
@@ -67,7 +74,8 @@ fn faults_in(review: Review, committees: [CommitteeId]) -> List<(Fault, Int)> {
 test "a review finds what a plain judge does, and each fault just once" {
   set_time_limit(120s)
   var rng = random.new(each(0..200))
-  town = towns.draft(edit rng, 11)
+  var town = towns.draft(edit rng, 11)
+  if each(false, true) { town = towns.with_allotment(town, edit rng) }
   (found, expected) = (of(town), plain.judge(town))
   faults = faults_in(found, town.committees.keys())
   expect Map.of(faults, it => it) == expected.faults

@@ -6,6 +6,7 @@ import ./filling
 import ./helpers { change_member, council_of, meet_on }
 import ./meeting { Day, Meeting, Week }
 import ./plain
+import ./proposal
 import ./workload
 
 // It has no rules or meetings, and nobody is seated. Each party has named enough councilors to take
@@ -70,6 +71,18 @@ pub fn add_observers(edit town: Council, edit rng: random.Rng) {
       if town.seat(id, member) is none { town.appoint(id, member, seat: Seat { has_vote: false }) }
     }
   }
+}
+
+// The proposed table, in which the clerk may have moved several seats, in range or not.
+pub fn with_allotment(take town: Council, edit rng: random.Rng) -> Council {
+  town.set_allotment(proposal.of(town))
+  for _ in 0..rng.below(3) * 4 {
+    parties = some_of(edit rng, town.parties.keys(), 2, 2)
+    id = town.committees.keys()[rng.below(town.committees.size)]
+    town.move_allotted_seat(id, parties[0], parties[1]) catch :no_seat_to_move { continue }
+  }
+
+  town
 }
 
 // A town with rules, in which from a quarter to all of the seats are filled with no regard to them.

@@ -19,7 +19,7 @@ pub view Suggestions() {
     for exchange in @suggested key exchange.handovers { <Suggestion exchange={exchange}/> }
     if @suggested.is_empty() {
       <p class="muted">"None was found that helps without causing a problem."</p>
-      if desk.has_faults {
+      if desk.has_faults_to_mend {
         <p class="muted">
           "Pin the seats that matter, clear the rest and fill them again, which can rearrange many at once."
         </p>
@@ -82,6 +82,7 @@ fn effects(benefit: Benefit) -> List<Text> {
     )
   }
 
+  if benefit.allotment > 0 { found.push("Helps to keep to the allotment.") }
   if benefit.clashes > 0 {
     found.push("Ends {benefit.clashes.with_noun("clash", "clashes")}.")
   }
