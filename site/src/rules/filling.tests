@@ -2,7 +2,7 @@ import random
 import ./council { CommitteeId, Member, Seat }
 import ./exchanges
 import ./helpers {
-  add_random_rules, change_member, change_rules, council_of, id_of, meet_at, meet_on,
+  add_random_rules, allot, change_member, change_rules, council_of, id_of, meet_at, meet_on,
   random_council, seat, seat_at_random,
 }
 import ./plain
@@ -56,7 +56,8 @@ test "where guessing finds a faultless slate despite rules and clashes, so does 
 test "filling a town's draft does no harm, and only adds ordinary seats" {
   set_time_limit(120s)
   var rng = random.new(each(0..100))
-  town = towns.draft(edit rng, 11)
+  var town = towns.draft(edit rng, 11)
+  if each(false, true) { town = towns.with_allotment(town, edit rng) }
   after = filled(town)
   expect plain.judge(after).is_no_worse_than(plain.judge(town))
   for id, committee in after.committees {
@@ -247,4 +248,62 @@ test "a busy town is filled around a clash and a breach that the clerk has chose
   for committee in [2, 3, 5, 6, 7] { seat(edit town, committee, "A1") }
   after = filled(town)
   expect after.vacancies() == 0 and plain.judge(after).faults == plain.judge(town).faults
+}
+
+// Allots each party just the seats that it holds.
+fn allotted_as_seated(take town: Council) -> Council {
+  rows = town.committees.values().map(
+    committee => town.parties.keys()
+      .map(party => "{town.voters_on(committee, party).size}")
+      .join(" ")
+  )
+  allot(edit town, rows.join("; "))
+  town
+}
+
+test "with no rules in the way, any table that there are names for is filled, however unfair" {
+  set_time_limit(120s)
+  var rng = random.new(each(0..100))
+  var town = random_council(edit rng)
+  change_rules(edit town, rules => rules.majority_keeps_control = true)
+  seat_at_random(edit town, edit rng, 0)
+  town = allotted_as_seated(town)
+  town.clear_seats()
+  after = filled(town)
+  expect after.vacancies() == 0 and allotted_as_seated(after) == after
+}
+
+test "despite rules and clashes, a table is filled if some slate fills it" {
+  set_time_limit(120s)
+  var rng = random.new(each(0..100))
+  var town = partly_undone(allotted_as_seated(finished_town_with_rules(edit rng)), edit rng)
+  expect is_finished(filled(town))
+  town.clear_seats()
+  expect is_finished(filled(town))
+}
+
+test "a table is filled in a town with busy evenings, if some slate fills it" {
+  set_time_limit(120s)
+  var rng = random.new(each(0..40))
+  var town = allotted_as_seated(towns.busy(edit rng))
+  expect is_finished(filled(partly_undone(copy town, edit rng)))
+  town.clear_seats()
+  expect is_finished(filled(town))
+}
+
+test "a party that's over on one committee is still given its seats on another" {
+  var town = council_of([4, 2], [3, 3])
+  seat(edit town, 1, "A1 A2 A3")
+  allot(edit town, "1 2; 2 1")
+  expect filled(town).vacancies() == 0
+}
+
+test "a table that's out of date changes no fill" {
+  set_time_limit(120s)
+  var rng = random.new(each(0..20))
+  var town = towns.with_allotment(towns.draft(edit rng, 5), edit rng)
+  town.add_committee("Harbor", 3)
+  after = filled(town)
+  town.set_allotment(none)
+  expect filled(town).committees == after.committees
 }

@@ -9,6 +9,7 @@ import ./balance { Tally }
 import ./breaches
 import ./council { Committee, CommitteeId, Council }
 import ./finish
+import ./quotas
 import ./seat_flow { Nomination, can_join }
 import ./share { Bounds }
 import ./workload
@@ -148,9 +149,7 @@ fn Draft.set_taken(edit self, at: Int, is_taken: Bool) {
 // A fault that the board has already isn't counted, so long as it gets no worse.
 fn draft_of(council: Council, start: [Nomination]) -> Draft {
   (parties, committees) = (council.parties.keys(), council.committees.keys())
-  var counts = counts_in(balance.overall(council))
-    + council.committees.values().flat_map(it => counts_on(council, it))
-
+  var counts = counts_for_parties(council)
   can_seat_everyone = breaches.total_lacking(council) <= council.vacancies()
   fewest: Int = if can_seat_everyone { council.rules.fewest_seats } else { 0 }
   rival_columns = committees.map(
@@ -192,6 +191,22 @@ fn draft_of(council: Council, start: [Nomination]) -> Draft {
 
   for at in copy draft.seats { draft.set_taken(at, true) }
   draft
+}
+
+// Each party's overall, and then each party's on each committee. A table doesn't bind the totals.
+fn counts_for_parties(council: Council) -> List<Count> {
+  if council.allotment_in_force() is some(allotment) {
+    parties = council.parties.keys()
+    on_each = council.committees.keys()
+      .flat_map(id => parties.map(party => quotas.of(council, allotment, id, party)))
+    return parties.map(_ => Count {
+      held: 0,
+      allowed: Bounds { low: 0, high: council.vacancies() },
+    }) + on_each.map(it => Count { held: 0, allowed: Bounds { low: 0, high: it.room() } })
+  }
+
+  counts_in(balance.overall(council))
+    + council.committees.values().flat_map(it => counts_on(council, it))
 }
 
 fn counts_in(tally: Tally) -> List<Count> {

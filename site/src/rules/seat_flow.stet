@@ -7,12 +7,14 @@
 //
 // The first edge is bounded by the party's overall range, and the fourth by its range on the
 // committee. The cheapest flow gives the seats that are owed first, and then follows people's
-// wishes.
+// wishes. Under a table of allotted seats, the fourth is bounded by the party's figure, and the
+// first isn't bounded at all.
 import graph
 import ./balance
 import ./breaches
 import ./council { Committee, CommitteeId, Council, MemberId, PartyId }
 import ./estimates
+import ./quotas
 import ./review
 import ./share { Bounds }
 import ./workload { Workload }
@@ -49,8 +51,7 @@ pub fn can_join(council: Council, load: Workload, committee: CommitteeId) -> Boo
 }
 
 pub fn all_edges(council: Council) -> List<Edge> {
-  var edges = balance.overall(council).standings
-    .flat_map(it => bounded(:source, :party(it.party), it.range(), it.held))
+  var edges = party_edges(council)
   for id, member in council.members {
     if member.has_vote and member.party is some(party) {
       edges.append(member_edges(council, id, party))
@@ -59,6 +60,15 @@ pub fn all_edges(council: Council) -> List<Edge> {
 
   for id, committee in council.committees { edges.append(committee_edges(council, id, committee)) }
   edges
+}
+
+fn party_edges(council: Council) -> List<Edge> {
+  if council.is_allotted() {
+    return council.parties.keys().map(it => Edge { from: :source, to: :party(it), capacity: council.vacancies() })
+  }
+
+  balance.overall(council).standings
+    .flat_map(it => bounded(:source, :party(it.party), it.range(), it.held))
 }
 
 // Edges that carry enough to bring `held` into the range for nothing, and never take it above.
@@ -98,6 +108,14 @@ fn committee_edges(council: Council, id: CommitteeId, committee: Committee) -> L
   var edges: List<Edge> = [
     Edge { from: :committee(id), to: :sink, capacity: committee.vacancies() },
   ]
+  if council.allotment_in_force() is some(allotment) {
+    return edges + council.parties.keys().map(party => Edge {
+      from: :place(party, id),
+      to: :committee(id),
+      capacity: quotas.of(council, allotment, id, party).room(),
+    })
+  }
+
   for standing in balance.on_committee(council, committee).standings {
     var range = standing.range()
     if breaches.controlling_party(council) == standing.party {

@@ -37,8 +37,9 @@ pub fn fill_vacancies() {
   if left == 0 {
     toasts.show(filled, kind: :success)
   } else {
+    shares = if desk.allotment is none { "ranges" } else { "allotment" }
     toasts.show(
-      "{filled} No name that fits the ranges, rules and meetings was found for {left} more.",
+      "{filled} No name that fits the {shares}, rules and meetings was found for {left} more.",
       kind: :warning,
       duration: 10s,
     )
