@@ -18,6 +18,7 @@ fn describe_rooms(council: Council, id: CommitteeId, rooms: [Room]) -> Text {
   stopped = rooms.filter(it => not it.stops.is_empty()).map(it => it.party)
   seated = with_room.filter(it => not stopped.has(it) and council.named_voters(it) > 0)
   unnamed = with_room.filter(it => council.strength(it) > council.named_voters(it))
+  voteless = with_room.filter(it => council.strength(it) == 0)
 
   only = if rooms.size < council.parties.size { "Only " } else { "" }
   var clauses: List<Text> = ["{only}{parties_have(council, with_room)} room"]
@@ -31,15 +32,12 @@ fn describe_rooms(council: Council, id: CommitteeId, rooms: [Room]) -> Text {
   }
 
   if not unnamed.is_empty() {
-    who = if unnamed != with_room {
-      parties_have(council, unnamed)
-    } else if unnamed.size == 1 {
-      "it has"
-    } else {
-      "they have"
-    }
+    clauses.push("{those_have(council, unnamed, with_room)} names still to enter")
+  }
 
-    clauses.push("{who} names still to enter")
+  // A table may allot a seat to such a party.
+  if not voteless.is_empty() {
+    clauses.push("{those_have(council, voteless, with_room)} no councilor with a vote")
   }
 
   "{clauses.join(", and ")}."
@@ -51,6 +49,11 @@ fn party_names(council: Council, parties: [PartyId]) -> Text {
 
 fn parties_have(council: Council, parties: [PartyId]) -> Text {
   "{party_names(council, parties)} {if parties.size == 1 { "has" } else { "have" }}"
+}
+
+fn those_have(council: Council, parties: [PartyId], just_named: [PartyId]) -> Text {
+  if parties != just_named { return parties_have(council, parties) }
+  if parties.size == 1 { "it has" } else { "they have" }
 }
 
 fn councilors_of(council: Council, parties: [PartyId], just_named: [PartyId]) -> Text {

@@ -1,4 +1,4 @@
-import ./rules/helpers { board_of, change_member, change_rules, meet_at }
+import ./rules/helpers { allot, board_of, change_member, change_rules, meet_at }
 
 // What each entry says after naming its committee.
 fn reasons(town: Council) -> List<Text> {
@@ -54,5 +54,17 @@ test "a seat that's needed for a majority, or for someone's fewest, is explained
 test "a councilor who sits there without a vote fits, since the clerk can give them one" {
   var town = board_of([1], [("Parks", 1, "")])
   town.appoint(CommitteeId(1), town.members.keys()[0], seat: council.Seat { has_vote: false })
+  expect reasons(town) == []
+}
+
+test "under a table, a party has room just where it holds fewer than allotted" {
+  // By the ranges and the majority rule, the seat could only go to A.
+  var town = board_of([3, 1, 0], [("Parks", 3, "A1 B1")])
+  change_rules(edit town, rules => rules.majority_keeps_control = true)
+  allot(edit town, "1 2 0")
+  expect reasons(town) == ["Only B has room, and its councilors are on the committee already."]
+  allot(edit town, "1 1 1")
+  expect reasons(town) == ["Only C has room, and it has no councilor with a vote."]
+  allot(edit town, "2 0 1")
   expect reasons(town) == []
 }

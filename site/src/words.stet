@@ -47,6 +47,7 @@ pub fn warning(council: Council, found: Warning) -> Text {
     :committee_balance => "Upsets committee balance"
     :overall_balance => "Upsets overall balance"
     :no_fair_finish => "Leaves no fair way to finish"
+    :over_allotment => "Takes a party over its allotment"
     :clash(other) => "Clashes with {council.committee_name(other)}"
     :clash_for(member) => "Gives {council.member_name(member)} a clash"
     :breach(:barred(_, committee)) => "Barred from {council.committee_name(committee)}"

@@ -1,8 +1,9 @@
 // Putting a name on a committee, and seeing beforehand what that would do.
 import ./balance
 import ./breaches { Breach }
-import ./council { CommitteeId, Council, MemberId, Refusal, Seat }
+import ./council { CommitteeId, Council, MemberId, PartyId, Refusal, Seat }
 import ./finish { Tallies }
+import ./quotas
 import ./workload
 
 // If the member both leaves a committee and replaces someone, the two trade places.
@@ -70,6 +71,7 @@ pub type Warning =
   | committee_balance
   | overall_balance
   | no_fair_finish
+  | over_allotment
   | clash(CommitteeId)
   | clash_for(MemberId)
   | breach(Breach)
@@ -78,7 +80,8 @@ pub data Preview {
   placement: Placement,
   // Where the committee comes in the member's wishes, counting from 0.
   wish: Int?,
-  // Whether their party is below its range, on this committee or overall.
+  // Whether their party is below its range, on this committee or overall. Under a table, it's
+  // whether the party has fewer here than it's allotted.
   is_owed: Bool,
   warnings: List<Warning>,
 }
@@ -86,17 +89,36 @@ pub data Preview {
 pub fn Placement.preview(self, council: Council) -> Preview {
   after = @applied_to(council)
   member = council.members.get(@member) else fail Refusal.unknown
-  was = council.committees.get(@committee) else fail Refusal.unknown
-  standings = balance.on_committee(council, was).standings + balance.overall(council).standings
-  is_below = standings.any(it => member.party == it.party and it.held < it.range().low)
+  is_below = member.party is some(party) and is_owed_a_seat(council, party, @committee)
   changes_party = @replacing.map(other => council.party_of(other) != member.party) else true
 
   Preview {
     placement: self,
     wish: member.wishes.find(@committee),
     is_owed: @has_vote and is_below and changes_party,
-    warnings: balance_warnings(finish.tallies(council), finish.tallies(after))
-      + @member_warnings(council, after),
+    warnings: party_warnings(council, after) + @member_warnings(council, after),
+  }
+}
+
+fn is_owed_a_seat(council: Council, party: PartyId, id: CommitteeId) -> Bool {
+  if council.allotment_in_force() is some(allotment) {
+    return quotas.of(council, allotment, id, party).room() > 0
+  }
+
+  standings = balance.on_committee(council, council.committees[id]).standings
+    + balance.overall(council).standings
+  standings.any(it => it.party == party and it.held < it.range().low)
+}
+
+fn party_warnings(before: Council, after: Council) -> List<Warning> {
+  if not before.is_allotted() {
+    return balance_warnings(finish.tallies(before), finish.tallies(after))
+  }
+
+  if quotas.are_no_worse(quotas.exceeded(before), quotas.exceeded(after)) {
+    []
+  } else {
+    [:over_allotment]
   }
 }
 
@@ -129,8 +151,8 @@ fn Placement.member_warnings(self, before: Council, after: Council) -> List<Warn
     }
   }
 
-  known = breaches.all(before)
-  for breach in breaches.all(after) {
+  known = breaches.binding(before)
+  for breach in breaches.binding(after) {
     if not known.any(it => it.covers(breach)) { found.push(:breach(breach)) }
   }
 

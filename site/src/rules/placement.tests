@@ -1,5 +1,5 @@
 import random
-import ./helpers { change_member, change_rules, council_of, id_of, meet_at, seat }
+import ./helpers { allot, change_member, change_rules, council_of, id_of, meet_at, seat }
 import ./plain
 import ./towns
 
@@ -79,7 +79,8 @@ test "a trade warns of a clash for the other member too" {
 test "in a town's draft, a placement that does harm is always warned of" {
   set_time_limit(120s)
   var rng = random.new(each(0..60))
-  town = towns.draft(edit rng, 7)
+  var town = towns.draft(edit rng, 7)
+  if each(false, true) { town = towns.with_allotment(town, edit rng) }
   before = plain.judge(town)
   for _ in 0..40 {
     member = town.members.keys()[rng.below(town.members.size)]
@@ -111,4 +112,16 @@ test "a name is warned of if it leaves no fair way to fill the other seats" {
   for at, names in ["", "B1", "A1 B1"] { seat(edit council, at + 1, names) }
   unwarned = candidates(council, first, true, none).filter(it => it.warnings.is_empty())
   expect unwarned.map(it => council.member_name(it.placement.member)) == ["C1"]
+}
+
+test "a table takes the place of the ranges and the majority rule in the list of names" {
+  var council = council_of([3, 2], [3])
+  change_rules(edit council, rules => rules.majority_keeps_control = true)
+  seat(edit council, 1, "A1 B1")
+  allot(edit council, "1 2")
+  found = candidates(council, first, true, none)
+  expect found.map(it => council.member_name(it.placement.member)) == ["B2", "A2", "A3"]
+  expect found.map(it => it.is_owed) == [true, false, false]
+  expect found[0].warnings == [] and found[1].warnings == [:over_allotment]
+  expect candidates(council, first, false, none).all(it => it.warnings.is_empty())
 }

@@ -6,6 +6,7 @@ import ./breaches
 import ./council { Committee, CommitteeId, Council, PartyId }
 import ./finish { Tallies }
 import ./placement
+import ./quotas
 import ./workload { Workload }
 
 pub type Stop =
@@ -16,8 +17,8 @@ pub type Stop =
   | others_fewest_seats
   | majority(PartyId)
 
-// A party that could be given the seat, as far as balance goes. If it has no stops, every councilor
-// that it has named has a vote there already.
+// A party that could be given the seat, as far as balance or the allotment goes. If it has no
+// stops, every councilor that it has named has a vote there already.
 pub data Room { party: PartyId, stops: List<Stop> }
 
 pub data Unfillable { committee: CommitteeId, rooms: List<Room> }
@@ -75,10 +76,15 @@ fn Board.rooms_if_nobody_fits(self, id: CommitteeId, committee: Committee) -> Li
 }
 
 fn Board.has_room(self, id: CommitteeId, party: PartyId) -> Bool {
+  if @council.allotment_in_force() is some(allotment) {
+    return quotas.of(@council, allotment, id, party).room() > 0
+  }
+
   placement.balance_warnings(@tallies, @tallies.with_seats(id, party, 1)).is_empty()
 }
 
 fn stops_for_party(council: Council, committee: Committee, party: PartyId) -> List<Stop> {
+  if council.is_allotted() { return [] }
   leader = breaches.controlling_party(council) else return []
   if leader == party or breaches.short_of_majority(council, committee, leader) < 0 { return [] }
   [:majority(leader)]

@@ -3,7 +3,7 @@ import ./placement { Warning }
 import ./towns
 
 fn is_about_balance(warning: Warning) -> Bool {
-  warning is :committee_balance | :overall_balance | :no_fair_finish
+  warning is :committee_balance | :overall_balance | :no_fair_finish | :over_allotment
 }
 
 fn as_stop(warning: Warning, id: CommitteeId) -> Stop {
@@ -21,12 +21,13 @@ fn as_stop(warning: Warning, id: CommitteeId) -> Stop {
 test "it lists what previewing every name would, with the same parties and the same reasons" {
   set_time_limit(120s)
   var rng = random.new(each(0..200))
-  town = if each(true, false) {
+  var town = if each(true, false) {
     towns.nearly_full(edit rng, 7)
   } else {
     towns.shortsighted(edit rng, 5)
   }
 
+  if each(false, true) { town = towns.with_allotment(town, edit rng) }
   found = all(town)
   for id, committee in town.committees {
     previews = placement.candidates(town, id, true, none)
