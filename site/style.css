@@ -91,7 +91,7 @@ h2, h3 { font-family: var(--font-heading); letter-spacing: 0 }
 .tagged { display: inline-flex; align-items: center; gap: 0.45rem }
 
 /* A name is never cut off, since two may differ only at the end. */
-.tagged, td.wrap, :is(.committee-grid, .allotment-table) th { white-space: normal; overflow-wrap: anywhere }
+.tagged, td.wrap, .committee-grid th, .allotment-table th:nth-child(n + 3) { white-space: normal; overflow-wrap: anywhere }
 
 .row-buttons { display: inline-flex }
 .row-buttons button.icon { margin-inline: 0 }

@@ -62,9 +62,9 @@ view Page() {
           :members => <MembersScreen/>
           :rules => <RulesScreen/>
           :allotment => <AllotmentScreen/>
-          :seats
-            if desk.council.committees.is_empty()
-              or desk.council.members.is_empty() => { <FirstSteps/><EarlyAttention/> }
+          :seats if desk.council.committees.is_empty() or desk.council.members.is_empty() => {
+            <FirstSteps/><EarlyAttention/>
+          }
           :seats => <Board/>
           :balance => <BalanceScreen/>
           :report => <Report/>

@@ -1,5 +1,6 @@
 import json
 import test_tabs { BrowserTab, css, open_tab, role }
+import ./rules/proposal
 import ./views/steps { figures }
 
 with test_tabs
@@ -53,15 +54,16 @@ test "every screen fits a phone, with the example or with nothing" {
 }
 
 // The example, with every party, committee and member given a long name that ends as it did.
-fn with_long_names() -> Text {
-  json.encode(example.town())
-    .replace(`"name":"`, `"name":"Featherstonehaugh and Stadtentwicklungsausschuss `)
+fn with_long_names(has_table: Bool) -> Text {
+  var town = example.town()
+  if has_table { town.set_allotment(proposal.of(town)) }
+  json.encode(town).replace(`"name":"`, `"name":"Featherstonehaugh and Stadtentwicklungsausschuss `)
 }
 
 test "no screen cuts a long name off, on a phone, a laptop or paper" {
   set_time_limit(120s)
   tab = open_tab("/")
-  tab.store(:local, "council", with_long_names())
+  tab.store(:local, "council", with_long_names(each(false, true)))
   tab.resize(each(390, 1100), 800)
   for screen in Screen.all {
     tab.click(role(:tab, screen.title))

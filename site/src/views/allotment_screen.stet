@@ -37,7 +37,7 @@ pub view AllotmentScreen() {
       }
       if desk.council.allotment is some(kept) {
         if desk.allotment is not none { <MoveForm/><Notes/> }
-        <AllotmentTable allotment={kept}/>
+        <AllotmentTable allotment={kept} parties={kept.strengths.keys()}/>
       } else {
         <p class="empty">"There's no table, so names are placed by the fair ranges."</p>
       }

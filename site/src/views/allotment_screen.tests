@@ -29,7 +29,7 @@ test "moving a seat, proposing again and removing the table can be undone, and m
   tab = propose_for(town)
   move_seat(tab, "Planning", "A", "B")
   expect rows(tab, ".allotment-table", 4)[0]
-    == "Planning | 3 | 1 share 2 outside 2 | 2 share 1 outside 1"
+    == "Planning | 3 | 1 share 2 range 2 out of range | 2 share 1 range 1 out of range"
   tab.click("Propose")
   tab.click("Remove the table")
   expect tab.count(css(".figure")) == 0

@@ -1,5 +1,9 @@
-.figure { display: grid; grid-template-columns: auto 1fr; align-items: center; column-gap: 0.6rem; padding-block: 0.25rem }
-.figure b { grid-row: span 2; min-width: 1.2em; font: 700 1.25rem var(--font-heading); white-space: nowrap }
-.figure small { color: var(--muted-foreground); font-size: 0.75rem; line-height: 1.3; text-align: start }
-.out b, .out small:last-child { color: var(--destructive); font-weight: 700 }
+.figure { display: flex; align-items: center; gap: 0.5rem; padding-block: 0.25rem; white-space: normal }
+b { flex: none; min-width: 1.1em; font: 700 1.25rem var(--font-heading) }
+small { display: block; color: var(--muted-foreground); font-size: 0.75rem; line-height: 1.3 }
+small.danger { color: var(--destructive); font-weight: 700 }
 .total { font-weight: 700 }
+
+/* With its working, a figure is set tighter, so that four fit across a sheet of paper. */
+.worked b { font-size: 1.05rem }
+.worked small { font-size: 0.68rem }

@@ -13,25 +13,25 @@ pub Line is fields.Fields
 
 fn field_for(party: PartyId) -> Text { "party-{Int(party)}" }
 
-pub view AllotmentTable(allotment: Allotment) {
-  live parties = allotment.strengths.keys()
+pub view AllotmentTable(allotment: Allotment, parties: [PartyId], shows_working: Bool = false) {
   live lines = allotment.rows.map((id, row) => Line {
     id: Int(id),
     committee: desk.council.committees.get(id)?.name else "(removed)",
     seats: row.size,
   })
-    + [Line { id: none, committee: "Total", seats: allotment.rows.values().sum(it => Int(it.size)) }]
+    + [
+      Line { id: none, committee: "Total", seats: allotment.rows.values().sum(it => Int(it.size)) },
+    ]
 
   live columns = [
-    data_table.column("committee", "Committee", sortable: false, width: 170, cell_class: "wrap"),
-    data_table.column("seats", "Seats", width: 70, has_data: false),
+    data_table.column("committee", "Committee", sortable: false, width: if shows_working { 140 } else { 170 }, cell_class: "wrap"),
+    data_table.column("seats", "Seats", width: 60, has_data: false),
   ]
-    + @parties.map(
+    + parties.map(
       id => data_table.column(
         field_for(id),
         desk.council.parties.get(id)?.name else "(removed)",
-        width: 160,
-        cell_class: "wrap",
+        width: if shows_working { 122 } else { 160 },
         has_data: false,
       )
     )
@@ -39,31 +39,44 @@ pub view AllotmentTable(allotment: Allotment) {
 
   <data_table.Table table={@table} label="Allotment" class="allotment-table pin-first">
     view cell(line, field) {
-      if @parties.first_where(it => field_for(it) == field) is some(party) {
-        <Figure allotment={allotment} line={line} party={party}/>
+      if parties.first_where(it => field_for(it) == field) is some(party) {
+        <Figure allotment={allotment} line={line} party={party} shows_working={shows_working}/>
       } else {
-        <span class.total={line.id is none}>if field == "seats" { "{line.seats}" } else { {line.committee} }</span>
+        <span class.total={line.id is none}>
+          if field == "seats" { "{line.seats}" } else { {line.committee} }
+        </span>
       }
     }
   </data_table.Table>
 }
 
-fn row_id(line: Line) -> Text { if line.id is some(id) { "{id}" } else { "total" } }
+fn row_id(line: Line) -> Text {
+  if line.id is some(id) { "{id}" } else { "total" }
+}
 
 // A table that's out of date isn't set against shares that it wasn't made for.
-view Figure(allotment: Allotment, line: Line, party: PartyId) {
-  seats = if line.id is some(id) { allotment.seats(CommitteeId(id), party) } else { allotment.total(party) }
+view Figure(allotment: Allotment, line: Line, party: PartyId, shows_working: Bool) {
+  seats = if line.id is some(id) {
+    allotment.seats(CommitteeId(id), party)
+  } else {
+    allotment.total(party)
+  }
+
   share = balance.share_of(desk.council, party, line.seats)
   is_in_force = desk.allotment is not none
+  is_out = is_in_force and not share.fair_range().has(seats)
 
-  <div class="figure" class.out={is_in_force and not share.fair_range().has(seats)}>
-    <b>"{seats}"</b>
+  <div class="figure" class.worked={shows_working}>
+    <b class.danger={is_out}>"{seats}"</b>
     if is_in_force {
-      <small>" share "<Exact text={share.exact().text()}/></small>
-      <small>
-        if share.fair_range().has(seats) { " range " } else { " outside " }
-        {share.fair_range().text()}
-      </small>
+      <div>
+        if shows_working {
+          <small>" {share.seats} × {share.strength} ÷ {share.voters}"</small>
+        }
+        <small>" share "<Exact text={share.exact().text()}/></small>
+        <small>" range {share.fair_range().text()}"</small>
+        if is_out { <small class="danger">" out of range"</small> }
+      </div>
     }
   </div>
 }

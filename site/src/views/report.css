@@ -33,7 +33,7 @@ hgroup {
 /* The tables are set tight, so that all their columns fit on a sheet of paper. */
 .report :global(:is(th, td)) { height: auto; padding-block: 0.25rem; font-size: 0.82rem }
 
-.report :global(td:last-child *) { white-space: nowrap }
+.report :global(.share-table td:last-child *) { white-space: nowrap }
 
 footer { display: flex; gap: 3rem; margin-top: 4rem; break-inside: avoid }
 footer span { flex: 1; border-top: 1px solid var(--input); color: var(--muted-foreground) }
@@ -51,5 +51,5 @@ footer span { flex: 1; border-top: 1px solid var(--input); color: var(--muted-fo
   .report-tools { display: none }
 
   /* On a screen a table's frame overhangs the text, but paper has no room beside it. */
-  .report :global(.share-table) { margin-inline: 0; padding-inline: 0 }
+  .report :global(:is(.share-table, .allotment-table)) { margin-inline: 0; padding-inline: 0 }
 }

@@ -3,13 +3,18 @@ import icons { Icon }
 import locale
 import ../desk
 import ../findings
+import ../rules/allotment { Allotment }
 import ../rules/balance
 import ../rules/council { Committee, CommitteeId }
 import ../vacancies
 import ../words
+import ./allotment_table { AllotmentTable }
 import ./parts { MemberName }
 import ./rounding_chart { RoundingCharts }
 import ./share_table { ShareTable }
+
+// A wider table would lose columns on paper.
+const parties_across_a_sheet = 4
 
 pub view Report() {
   var today = locale.local_date(Clock.now())
@@ -25,6 +30,7 @@ pub view Report() {
     </header>
     <Checks/>
     <Method/>
+    if desk.allotment is some(allotment) { <AllottedSeats allotment={allotment}/> }
     <h3>"Appointments and committee balance"</h3>
     for id, committee in desk.council.committees key id {
       <Appointments id={id} committee={committee}/>
@@ -77,6 +83,17 @@ view Method() {
     <ul class="own-rules">
       for at, sentence in words.rules(desk.council) key at { <li>{sentence}</li> }
     </ul>
+  </section>
+}
+
+view AllottedSeats(allotment: Allotment) {
+  live parties = allotment.strengths.keys()
+
+  <section id="report-allotment">
+    <h3>"Seats allotted to the parties"</h3>
+    for at, across in @parties.chunks(parties_across_a_sheet).list() key at {
+      <AllotmentTable allotment={allotment} parties={across} shows_working/>
+    }
   </section>
 }
 

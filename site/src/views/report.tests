@@ -1,5 +1,6 @@
 import test_tabs { css, open_tab, role }
-import ./steps { figures, open_screen, rows }
+import ../rules/helpers { unnamed_council_of }
+import ./steps { figures, open_screen, propose_for, rows }
 
 with test_tabs
 
@@ -91,4 +92,27 @@ test "the printed roundings give each committee's whole name" {
   tab.resize(700, 1000)
   tab.set_printing(true)
   expect not tab.overflows_horizontally(css(".step > span"))
+}
+
+test "the table is printed with its arithmetic before anyone is named, and until it's removed" {
+  tab = propose_for(unnamed_council_of([7, 6, 2], [6, 3]))
+  tab.click(role(:tab, "Report"))
+  expect rows(tab, "#report-allotment", 5) == [
+    "Committee 1 | 6 | 3 6 × 7 ÷ 15 share 2 4/5 range 2–3 | 3 6 × 6 ÷ 15 share 2 2/5 range 2–3 | 0 6 × 2 ÷ 15 share 4/5 range 0–1",
+    "Committee 2 | 3 | 1 3 × 7 ÷ 15 share 1 2/5 range 1–2 | 1 3 × 6 ÷ 15 share 1 1/5 range 1–2 | 1 3 × 2 ÷ 15 share 2/5 range 0–1",
+    "Total | 9 | 4 9 × 7 ÷ 15 share 4 1/5 range 4–5 | 4 9 × 6 ÷ 15 share 3 3/5 range 3–4 | 1 9 × 2 ÷ 15 share 1 1/5 range 1–2",
+  ]
+  tab.click("Undo")
+  expect not tab.has_text(css(".report"), "llot")
+}
+
+test "every figure of a table with many parties fits the paper" {
+  set_time_limit(120s)
+  tab = propose_for(unnamed_council_of(List.filled_by(11, at => 999 - 70 * at), [99, 98, 97]))
+  tab.click(role(:tab, "Report"))
+  tab.resize(700, 1000)
+  tab.set_printing(true)
+  boxes = tab.bounding_boxes(css(".figure"))
+  expect boxes.size == 11 * 4 and boxes.all(box => box.x + box.width <= 700.0)
+  expect not tab.overflows_horizontally(css(".allotment-table td"))
 }
