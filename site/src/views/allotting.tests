@@ -1,0 +1,180 @@
+// A clerk allots the seats, and then goes on to name councilors to them.
+import json
+import test_tabs { BrowserTab, css, open_tab, role }
+import ../rules/council { CommitteeId, Member, PartyId }
+import ../rules/helpers {
+  allotted, board_of, change_rules, council_of, meet_at, unnamed_council_of,
+}
+import ../words
+import ./steps { figures, move_seat, open_board, open_copy, propose_for, saved_in }
+
+with test_tabs
+
+const eight_sizes = [11, 9, 8, 7, 6, 5, 4, 3]
+const four_parties = "5 3 2 1; 3 3 2 1; 3 2 2 1; 3 2 1 1; 2 2 1 1; 2 1 1 1; 2 1 1 0; 1 1 1 0"
+const with_majority = "6 3 2; 5 3 1; 5 2 1; 4 2 1; 4 2 0; 3 1 1; 3 1 0; 2 1 0"
+
+fn go_to(tab: BrowserTab, screen: Str) { tab.click(role(:tab, screen)) }
+
+// The numbers at these places, written a committee at a time.
+fn numbers(tab: BrowserTab, selector: Str, parties: Int) -> Text {
+  tab.texts(css(selector)).chunks(parties).list().map(row => row.join(" ")).join("; ")
+}
+
+test "a table that's made before anyone is named is printed, and then filled" {
+  set_time_limit(120s)
+  tab = propose_for(unnamed_council_of([10, 7, 5, 3], eight_sizes))
+  go_to(tab, "Report")
+  expect numbers(tab, ".figure b", 4) == "{four_parties}; 21 15 11 6"
+
+  var town = saved_in(tab)
+  for id, party in copy town.parties {
+    for number in 1..=party.unnamed {
+      town.add_member(Member { name: "{party.name}{number}", party: id })
+    }
+  }
+
+  town.add_member(Member { name: "Mayor", party: PartyId(1), has_vote: false })
+  tab.store(:local, "council", json.encode(town))
+  go_to(tab, "Seats")
+  tab.click("Fill vacant seats")
+  expect figures(tab)[..6] == ["53 of 53", "Fair", "Fair", "No clashes", "Kept", "No faults"]
+  expect numbers(tab, ".committee .held b", 4) == four_parties
+}
+
+test "a narrow majority finishes its board under a table, which outlasts the majority rule" {
+  set_time_limit(120s)
+  var town = council_of([13, 8, 4], eight_sizes)
+  change_rules(edit town, rules => rules.majority_keeps_control = true)
+  tab = open_board(town)
+  tab.click("Fill vacant seats")
+  expect figures(tab)[0] == "49 of 53"
+  tab.click("Clear seats")
+  go_to(tab, "Allotment")
+  tab.click("Propose")
+  expect numbers(tab, ".figure b", 3) == "{with_majority}; 32 15 6"
+  out_of_range: List<Text> = [
+    "A has 32 seats in all, above its fair range of 27–28",
+    "B has 15 seats in all, below its fair range of 16–17",
+    "C has 6 seats in all, below its fair range of 8–9",
+  ]
+  expect tab.texts(css(".remarks li")) == out_of_range.map(it => "{it}.")
+
+  go_to(tab, "Seats")
+  tab.click("Fill vacant seats")
+  expect figures(tab)[..6]
+    == ["53 of 53", "Fair", "3 parties out", "No clashes", "Kept", "No faults"]
+  expect tab.texts(css(".about-overall li")).map(it => it.cut('.').0.text())
+    == out_of_range.map(it => "{it}, as allotted")
+  expect tab.count(css(".suggestion")) == 0
+  expect tab.texts(css(".suggestions p"))
+    == ["None was found that helps without causing a problem."]
+
+  seated = saved_in(tab).committees
+  go_to(tab, "Rules")
+  tab.click("That party has a majority on every committee")
+  expect allotted(saved_in(tab)) == with_majority
+  go_to(tab, "Allotment")
+  tab.click("Propose")
+  expect numbers(tab, ".figure b", 3)
+    == "6 3 2; 5 3 1; 4 3 1; 4 2 1; 3 2 1; 2 2 1; 2 1 1; 2 1 0; 28 17 8"
+  go_to(tab, "Seats")
+  expect saved_in(tab).committees == seated and figures(tab)[5] == "4 faults"
+  expect tab.texts(css(".about-allotment li")) == [
+    "A holds 5 seats on Committee 3, and is allotted 4.",
+    "A holds 4 seats on Committee 5, and is allotted 3.",
+    "A holds 3 seats on Committee 6, and is allotted 2.",
+    "A holds 3 seats on Committee 7, and is allotted 2.",
+  ]
+  tab.click("Undo")
+  expect allotted(saved_in(tab)) == with_majority and figures(tab)[5] == "No faults"
+}
+
+test "a seat that's moved from under a name is mended by an exchange" {
+  set_time_limit(120s)
+  tab = propose_for(board_of([4, 2], [("Planning", 3, "A1 A2 B1"), ("Finance", 3, "")]))
+  expect allotted(saved_in(tab)) == "2 1; 2 1"
+  move_seat(tab, "Planning", "A", "B")
+  expect tab.texts(css(".remarks li")) == [
+    "A has 1 seat on Planning, below its fair range of 2.",
+    "A has 3 seats in all, below its fair range of 4.",
+    "B has 2 seats on Planning, above its fair range of 1.",
+    "B has 3 seats in all, above its fair range of 2.",
+  ]
+
+  go_to(tab, "Seats")
+  expect tab.texts(css(".attention li")) == ["A holds 2 seats on Planning, and is allotted 1."]
+  expect tab.texts(css(".suggestion:first-of-type :is(h3, .name)")) == ["Planning", "A1", "B2"]
+  expect tab.texts(css(".effect"))[0] == "Helps to keep to the allotment."
+  tab.click(css(".suggestion:first-of-type button"))
+  tab.click("Fill vacant seats")
+  expect figures(tab)[..6]
+    == ["6 of 6", "1 of 2 out", "2 parties out", "No clashes", "Kept", "No faults"]
+  expect tab.texts(css(".attention li")).map(it => it.contains(", as allotted."))
+    == [true, true, true, true]
+}
+
+test "a party that's allotted more than it can attend is pointed out, and its seat is listed" {
+  set_time_limit(120s)
+  var town = board_of([5, 3, 1], [("Planning", 5, ""), ("Finance", 4, "")])
+  for committee in [1, 2] { meet_at(edit town, committee, 18) }
+  tab = propose_for(town)
+  expect allotted(saved_in(tab)) == "3 2 0; 2 1 1" and tab.count(css(".remarks li")) == 0
+  move_seat(tab, "Planning", "B", "C")
+  expect tab.texts(css(".remarks li")) == [
+    "B has 2 seats in all, below its fair range of 3.",
+    "C has 2 seats in all, above its fair range of 1.",
+    "C has 2 seats on Planning and Finance, which clash, and a strength of 1.",
+  ]
+
+  go_to(tab, "Seats")
+  tab.click("Fill vacant seats")
+  expect figures(tab)[0] == "8 of 9"
+  is_on_planning = saved_in(tab).committees[CommitteeId(1)].vacancies() == 0
+  (taken, vacant) = if is_on_planning { ("Planning", "Finance") } else { ("Finance", "Planning") }
+  expect tab.texts(css(".no-fit li")) == [
+    "{vacant} has a vacant seat that no name fits. Only C has room, and its councilors are stopped by a clash with {taken}.",
+  ]
+}
+
+fn set_strength_of_d(tab: BrowserTab, strength: Int) {
+  go_to(tab, "Parties")
+  tab.type("Strength of D", "{strength}")
+  go_to(tab, "Seats")
+}
+
+fn expect_out_of_date(tab: BrowserTab) {
+  expect tab.texts(css(".attention h2, .attention li"))
+    == ["Needs attention", words.outdated_allotment]
+  go_to(tab, "Allotment")
+  expect tab.is_visible(words.outdated_allotment)
+  go_to(tab, "Report")
+  expect tab.count(css(".figure")) == 0
+}
+
+test "a table that's out of date is kept through a reload and a copy, and comes back into force" {
+  set_time_limit(120s)
+  tab = propose_for(unnamed_council_of([10, 7, 5, 3], eight_sizes))
+  set_strength_of_d(tab, 4)
+  expect_out_of_date(tab)
+  tab.reload()
+  expect_out_of_date(tab)
+
+  tab.click("File")
+  tab.click("Save a copy")
+  other = open_tab("/", browser: "laptop")
+  open_copy(other, tab.downloads()[0].body)
+  expect_out_of_date(other)
+  set_strength_of_d(other, 3)
+  expect other.count(css(".attention")) == 0 and allotted(saved_in(other)) == four_parties
+}
+
+test "a copy is refused if its table doesn't add up, or has a negative figure" {
+  set_time_limit(120s)
+  tab = propose_for(unnamed_council_of([10, 7, 5, 3], eight_sizes))
+  town = saved_in(tab)
+  edited = json.encode(town).replace("[[1,5],[2,3]", each("[[1,6],[2,3]", "[[1,9],[2,-1]"))
+  open_copy(tab, edited)
+  expect tab.is_visible("That isn't a council that was saved from this page.")
+  expect saved_in(tab) == town
+}
