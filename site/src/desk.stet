@@ -28,7 +28,9 @@ pub live broken_rules = breaches.all(@council)
 pub live has_faults_to_mend = if @allotment is none {
   findings.Topic.all.any(topic => not findings.about(@council, topic).is_empty())
 } else {
-  not (quotas.exceeded(@council).is_empty() and @clashes.is_empty() and breaches.binding(@council).is_empty())
+  not (quotas.exceeded(@council).is_empty()
+    and @clashes.is_empty()
+    and breaches.binding(@council).is_empty())
 }
 
 pub live is_unreadable = @saved.is_unreadable

@@ -10,9 +10,9 @@ pub table refusal(reason: Refusal) -> Str {
   :already_seated      => "Nobody can have two seats on one committee."
   :has_no_vote         => "A member without a vote can't hold a voting seat."
   :same_committee      => "A committee can't be kept apart from itself."
-  :no_seat_to_move => "That party has no seat there to give to another."
-  :no_voters => "No table can be proposed, since no councilor has a vote."
-  :no_committees => "No table can be proposed, since there are no committees."
+  :no_seat_to_move     => "That party has no seat there to give to another."
+  :no_voters           => "No table can be proposed, since no councilor has a vote."
+  :no_committees       => "No table can be proposed, since there are no committees."
 }
 
 pub const outdated_allotment = "The allotment is out of date, and binds nothing. It was made for other parties, committees, strengths or sizes."

@@ -115,7 +115,8 @@ fn prepare(council: Council) -> Search {
 
 fn passes_on(council: Council, id: CommitteeId) -> Passes {
   if council.allotment_in_force() is some(allotment) {
-    quota = Map.of(council.parties.keys(), party => (party, quotas.of(council, allotment, id, party)))
+    quota =
+      Map.of(council.parties.keys(), party => (party, quotas.of(council, allotment, id, party)))
     return passes(council, (from, to) => estimates.for_allotment(quota[from], quota[to]))
   }
 

@@ -35,7 +35,10 @@ pub fn allot(edit council: Council, written: Str) {
       figures[parties[column]] = word.to_int() else panic("that isn't a number")
     }
 
-    rows[council.committees.keys()[at]] = Row { size: council.committees.values()[at].size, figures }
+    rows[council.committees.keys()[at]] = Row {
+      size: council.committees.values()[at].size,
+      figures,
+    }
   }
 
   strengths = Map.of(parties, party => (party, council.strength(party)))

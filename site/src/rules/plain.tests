@@ -48,7 +48,8 @@ pub fn judge(council: Council) -> Judgment {
   strengths = strengths_in(council)
   if council.allotment is some(kept)
       and kept.strengths == strengths
-      and kept.rows.map((id, it) => (id, it.size)) == council.committees.map((id, it) => (id, it.size)) {
+      and kept.rows.map((id, it) => (id, it.size))
+        == council.committees.map((id, it) => (id, it.size)) {
     for id, row in kept.rows {
       for party, figure in row.figures {
         found.note(:over_allotted(id, party), held(council, council.committees[id], party) - figure)

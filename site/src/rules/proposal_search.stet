@@ -65,7 +65,9 @@ fn Flow.add(edit self, edge: Edge) -> ignorable Int {
   @edges.size - 1
 }
 
-fn Flow.rounds_up(self, cell: Cell) -> Bool { cell.rounding_up is some(at) and @edges[at].is_carrying }
+fn Flow.rounds_up(self, cell: Cell) -> Bool {
+  cell.rounding_up is some(at) and @edges[at].is_carrying
+}
 
 // To begin with, the spare seats go to the largest remainders.
 fn Flow.add_committee(edit self, council: Council, id: CommitteeId) -> List<Cell> {
@@ -113,7 +115,8 @@ fn Flow.add_party(edit self, council: Council, party: PartyId, cells: [Cell]) {
 fn Flow.make_least(edit self, cost_of: fn(Int, Edge) -> Int) {
   loop {
     ends = @open.map(at => @edges[at].ends())
-    costs = @open.map(at => i32(cost_of(at, @edges[at]) * if @edges[at].is_carrying { -1 } else { 1 }))
+    costs =
+      @open.map(at => i32(cost_of(at, @edges[at]) * if @edges[at].is_carrying { -1 } else { 1 }))
     network = graph.Network.from_edges(@node_count, ends) else panic("an edge has no node")
     paths = network.bellman_ford(List.filled_by(@node_count, node => node), costs) catch cycle {
       for step in cycle.edges {
@@ -127,7 +130,9 @@ fn Flow.make_least(edit self, cost_of: fn(Int, Edge) -> Int) {
     // A cycle costs nothing just if each of its steps is on a cheapest path.
     var still_open = List<Int>()
     for step, (from, to) in ends {
-      if paths.cost(from).map(it => it + costs[step]) == paths.cost(to) { still_open.push(@open[step]) }
+      if paths.cost(from).map(it => it + costs[step]) == paths.cost(to) {
+        still_open.push(@open[step])
+      }
     }
 
     @open = still_open
@@ -135,4 +140,6 @@ fn Flow.make_least(edit self, cost_of: fn(Int, Edge) -> Int) {
   }
 }
 
-fn Edge.ends(self) -> (Int, Int) { if @is_carrying { (@to, @from) } else { (@from, @to) } }
+fn Edge.ends(self) -> (Int, Int) {
+  if @is_carrying { (@to, @from) } else { (@from, @to) }
+}

@@ -64,7 +64,8 @@ pub fn all_edges(council: Council) -> List<Edge> {
 
 fn party_edges(council: Council) -> List<Edge> {
   if council.is_allotted() {
-    return council.parties.keys().map(it => Edge { from: :source, to: :party(it), capacity: council.vacancies() })
+    return council.parties.keys()
+      .map(it => Edge { from: :source, to: :party(it), capacity: council.vacancies() })
   }
 
   balance.overall(council).standings

@@ -24,7 +24,13 @@ pub view AllotmentTable(allotment: Allotment, parties: [PartyId], shows_working:
     ]
 
   live columns = [
-    data_table.column("committee", "Committee", sortable: false, width: if shows_working { 140 } else { 170 }, cell_class: "wrap"),
+    data_table.column(
+      "committee",
+      "Committee",
+      sortable: false,
+      width: if shows_working { 140 } else { 170 },
+      cell_class: "wrap",
+    ),
     data_table.column("seats", "Seats", width: 60, has_data: false),
   ]
     + parties.map(

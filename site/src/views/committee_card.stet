@@ -59,7 +59,9 @@ view Status(id: CommitteeId, tally: Tally) {
   if tally.misplaced() > 0 {
     <span class="badge danger">
       "Out of balance"
-      if tally.out_of_range().all(it => quotas.is_as_allotted(desk.council, it.party, id)) { ", as allotted" }
+      if tally.out_of_range().all(it => quotas.is_as_allotted(desk.council, it.party, id)) {
+        ", as allotted"
+      }
     </span>
   } else if tally.vacancies > 0 {
     <span class="badge">"{tally.vacancies} vacant"</span>

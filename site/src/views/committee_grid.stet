@@ -45,7 +45,11 @@ pub view CommitteeGrid() {
     view cell(line, field) {
       if field.starts_with("party-")
           and desk.council.committees.get(CommitteeId(line.id)) is some(committee) {
-        <PartyCell id={CommitteeId(line.id)} tally={balance.on_committee(desk.council, committee)} field={field}/>
+        <PartyCell
+          id={CommitteeId(line.id)}
+          tally={balance.on_committee(desk.council, committee)}
+          field={field}
+        />
       } else {
         "{@table.cell_text(line, field)}"
       }

@@ -5,7 +5,12 @@ import ../rules/share { Bounds }
 import ./parts { color_class }
 
 pub view Gauge(standing: Standing, allotted: Int?) {
-  range = if allotted is some(total) { Bounds { low: total, high: total } } else { standing.range() }
+  range = if allotted is some(total) {
+    Bounds { low: total, high: total }
+  } else {
+    standing.range()
+  }
+
   measure = if allotted is none { "its fair range is" } else { "is allotted" }
 
   <div

@@ -15,7 +15,11 @@ pub view Roster() {
       <hgroup>
         <h2>"Overall seats"</h2>
         <p class="muted">
-          if desk.allotment is none { "Seats held, and the fair range." } else { "Seats held, and the number allotted." }
+          if desk.allotment is none {
+            "Seats held, and the fair range."
+          } else {
+            "Seats held, and the number allotted."
+          }
         </p>
       </hgroup>
       for standing in desk.overall.standings {

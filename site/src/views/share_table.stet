@@ -66,5 +66,7 @@ view Result(committee: CommitteeId?, tally: Tally, standing: Standing) {
     :short => <b class="danger">"{tally.distance(standing)} short"</b>
     :over => <b class="danger">"{tally.distance(standing)} over"</b>
   }
-  if tally.verdict(standing) is :short | :over { {findings.mark(desk.council, standing.party, committee)} }
+  if tally.verdict(standing) is :short | :over {
+    {findings.mark(desk.council, standing.party, committee)}
+  }
 }
