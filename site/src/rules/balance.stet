@@ -1,4 +1,5 @@
 // Compares the seats that each party holds with its share, on one committee or on all together.
+import ./allotment { Allotment }
 import ./council { Committee, CommitteeId, Council, Member, MemberId, PartyId, Seat }
 import ./share { Bounds, Share }
 
@@ -276,4 +277,20 @@ pub proof fn a_member_without_a_vote_never_counts(
   // A share is made from these two alone.
   prove after.strength(party) == before.strength(party)
   prove after.voters() == before.voters()
+}
+
+spec fn with_table(before: Council, allotment: Allotment?) -> Council {
+  var after = before
+  after.set_allotment(allotment)
+  after
+}
+
+// Setting, replacing or removing a table of allotted seats changes no tally. So it changes no share
+// or range, and not whether a party is called fair.
+pub proof fn a_table_changes_no_tally(before: Council, allotment: Allotment?) {
+  spec after = with_table(before, allotment)
+  claim overall(after) == overall(before)
+  claim every _, committee in before.committees {
+    on_committee(after, committee) == on_committee(before, committee)
+  }
 }

@@ -30,10 +30,45 @@ pub fn exceeded(council: Council) -> List<Quota> {
         and it.held > it.allotted)
   }
 
+  // No party is above its allotted seats without the clerk being told.
+  claim if council.allotment_in_force() is some(allotment) {
+    every id, committee in council.committees {
+      every party, _ in council.parties {
+        balance.held_on(council, committee, party) <= allotment.seats(id, party)
+          or result.has(of(council, allotment, id, party))
+      }
+    }
+  }
+
   in_force = council.allotment_in_force() else return []
-  council.committees.keys().flat_map(
-    id => council.parties.keys().map(party => of(council, in_force, id, party)).filter(it => it.excess() > 0)
-  )
+  council.committees.keys().flat_map(id => exceeded_on(council, in_force, id))
+}
+
+fn exceeded_on(council: Council, allotment: Allotment, id: CommitteeId) -> List<Quota> {
+  require council.committees.has(id)
+
+  claim every it: Quota {
+    result.has(it)
+      == (council.parties.has(it.party)
+        and it == of(council, allotment, id, it.party)
+        and it.held > it.allotted)
+  }
+
+  var found = List<Quota>()
+  for party, _ in council.parties {
+    invariant every it: Quota {
+      found.has(it)
+        == (council.parties.has(it.party)
+          and not _rest.has(it.party)
+          and it == of(council, allotment, id, it.party)
+          and it.held > it.allotted)
+    }
+
+    quota = of(council, allotment, id, party)
+    if quota.excess() > 0 { found.push(quota) }
+  }
+
+  found
 }
 
 // Whether a party holds just its allotted number, on one committee or else on all together.
@@ -50,6 +85,30 @@ pub fn is_as_allotted(council: Council, party: PartyId, committee: CommitteeId?)
 // Whether no party has been taken above its allotted seats, or further above.
 pub fn are_no_worse(before: [Quota], after: [Quota]) -> Bool {
   after.all(
-    now => before.any(was => was.committee == now.committee and was.party == now.party and now.held <= was.held)
+    now => before.any(
+      was => was.committee == now.committee and was.party == now.party and now.held <= was.held
+    )
   )
+}
+
+pub proof fn no_worse_means_no_further_above(
+  before: Council,
+  after: Council,
+  allotment: Allotment,
+  id: CommitteeId,
+  party: PartyId,
+) {
+  require after.has_setup_of(before) and identical(before.allotment_in_force(), allotment)
+  require before.committees.has(id) and before.parties.has(party)
+  require are_no_worse(exceeded(before), exceeded(after))
+
+  spec was = of(before, allotment, id, party)
+  spec now = of(after, allotment, id, party)
+  claim now.held <= max(allotment.seats(id, party), was.held)
+
+  prove identical(after.allotment_in_force(), allotment)
+  prove now.held <= now.allotted or exceeded(after).has(now)
+  prove every it in exceeded(before) {
+    if it.committee == id and it.party == party { it == was }
+  }
 }

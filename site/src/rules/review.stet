@@ -154,6 +154,17 @@ pub proof fn passing_means_no_harm(before: Council, after: Council) {
   }
 
   prove breaches.are_no_worse(before, after)
+
+  if before.allotment_in_force() is some(allotment) {
+    prove every id, _ in before.committees {
+      every party, _ in before.parties {
+        quotas.of(after, allotment, id, party).held
+          <= max(allotment.seats(id, party), quotas.of(before, allotment, id, party).held)
+      }
+    } by {
+      quotas.no_worse_means_no_further_above(before, after, allotment, id, party)
+    }
+  }
 }
 
 // How much of each kind of problem a change mends, and the wish points that it gains or loses.
