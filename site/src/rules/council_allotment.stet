@@ -47,6 +47,12 @@ pub fn Council.move_allotted_seat(edit self, committee: CommitteeId, from: Party
   claim if succeeds and old @allotment is some(was) and @allotment is some(now) {
     now.seats(committee, from) == was.seats(committee, from) - 1
       and now.seats(committee, to) == was.seats(committee, to) + 1
+      and (every id: CommitteeId {
+        every party: PartyId {
+          (id == committee and (party == from or party == to))
+            or now.seats(id, party) == was.seats(id, party)
+        }
+      })
   }
 
   var allotment: Allotment = copy (@allotment_in_force() else fail Refusal.unknown)
