@@ -13,6 +13,7 @@ pub table refusal(reason: Refusal) -> Str {
   :no_seat_to_move     => "That party has no seat there to give to another."
   :no_voters           => "No table can be proposed, since no councilor has a vote."
   :no_committees       => "No table can be proposed, since there are no committees."
+  :vacant_seats        => "No table can be made from the board, since a voting seat is still vacant."
 }
 
 pub const outdated_allotment = "The allotment is out of date, and binds nothing. It was made for other parties, committees, strengths or sizes."

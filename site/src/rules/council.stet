@@ -93,6 +93,7 @@ pub type Refusal =
   | no_seat_to_move
   | no_voters
   | no_committees
+  | vacant_seats
 
 pub fn Council.new() -> Council {
   Council { parties: Map(), members: Map(), committees: Map() }
