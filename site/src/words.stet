@@ -11,8 +11,8 @@ pub table refusal(reason: Refusal) -> Str {
   :has_no_vote         => "A member without a vote can't hold a voting seat."
   :same_committee      => "A committee can't be kept apart from itself."
   :no_seat_to_move     => "That party has no seat there to give to another."
-  :no_voters           => "No table can be proposed, since no councilor has a vote."
-  :no_committees       => "No table can be proposed, since there are no committees."
+  :no_voters           => "No table can be made, since no councilor has a vote."
+  :no_committees       => "No table can be made, since there are no committees."
   :vacant_seats        => "No table can be made from the board, since a voting seat is still vacant."
 }
 

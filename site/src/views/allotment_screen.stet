@@ -1,8 +1,9 @@
-// Where each committee's seats are allotted to parties, before anyone is named.
+// Where each committee's seats are allotted to parties, before anyone is named or from the board.
 import icons { Icon }
 import ../allotment_notes
 import ../desk
 import ../rules/council { CommitteeId, PartyId }
+import ../rules/keeping
 import ../rules/proposal
 import ../words
 import ./allotment_table { AllotmentTable }
@@ -10,7 +11,8 @@ import ./parts { Panel }
 import ./rules_screen { CommitteeChoice }
 
 pub view AllotmentScreen() {
-  live why_not = proposal.why_not(desk.council)
+  live why_not_propose = proposal.why_not(desk.council)
+  live why_not_keep = keeping.why_not(desk.council)
 
   <div class="sheet">
     <Panel
@@ -24,14 +26,25 @@ pub view AllotmentScreen() {
           </button>
         }
         <button
+          disabled={@why_not_keep is not none}
+          on.click={desk.change(council => council.set_allotment(keeping.of(council)))}
+        >
+          "Keep the seats as they stand"
+        </button>
+        <button
           class="primary"
-          disabled={@why_not is not none}
+          disabled={@why_not_propose is not none}
           on.click={desk.change(council => council.set_allotment(proposal.of(council)))}
         >
           <Icon name={icons.scale}/>"Propose"
         </button>
       }
-      if @why_not is some(reason) { <p class="alert">{words.refusal(reason)}</p> }
+      // What stops Propose stops both buttons. Vacant seats are usual here, so they're no alarm.
+      if @why_not_propose is some(reason) {
+        <p class="alert">{words.refusal(reason)}</p>
+      } else if @why_not_keep is some(reason) {
+        <p class="muted">{words.refusal(reason)}</p>
+      }
       if desk.council.has_outdated_allotment() {
         <p class="alert warning">{words.outdated_allotment}</p>
       }

@@ -14,14 +14,15 @@ test "each figure and total is shown with its exact share and its fair range" {
   ]
 }
 
-test "with no voters or no committees, it says why it can't propose" {
+test "with no voters or no committees, it says why it can't make a table" {
   (town, reason) = each(
     (unnamed_council_of([], []), "no councilor has a vote"),
     (unnamed_council_of([0], [3]), "no councilor has a vote"),
     (unnamed_council_of([4, 2], []), "there are no committees"),
   )
   tab = open_allotment(town)
-  expect tab.is_disabled("Propose") and tab.is_visible("No table can be proposed, since {reason}.")
+  expect tab.is_disabled("Propose") and tab.is_disabled("Keep the seats as they stand")
+  expect tab.is_visible("No table can be made, since {reason}.")
 }
 
 test "moving a seat, proposing again and removing the table can be undone, and move no name" {

@@ -1,25 +1,18 @@
 // A clerk allots the seats, and then goes on to name councilors to them.
 import json
-import test_tabs { BrowserTab, css, open_tab, role }
+import test_tabs { BrowserTab, css, open_tab }
 import ../rules/council { CommitteeId, Member, PartyId }
 import ../rules/helpers {
   allotted, board_of, change_rules, council_of, meet_at, unnamed_council_of,
 }
 import ../words
-import ./steps { figures, move_seat, open_board, open_copy, propose_for, saved_in }
+import ./steps { figures, go_to, move_seat, numbers, open_board, open_copy, propose_for, saved_in }
 
 with test_tabs
 
 const eight_sizes = [11, 9, 8, 7, 6, 5, 4, 3]
 const four_parties = "5 3 2 1; 3 3 2 1; 3 2 2 1; 3 2 1 1; 2 2 1 1; 2 1 1 1; 2 1 1 0; 1 1 1 0"
 const with_majority = "6 3 2; 5 3 1; 5 2 1; 4 2 1; 4 2 0; 3 1 1; 3 1 0; 2 1 0"
-
-fn go_to(tab: BrowserTab, screen: Str) { tab.click(role(:tab, screen)) }
-
-// The numbers at these places, written a committee at a time.
-fn numbers(tab: BrowserTab, selector: Str, parties: Int) -> Text {
-  tab.texts(css(selector)).chunks(parties).list().map(row => row.join(" ")).join("; ")
-}
 
 test "a table that's made before anyone is named is printed, and then filled" {
   set_time_limit(120s)

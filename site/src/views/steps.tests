@@ -29,6 +29,13 @@ pub fn propose_for(town: Council) -> BrowserTab {
   tab
 }
 
+pub fn go_to(tab: BrowserTab, screen: Str) { tab.click(role(:tab, screen)) }
+
+// The numbers at these places, written a committee at a time.
+pub fn numbers(tab: BrowserTab, selector: Str, parties: Int) -> Text {
+  tab.texts(css(selector)).chunks(parties).list().map(row => row.join(" ")).join("; ")
+}
+
 pub fn move_seat(tab: BrowserTab, committee: Str, from: Str, to: Str) {
   tab.type("On committee", committee)
   tab.type("From party", from)
