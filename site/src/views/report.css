@@ -35,6 +35,14 @@ hgroup {
 
 .report :global(.share-table td:last-child *) { white-space: nowrap }
 
+/* A table is squeezed to the sheet, so its results stay in view. On a narrower screen it's cards. */
+@media print, (width > 48rem) {
+  .report :global(.share-table table) { table-layout: auto; min-width: 0 !important }
+  .report :global(.share-table :is(th, td):not(:first-child)) { padding-inline: 0.375rem }
+  .report :global(.share-table td:first-child) { min-width: 6rem }
+  .report :global(.share-table :is(th, td):last-child) { min-width: 6.5rem; padding-inline-start: 1rem }
+}
+
 footer { display: flex; gap: 3rem; margin-top: 4rem; break-inside: avoid }
 footer span { flex: 1; border-top: 1px solid var(--input); color: var(--muted-foreground) }
 

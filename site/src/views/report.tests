@@ -1,6 +1,6 @@
-import test_tabs { css, open_tab, role }
-import ../rules/helpers { unnamed_council_of }
-import ./steps { figures, open_screen, propose_for, rows }
+import test_tabs { BrowserTab, css, open_tab, role }
+import ../rules/helpers { allot, change_rules, council_of, unnamed_council_of }
+import ./steps { figures, go_to, numbers, open_board, open_screen, propose_for, rows }
 
 with test_tabs
 
@@ -115,4 +115,52 @@ test "every figure of a table with many parties fits the paper" {
   boxes = tab.bounding_boxes(css(".figure"))
   expect boxes.size == 11 * 4 and boxes.all(box => box.x + box.width <= 700.0)
   expect not tab.overflows_horizontally(css(".allotment-table td"))
+}
+
+const results = ".share-table tbody td:nth-child(7)"
+
+// The Balance screen has the same table. It may scroll sideways there, but not in the report.
+fn expect_whole_results(tab: BrowserTab) {
+  for screen in ["Balance", "Report"] {
+    go_to(tab, screen)
+    for width in [390, 769, 900, 1280] {
+      tab.resize(width, 1000)
+      expect not tab.overflows_horizontally(css(results))
+      if screen == "Report" { expect not tab.overflows_horizontally(css(".share-table")) }
+    }
+  }
+
+  tab.resize(700, 1000)
+  tab.set_printing(true)
+  expect not tab.overflows_horizontally(css(results))
+  expect tab.bounding_boxes(css(results)).all(box => box.x + box.width <= 700.0)
+}
+
+test "a result that's as allotted is shown whole, on screen and on paper" {
+  set_time_limit(120s)
+  var town = council_of([13, 8, 4], [4, 4, 6])
+  change_rules(edit town, rules => rules.majority_keeps_control = true)
+  tab = propose_for(town)
+  expect numbers(tab, ".figure b", 3) == "3 1 0; 3 1 0; 4 1 1; 10 3 1"
+  go_to(tab, "Seats")
+  tab.click("Fill vacant seats")
+  expect figures(tab)[0] == "14 of 14"
+  expect_whole_results(tab)
+  expect tab.texts(css("#report-overall {results}"))
+    == ["2 over, as allotted", "1 short, as allotted", "1 short, as allotted"]
+}
+
+test "so is a result that runs to hundreds of seats" {
+  set_time_limit(120s)
+  var town = council_of([99, 0], [99, 99])
+  town.set_strength(town.parties.keys()[1], 999)
+  for id in town.committees.keys() {
+    for member in town.members.keys() { town.appoint(id, member) }
+  }
+
+  allot(edit town, "99 0; 99 0")
+  tab = open_board(town)
+  expect_whole_results(tab)
+  expect tab.texts(css("#report-overall {results}"))
+    == ["180 over, as allotted", "180 short, as allotted"]
 }

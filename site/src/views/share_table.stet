@@ -17,7 +17,7 @@ const columns = [
   data_table.column("range", "Fair range", width: 95, numeric: true, has_data: false),
   data_table.column("held", "Seats held", width: 95, numeric: true, has_data: false),
   data_table.column("gain", "Difference", width: 100, numeric: true, has_data: false),
-  data_table.column("verdict", "Result", width: 145, has_data: false),
+  data_table.column("verdict", "Result", width: 145, cell_class: "wrap", has_data: false),
 ]
 
 pub view ShareTable(tally: Tally, label: Str, committee: CommitteeId? = none) {
