@@ -52,8 +52,12 @@ view Checks() {
       <dd class.danger={desk.overall.vacancies > 0}>
         "{desk.council.seat_count() - desk.overall.vacancies} of {words.seats(desk.council.seat_count())} filled."
       </dd>
-      for at, entry in vacancies.without_a_fit(desk.council) key at {
-        <dd class="danger no-fit">{entry}</dd>
+      if desk.council.members.any((_, member) => member.has_vote) {
+        for at, entry in vacancies.without_a_fit(desk.council) key at {
+          <dd class="danger no-fit">{entry}</dd>
+        }
+      } else {
+        <dd>"No councilor has been named yet."</dd>
       }
       for topic in findings.topics(desk.council) {
         sentences = findings.about(desk.council, topic)

@@ -1,4 +1,5 @@
 import test_tabs { BrowserTab, css, open_tab, role }
+import ../rules/council { Member }
 import ../rules/helpers { allot, change_rules, council_of, unnamed_council_of }
 import ./steps { figures, go_to, numbers, open_board, open_screen, propose_for, rows }
 
@@ -115,6 +116,39 @@ test "every figure of a table with many parties fits the paper" {
   boxes = tab.bounding_boxes(css(".figure"))
   expect boxes.size == 11 * 4 and boxes.all(box => box.x + box.width <= 700.0)
   expect not tab.overflows_horizontally(css(".allotment-table td"))
+}
+
+const nobody_named = "No councilor has been named yet."
+
+test "until a councilor is named, one line takes the place of the seats that no name fits" {
+  set_time_limit(120s)
+  var town = unnamed_council_of([4, 2], [])
+  for name in ["Planning", "Finance"] { town.add_committee(name, 3) }
+  tab = propose_for(town)
+  go_to(tab, "Report")
+  expect tab.texts(css(".checks dd"))[..2] == ["0 of 6 seats filled.", nobody_named]
+  expect not tab.has_text(css(".report"), "no name fits")
+
+  go_to(tab, "Members")
+  tab.click("Add members")
+  tab.type("Names, one on each line", "A1")
+  tab.click("Add")
+  go_to(tab, "Seats")
+  tab.click("Fill a seat on Planning")
+  tab.press("enter")
+  go_to(tab, "Report")
+  expect tab.is_visible("1 of 6 seats filled.") and not tab.is_visible(nobody_named)
+  expect tab.texts(css(".no-fit")).map(it => it.cut('.').0.text())
+    == ["Planning has a vacant seat that no name fits"]
+}
+
+test "a member without a vote isn't enough to end that line, but one with a vote and no seat is" {
+  var town = unnamed_council_of([4, 2], [3, 3])
+  has_vote = each(false, true)
+  town.add_member(Member { name: "Mayor", party: town.parties.keys()[0], has_vote })
+  tab = open_board(town)
+  go_to(tab, "Report")
+  expect tab.is_visible(nobody_named) == not has_vote and tab.count(css(".no-fit")) == 0
 }
 
 const results = ".share-table tbody td:nth-child(7)"
