@@ -279,7 +279,7 @@ pub proof fn a_member_without_a_vote_never_counts(
   prove after.voters() == before.voters()
 }
 
-spec fn with_table(before: Council, allotment: Allotment?) -> Council {
+pub spec fn with_table(before: Council, allotment: Allotment?) -> Council {
   var after = before
   after.set_allotment(allotment)
   after
