@@ -45,3 +45,42 @@ README.md or the code chooses each of these, or leaves it open. Each was tried, 
 6. **Should an unreadable council be offered as a file?** After the next change its warning goes, and only the browser's developer tools can reach it.
 7. **Does "every result should be shown whole" cover the Balance screen?** In a window 820 px wide, its Result column is wholly out of view until the table is scrolled sideways.
 8. **Is the printed allotment good enough when it's long or the margins are wide?** With 30 committees on A4, a row was split, leaving a committee's name on one sheet and its figures on the next. With one-inch margins, the example's fourth party is squeezed to a word or two a line. Nothing is left out.
+
+## 2027-01-08, second review, at 31a396b
+
+Two more bugs, and neither is in the arithmetic. The code is the same as at the review above, so its bugs and questions still stand.
+
+### What was tried
+
+All of it was on the built page, in Chromium, and where the review above didn't look.
+
+- 1,478 small random towns that an exhaustive search could finish with no fault, with meetings, bars and rules, with a table and without. Fill finished every one.
+- 1,009 random boards, seated without regard to the rules. Fill stopped short on 377. Each committee that it left was listed, every candidate for it had a warning, and a second Fill changed nothing. On a quarter of the boards the first suggestion was followed until none was left, 415 exchanges in all, and no board came round twice.
+- The forms: reordering preferences by mouse and keyboard, bars, meeting times, pasted names, editing in a sorted or searched table, leaving a field half typed, and Undo in a field, a form or a drag.
+- Emulated touch: taps, swipes, long presses, a canceled drag, and dragging to a phone's edge.
+- Coming back by the Back button after another tab's change, blocked and cleared storage, far time zones, and copies with a byte-order mark or an older or newer version.
+- Councils with many parties, up to 50 parties of one.
+
+Not tried: any other browser, a real touch screen, a screen reader or a printer.
+
+### Bugs
+
+**1. A bar that's typed into a member's form is dropped by Save, and the report then passes a board that breaks it.**
+
+- Input: strengths are 4 and 2. Planning (3) has A1, A2 and B1, and Finance (3) has A3, A4 and B2. Under Members, edit A1, and type "Planning" in "May not sit on". Press Tab. The list closes, and the field still reads "Planning", just as "Full name" reads "A1". Press Save.
+- Right answer: the bar that the form shows is saved, and the report says "A1 may not sit on Planning." Or else the form says that it hasn't taken it. A bar is a conflict of interest, and the Members table has no column in which she'd see that it's missing.
+- What it did: the form closed with no notice, and A1 has no bar. The report says "None of the council's rules is broken." It's the same without the Tab. The bar is kept if she presses Enter, or clicks it in the list.
+
+**2. With many independents, "No fair finish" freezes the page for up to 44 seconds at each change, and again at each reload.**
+
+- Input: 50 independents, each entered as a party of one, as the Parties screen offers. They're M1 to M50, and the committees are K1 to K20, with 15 seats each. There are no meetings, wishes or rules. Press Fill vacant seats. Take M46 off K4. On K1, replace M1 with M46. One seat is now vacant, on K4, where M1 sits already.
+- Right answer: the board is redrawn in a second or two, as it was for taking M46 off, which took 1.6 seconds.
+- What it did: the replacement froze the page for 44 seconds, and pinning a name then took 29. A reload took 43, since the page opens on Seats, and a reload also ends Undo. The answers were right. With 25 independents and ten committees of 10, each of those steps took 2 to 3 seconds.
+
+### For the owner to decide
+
+1. **Should a name that's typed in full come first in its list?** Joanne Lee has asked for Works, and Anne Lee hasn't. In "Fill a seat on Works", typing "Anne Lee" and Enter seats Joanne Lee. In "May not sit on", "Planning" and Enter bars the member from Planning Appeals, if that committee was entered first.
+2. **Should an open page hold on to its council when the browser's site data is cleared?** It turns into the example town at once, with no notice, and Undo doesn't bring the council back. So the clerk has no last chance to save a copy.
+3. **Are names that differ only in their spaces the same name?** A repeated name is refused. But "Ann Lee" is accepted again with two spaces, or with a no-break space, as pasted text may have. The two look the same on the board, and each takes one of the party's places.
+4. **Should the Rules screen say when it refuses a number?** "At most" 100 or 2.5, "Minutes" 1440, and an emptied "At least" or "Minutes" all go back to the old value with no message. So emptying "At least" leaves that rule on, while "At most" is left empty for no limit.
+5. **How large a council should Fill serve?** For 40 parties and 100 committees, the size that README.md times Propose at, it froze the page for 76 and 109 seconds in two towns. It filled both fairly.
