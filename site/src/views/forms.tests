@@ -1,0 +1,117 @@
+// A form saves just what it shows, or says why not and saves nothing.
+import random
+import test_tabs { BrowserTab, css }
+import unicode
+import ../rules/council { CommitteeId, Council, MemberId }
+import ../rules/helpers { board_of, change_member }
+import ./steps { go_to, open_board, saved_in }
+
+with test_tabs
+
+const bars = "May not sit on"
+
+// Each name is part of one that comes before it, and A1 is barred from the last.
+fn look_alikes() -> Council {
+  var town = board_of(
+    [2, 1],
+    [("École Appeals", 1, ""), ("Ecole", 1, ""), ("École", 1, ""), ("Cole", 1, "")],
+  )
+  change_member(edit town, "A1", it => it.barred_from = [CommitteeId(4)])
+  town
+}
+
+fn names_of(town: Council, ids: [CommitteeId]) -> List<Text> {
+  ids.map(id => town.committee_name(id))
+}
+
+// A committee's name, which may be in other capitals, among spaces or cut short. Or it's no name.
+fn text_to_type(edit rng: random.Rng, town: Council) -> Text {
+  name = town.committees.values()[rng.below(town.committees.size)].name
+  match rng.below(8) {
+    0 => name.replace("le", "")
+    1 => "{name}, Harbor"
+    2 => " ".repeat(rng.below(3))
+    3 | 4 => " {unicode.upper(name)}\u{a0}"
+    else => unicode.lower(name)
+  }
+}
+
+fn whole_name(town: Council, typed: Str) -> Text? {
+  names_of(town, town.committees.keys())
+    .first_where(name => unicode.lower(name) == unicode.lower(unicode.trim(typed)))
+}
+
+fn chips(tab: BrowserTab) -> Set<Text> {
+  Set.of(tab.texts(css(".chip")).map(it => it.replace("×", "").trim().text()))
+}
+
+fn use_the_bars(edit rng: random.Rng, tab: BrowserTab, town: Council) {
+  typed = text_to_type(edit rng, town)
+  tab.type(bars, typed)
+  match rng.below(6) {
+    0 => tab.press("tab")
+    1 => tab.press("down")
+    2 | 3 => if whole_name(town, typed) is some(name) {
+      var expected = chips(tab)
+      expected.add(name)
+      tab.press("enter")
+      expect chips(tab) == expected and tab.value(bars) == ""
+    }
+    4 if not chips(tab).is_empty() => {
+      tab.press("tab")
+      tab.click(css(".chip:first-child .chip-remove"))
+    }
+    else => {}
+  }
+}
+
+test "whatever is done in a member's form, Save keeps what it shows or else says why not" {
+  set_time_limit(120s)
+  var rng = random.new(each(0..4))
+  tab = open_board(look_alikes())
+  go_to(tab, "Members")
+  for round in 0..8 {
+    before = saved_in(tab)
+    tab.click("Edit {before.member_name(MemberId(1))}")
+    tab.type("Full name", "Ada {round}")
+    if tab.is_visible("Ask for Ecole") { tab.click("Ask for Ecole") }
+    for _ in 0..=rng.below(3) { use_the_bars(edit rng, tab, before) }
+
+    (typed, wishes) = (tab.value(bars), tab.texts(css(".wish span")))
+    var barred = chips(tab)
+    if whole_name(before, typed) is some(name) { barred.add(name) }
+    tab.click("Save")
+    if whole_name(before, typed) is none and not unicode.trim(typed).is_empty() {
+      expect tab.is_visible(css("dialog [role=alert]")) and saved_in(tab) == before
+      tab.click("Close")
+      continue
+    }
+
+    saved = saved_in(tab).members[MemberId(1)]
+    expect (saved.name, names_of(before, saved.wishes)) == ("Ada {round}", wishes)
+    expect Set.of(names_of(before, saved.barred_from)) == barred
+    expect saved.barred_from.size == barred.size and not tab.is_visible("Save")
+  }
+}
+
+test "a number that a form can't take is never saved as the one before it" {
+  set_time_limit(120s)
+  tab = open_board(look_alikes())
+  for typed in ["", "two", "2.5", "-1", "1000"] {
+    go_to(tab, "Committees")
+    tab.click("Edit Cole")
+    tab.type("Name", "Harbor")
+    tab.type("Seats with a vote", typed)
+    tab.click("Save")
+    expect tab.is_focused("Seats with a vote") and tab.is_visible(css("dialog input:invalid"))
+    tab.click("Close")
+
+    go_to(tab, "Parties")
+    tab.type("New party", "Z")
+    tab.type("Councilors with a vote", "3")
+    tab.type("Councilors with a vote", typed)
+    tab.click("Add party")
+    expect tab.is_focused("Councilors with a vote") and tab.is_visible(css("form input:invalid"))
+    expect saved_in(tab) == look_alikes()
+  }
+}
