@@ -3,6 +3,9 @@ import unicode
 
 pub fn tidy(typed: Str) -> Text { unicode.trim(typed) }
 
+// Capitals and outer spaces make no difference.
+pub fn are_same(one: Str, other: Str) -> Bool { unicode.name_key(one) == unicode.name_key(other) }
+
 // What's wrong with a name, if anything, given the others of its kind.
 pub fn problem(typed: Str, others: [Text]) -> Text? {
   if tidy(typed).is_empty() { return "Enter a name." }

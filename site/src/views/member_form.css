@@ -2,3 +2,7 @@
 .wish { display: flex; flex: 1; align-items: center; gap: 0.5rem }
 .wish span { flex: 1 }
 .offers { display: flex; flex-wrap: wrap; gap: 0.3rem }
+
+/* The list stops short of Save, since a click that's meant for that would pick a committee. */
+.bars :global(.multi-select:has(.chip) input) { flex-basis: 100% }
+.bars :global([role=listbox]) { min-width: 0; width: calc(var(--anchor-width) - 5rem) }

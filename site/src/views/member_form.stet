@@ -14,6 +14,7 @@ import ./parts { DialogTitle, IconButton }
 pub view MemberForm(id: MemberId, member: Member, on.close) {
   var opened_with = copy member
   var draft = copy member
+  var typed_bar = ""
   var problem: Text? = none
 
   fn save() {
@@ -22,7 +23,15 @@ pub view MemberForm(id: MemberId, member: Member, on.close) {
     @problem = names.problem(@draft.name, others)
     if @problem is not none { return }
 
-    changed = Member { ..@draft, name: names.tidy(@draft.name) }
+    var changed = Member { ..@draft, name: names.tidy(@draft.name) }
+    if committee_called(@typed_bar) is some(committee) {
+      changed.barred_from.push_unique(committee)
+    } else if not names.tidy(@typed_bar).is_empty() {
+      @problem = "No committee is called “{names.tidy(@typed_bar)}”. "
+        + "Choose one for “May not sit on”, or empty that field."
+      return
+    }
+
     if change(id, @opened_with, council => council.change_member(id, changed)) { on.close() }
   }
 
@@ -41,7 +50,7 @@ pub view MemberForm(id: MemberId, member: Member, on.close) {
         </p>
       }
       <Wishes wishes={edit @draft.wishes}/>
-      <Bars barred={edit @draft.barred_from}/>
+      <Bars barred={edit @draft.barred_from} typed={edit @typed_bar}/>
       if @problem is some(problem) { <p class="danger" role="alert">{problem}</p> }
       <footer>
         <button type="button" class="ghost danger" on.click={remove()}>
@@ -62,6 +71,10 @@ fn change(id: MemberId, opened_with: Member, make_change: fn(edit Council) fails
 }
 
 fn committee_name(id: CommitteeId) -> Text { desk.council.committee_name(id) }
+
+fn committee_called(typed: Str) -> CommitteeId? {
+  desk.council.committees.keys().first_where(id => names.are_same(committee_name(id), typed))
+}
 
 data Wish { committee: CommitteeId, name: Text }
 
@@ -114,21 +127,36 @@ fn option_for(id: CommitteeId) -> combobox.Option {
   combobox.Option { value: "{Int(id)}", label: committee_name(id) }
 }
 
-view Bars(edit barred: List<CommitteeId>) {
-  var typed = ""
-
-  live options = desk.council.committees.keys()
+// Enter takes the first option, so that's the committee whose whole name is typed, if there is one.
+// The list leaves out any value that's chosen, so this one has a value of its own.
+fn options_for(typed: Str) -> List<combobox.Option> {
+  called = committee_called(typed)
+  var options = desk.council.committees.keys()
+    .filter(id => id != called and text_search.contains(committee_name(id), names.tidy(typed)))
     .map(id => option_for(id))
-    .filter(it => text_search.contains(it.label, @typed))
+  if called is some(id) {
+    options.insert(0, combobox.Option { ..option_for(id), value: "{Int(id)} in full" })
+  }
+
+  options
+}
+
+view Bars(edit barred: List<CommitteeId>, edit typed: Text) {
+  fn choose(options: [combobox.Option]) {
+    @barred = []
+    for option in options {
+      @barred.push_unique(CommitteeId(option.value.cut(' ').0.to_int() else panic("it has no id")))
+    }
+  }
 
   <div class="bars">
     <label for="barred">"May not sit on"</label>
     <combobox.MultiSelect
       id="barred"
       chosen={@barred.map(id => option_for(id))}
-      options={@options}
+      options={options_for(@typed)}
       on.search={@typed = value}
-      on.change={@barred = value.filter_map(option => CommitteeId(try option.value.to_int()))}
+      on.change={choose(value)}
     />
   </div>
 }
