@@ -1,6 +1,6 @@
 // Steps that several of the page's tests take.
 import json
-import test_tabs { BrowserTab, css, open_blank_tab, open_tab, role }
+import test_tabs { BrowserTab, css, open_blank_tab, open_tab, role, wait }
 import ../example
 import ../rules/council { Council }
 
@@ -70,4 +70,14 @@ pub fn rows(tab: BrowserTab, table: Str, columns: Int) -> List<Text> {
     .chunks(columns)
     .list()
     .map(row => row.join(" | "))
+}
+
+// The pointer stays where it is, so the second click falls on whatever is there by then.
+pub fn click_twice(tab: BrowserTab, target: Str, gap: Duration) {
+  tab.hover(target)
+  for pause in [gap, 1s] {
+    tab.pointer_down()
+    tab.pointer_up()
+    wait(pause)
+  }
 }
