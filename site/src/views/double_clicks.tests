@@ -17,7 +17,7 @@ table Removal    | screen: Str  | clicks: Str {
   member         | "Members"    | "Edit A1; *Remove from the council"
   first_wish     | "Members"    | "Edit A1; *Withdraw Arts; Save"
   last_wish      | "Members"    | "Edit A1; *Withdraw Parks; Save"
-  bar            | "Members"    | "Edit A1; *Remove Docks; Save"
+  bar            | "Members"    | "Edit A1; *Remove: Docks; Save"
   seat           | "Seats"      | "A1 on Arts; *Take off the committee"
   allotted_seats | "Allotment"  | "*Remove the table"
 }
@@ -43,13 +43,19 @@ fn crowded() -> Council {
   town
 }
 
-fn after(tab: BrowserTab, removal: Removal, gap: Duration?) -> Council {
+// The browser calls a `double` a double click, and takes `twice` for two single ones.
+type Press = once | double | twice(Duration)
+
+fn after(tab: BrowserTab, removal: Removal, press: Press) -> Council {
   for click in removal.clicks.split_text("; ") {
-    if click.strip_prefix("*") is some(target) and gap is some(time) {
-      click_twice(tab, target, time)
-    } else {
-      tab.click(click.replace("*", ""))
+    target = click.replace("*", "")
+    match if click.starts_with("*") { press } else { Press.once } {
+      :once => tab.click(target)
+      :double => tab.double_click(target)
+      :twice(gap) => click_twice(tab, target, gap)
     }
+
+    wait(1s)
   }
 
   saved_in(tab)
@@ -60,11 +66,27 @@ test "in every list, a double click removes just what a single click does, as on
   removal = each(Removal.all)
   tab = open_board(crowded())
   go_to(tab, removal.screen)
-  once = after(tab, removal, none)
+  once = after(tab, removal, :once)
   expect once != crowded()
-  for gap in [80ms, 400ms] {
+  for press in [Press.double, Press.twice(80ms), Press.twice(400ms)] {
     tab.click("Undo")
     expect saved_in(tab) == crowded()
-    expect after(tab, removal, gap) == once
+    expect after(tab, removal, press) == once
   }
+}
+
+test "quick clicks on two different bins remove both things" {
+  set_time_limit(120s)
+  tab = open_board(crowded())
+  go_to(tab, "Rules")
+  for pair in ["Arts and Parks", "Arts and Locks"] { tab.click("Allow both {pair}") }
+  expect tab.texts(css(".list div")) == ["Arts and Docks"]
+}
+
+test "a second Enter doesn't fall on the next pair's bin" {
+  tab = open_board(crowded())
+  go_to(tab, "Rules")
+  tab.press_in("Allow both Arts and Docks", "enter")
+  tab.press("enter")
+  expect tab.texts(css(".list div")) == ["Arts and Locks", "Arts and Parks"]
 }

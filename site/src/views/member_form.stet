@@ -8,6 +8,7 @@ import ../desk
 import ../names
 import ../rules/council { CommitteeId, Council, Member, MemberId, Refusal }
 import ../words
+import ./double_clicks
 import ./new_members { PartyAndVote }
 import ./parts { DialogTitle, IconButton }
 
@@ -99,7 +100,7 @@ view Wishes(edit wishes: List<CommitteeId>) {
               icon={icons.x}
               class="small"
               label="Withdraw {wish.name}"
-              on.click={@wishes.retain(it => it != wish.committee)}
+              on.click={if not double_clicks.is_second(event) { @wishes.retain(it => it != wish.committee) }}
             />
           </div>
         }
@@ -142,6 +143,9 @@ fn options_for(typed: Str) -> List<combobox.Option> {
 }
 
 view Bars(edit barred: List<CommitteeId>, edit typed: Text) {
+  // A chip's × is the widget's own, so a second click on one can only be taken back.
+  var before_click = List<CommitteeId>()
+
   fn choose(options: [combobox.Option]) {
     @barred = []
     for option in options {
@@ -149,7 +153,15 @@ view Bars(edit barred: List<CommitteeId>, edit typed: Text) {
     }
   }
 
-  <div class="bars">
+  <div
+    class="bars"
+    on.pointerdown={@before_click = @barred}
+    on.click={
+      if @barred.size < @before_click.size and double_clicks.is_second(event) {
+        @barred = @before_click
+      }
+    }
+  >
     <label for="barred">"May not sit on"</label>
     <combobox.MultiSelect
       id="barred"

@@ -8,6 +8,7 @@ import ../names
 import ../rules/balance
 import ../rules/council { Color, Party, PartyId, Refusal, Strength }
 import ./chamber { Chamber }
+import ./double_clicks
 import ./parts { Exact, IconButton, Panel, PartyTag }
 
 data Line { id: Int, name: Text, initials: Text, color: Color, strength: Int }
@@ -87,7 +88,7 @@ view Cell(line: Line, field: Str) {
     else => <IconButton
       icon={icons.trash_2}
       label="Remove {line.name}"
-      on.click={await remove(id)}
+      on.click={if not double_clicks.is_second(event) { await remove(id) }}
     />
   }
 }

@@ -4,6 +4,7 @@ import ../desk
 import ../names
 import ../rules/breaches
 import ../rules/council { CommitteeId, Rules }
+import ./double_clicks
 import ./parts { IconButton, Panel }
 
 fn change(make_change: fn(edit Rules)) {
@@ -112,14 +113,19 @@ view KeptApart() {
     note="Nobody may sit on both of a pair, as when one audits the other."
   >
     <ul class="list" tabindex="-1">
-      for at, pair in desk.council.rules.kept_apart key at {
+      // Keyed by its place, a bin would take over the next pair, along with a second press.
+      for pair in Set.of(desk.council.rules.kept_apart) key pair {
         title = "{desk.council.committee_name(pair.0)} and {desk.council.committee_name(pair.1)}"
         <li>
           <div>{title}</div>
           <IconButton
             icon={icons.trash_2}
             label="Allow both {title}"
-            on.click={change(it => it.kept_apart.retain(kept => kept != pair))}
+            on.click={
+              if not double_clicks.is_second(event) {
+                change(it => it.kept_apart.retain(kept => kept != pair))
+              }
+            }
           />
         </li>
       }

@@ -1,5 +1,5 @@
 import test_tabs { BrowserTab, css, role }
-import ../rules/helpers { board_of }
+import ../rules/helpers { board_of, change_rules }
 import ./steps { click_twice, go_to, open_board, open_screen }
 
 with test_tabs
@@ -110,4 +110,12 @@ test "two separate clicks on one spot remove two pairs" {
   tab = with_two_pairs()
   click_twice(tab, "Allow both Planning and Finance", 2s)
   expect tab.texts(css(".list div")) == []
+}
+
+test "a pair that the browser has stored twice is listed once" {
+  var town = board_of([2], [("Planning", 1, ""), ("Finance", 1, "")])
+  change_rules(edit town, it => it.kept_apart = List.filled(2, (CommitteeId(1), CommitteeId(2))))
+  tab = open_board(town)
+  go_to(tab, "Rules")
+  expect tab.texts(css(".list div")) == ["Planning and Finance"]
 }

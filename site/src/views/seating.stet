@@ -6,6 +6,7 @@ import ../rules/exchanges
 import ../rules/filling
 import ../rules/placement { Placement }
 import ../words
+import ./double_clicks
 
 // A seat that she's choosing someone for.
 pub data Opening { committee: CommitteeId, has_vote: Bool = true, replacing: MemberId? = none }
@@ -26,7 +27,7 @@ pub action exchange(handovers: List<Handover>) {
   desk.change(
     council => council = exchanges.made(copy council, handovers) else fail Refusal.unknown
   )
-  await sleep(400ms)
+  await sleep(double_clicks.longest_gap)
 }
 
 pub fn fill_vacancies() {

@@ -1,5 +1,5 @@
 import test_tabs { css, open_tab }
-import ./steps { figures }
+import ./steps { click_twice, figures }
 
 with test_tabs
 
@@ -20,6 +20,14 @@ test "a double click makes one exchange" {
   tab = open_tab("/")
   tab.click(best)
   tab.click(css(".suggestion:first-of-type button"))
+  tab.click("Undo")
+  expect tab.is_disabled("Undo")
+}
+
+test "so does a slow double click" {
+  set_time_limit(120s)
+  tab = open_tab("/")
+  click_twice(tab, best, 400ms)
   tab.click("Undo")
   expect tab.is_disabled("Undo")
 }
