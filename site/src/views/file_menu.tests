@@ -1,8 +1,8 @@
 import random
 import test_tabs { css, open_tab, role }
-import ../rules/helpers { change_member, change_rules }
+import ../rules/helpers { board_of, change_member, change_rules }
 import ../rules/towns
-import ./steps { figures, open_copy, saved_in }
+import ./steps { figures, open_board, open_copy, saved_in }
 
 with test_tabs
 
@@ -100,6 +100,29 @@ test "work isn't replaced without asking, and Undo brings it back" {
   expect tab.is_visible("Before you place names")
   tab.click("Undo")
   expect figures(tab)[0] == "0 of 53"
+}
+
+fn own_town() -> Council {
+  board_of([4, 2], [("Planning", 3, "A1 A2 B1"), ("Finance", 3, "A3 A4 B2")])
+}
+
+test "the question gives Undo's limits, and saves a copy that outlasts another tab's change" {
+  set_time_limit(120s)
+  tab = open_board(own_town())
+  tab.click("File")
+  tab.click("Load the example town")
+  expect tab.texts(css("dialog p")) == [
+    "Undo can bring it back until this page is closed or reloaded, another tab changes the council, or you make 200 more changes. To keep it, save a copy first.",
+  ]
+  tab.click("Save a copy")
+  expect saved_in(tab) == own_town() and tab.is_disabled("Undo")
+
+  tab.click("Replace")
+  open_tab("/").click("Fill vacant seats")
+  expect tab.is_disabled("Undo")
+  open_copy(tab, tab.downloads()[0].body)
+  tab.click("Replace")
+  expect saved_in(tab) == own_town()
 }
 
 test "the spreadsheet has a row for each seat, and says who has no vote" {
