@@ -155,6 +155,7 @@ view Bars(edit barred: List<CommitteeId>, edit typed: Text) {
 
   <div
     class="bars"
+    role="presentation"
     on.pointerdown={@before_click = @barred}
     on.click={
       if @barred.size < @before_click.size and double_clicks.is_second(event) {
