@@ -13,7 +13,9 @@ import ./rules/quotas
 import ./rules/workload
 import ./words
 
-var history = undoing.History<Council>.new(max_steps: 200)
+pub const most_undo_steps = 200
+
+var history = undoing.History<Council>.new(max_steps: most_undo_steps)
 
 // Once another tab has changed the council, an Undo here would erase that work.
 live saved = storage.slot("council", example.town(), on.outside_change: @history.clear())
