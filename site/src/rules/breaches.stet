@@ -1,4 +1,5 @@
 // Where the appointments depart from the council's own rules.
+import ./allotment { Allotment }
 import ./balance
 import ./council { Committee, CommitteeId, Council, MemberId, PartyId }
 import ./workload { Workload }
@@ -51,6 +52,15 @@ pub fn all(council: Council) -> List<Breach> {
     no_breach_means_rules_kept(council)
   }
 
+  // Whatever a table allots, a full board reports every councilor who has too few seats.
+  claim if council.vacancies() == 0 {
+    every id, member in council.members {
+      if member.has_vote and votes_held(council, id) < council.rules.fewest_seats {
+        any breach in result { breach.subject() == :too_few(id, 0) }
+      }
+    }
+  }
+
   var found = List<Breach>()
   for id, committee in council.committees {
     invariant every breach: Breach {
@@ -62,7 +72,6 @@ pub fn all(council: Council) -> List<Breach> {
   }
 
   cannot_seat_all = total_lacking(council) > council.vacancies()
-  prove cannot_seat_all == not can_seat_everyone(council)
   for member, _ in council.members {
     invariant every breach: Breach {
       found.has(breach)

@@ -291,6 +291,51 @@ test "a table is filled in a town with busy evenings, if some slate fills it" {
   expect is_finished(filled(town))
 }
 
+// The seats that each party's councilors lack, together.
+fn lacking_by_party(town: Council) -> List<Int> {
+  town.parties.keys().map(
+    party => town.voters_in(party)
+      .sum(it => max(town.rules.fewest_seats - town.voting_seats_of(it), 0))
+  )
+}
+
+test "whatever a table leaves a party, all its seats are filled, and go first to those who lack one" {
+  set_time_limit(120s)
+  var rng = random.new(each(0..200))
+  var town = random_council(edit rng)
+  change_rules(edit town, rules => rules.fewest_seats = 1 + rng.below(2))
+  seat_at_random(edit town, edit rng, 0)
+  town = allotted_as_seated(town)
+  unavoidable = town.parties.keys().map(party => {
+    own = town.voters_in(party)
+    max(own.size * town.rules.fewest_seats - own.sum(it => town.voting_seats_of(it)), 0)
+  })
+
+  town.clear_seats()
+  after = filled(town)
+  expect after.vacancies() == 0 and lacking_by_party(after) == unavoidable
+}
+
+test "despite rules and clashes, a table that doesn't go round leaves as few seats lacking as it can" {
+  set_time_limit(120s)
+  var rng = random.new(each(0..30))
+  best = allotted_as_seated(
+    if each(true, false) { towns.busy(edit rng) } else { finished_town_with_rules(edit rng) }
+  )
+
+  // Nobody on that slate has more than the fewest, so no other could lack less.
+  var town = copy best
+  change_rules(edit town, rules => {
+    rules.fewest_seats = best.members.keys().map(id => best.voting_seats_of(id)).max() else 0
+    rules.most_seats = none
+  })
+
+  unavoidable = lacking_by_party(town)
+  town.clear_seats()
+  after = filled(town)
+  expect after.vacancies() == 0 and lacking_by_party(after) == unavoidable
+}
+
 test "a party that's over on one committee is still given its seats on another" {
   var town = council_of([4, 2], [3, 3])
   seat(edit town, 1, "A1 A2 A3")

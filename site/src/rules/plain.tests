@@ -50,13 +50,17 @@ pub fn judge(council: Council) -> Judgment {
       and kept.strengths == strengths
       and kept.rows.map((id, it) => (id, it.size))
         == council.committees.map((id, it) => (id, it.size)) {
+    var rooms = Map<PartyId, Int>()
     for id, row in kept.rows {
+      committee = council.committees[id]
       for party, figure in row.figures {
-        found.note(:over_allotted(id, party), held(council, council.committees[id], party) - figure)
+        left = figure - held(council, committee, party)
+        found.note(:over_allotted(id, party), -left)
+        rooms.get_or_insert(party, 0) += left.clamp(0, vacant(committee))
       }
     }
 
-    found.weigh_members(council)
+    found.weigh_members(council, rooms)
     return found
   }
 
@@ -76,7 +80,7 @@ pub fn judge(council: Council) -> Judgment {
     council.committees.values(),
     party => :unfair_overall(party),
   )
-  found.weigh_members(council)
+  found.weigh_members(council, Map())
   found.out_at_best = out_at_best(council, strengths)
   found
 }
@@ -219,7 +223,8 @@ fn out_at_best(council: Council, strengths: Map<PartyId, Int>) -> Int {
   below + above
 }
 
-fn Judgment.weigh_members(edit self, council: Council) {
+// `rooms` has the vacant seats that a table still allows each party, and is empty if there's none.
+fn Judgment.weigh_members(edit self, council: Council, rooms: Map<PartyId, Int>) {
   var lacking = List<(MemberId, Int)>()
   for id, member in council.members {
     var sits_on = List<CommitteeId>(), votes = 0
@@ -246,7 +251,17 @@ fn Judgment.weigh_members(edit self, council: Council) {
     }
   }
 
-  if lacking.sum(it => it.1) > council.committees.values().sum(vacant) {
+  var counted = lacking.sum(it => it.1)
+  for party, room in rooms {
+    own = lacking.filter(it => council.members[it.0].party == party)
+    no_room_for = own.sum(it => it.1) - room
+    if no_room_for <= 0 { continue }
+    counted -= no_room_for
+    for (id, size) in own { @note(:too_few(id), size) }
+    lacking.retain(it => council.members[it.0].party != party)
+  }
+
+  if counted > council.committees.values().sum(vacant) {
     for (id, size) in lacking { @note(:too_few(id), size) }
   }
 }
