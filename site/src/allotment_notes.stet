@@ -33,6 +33,9 @@ fn describe(council: Council, allotment: Allotment, remark: Remark) -> Text {
       totals = words.list([words.seats(allotment.total(parties[0]))] + others, "and")
       "{names} are equally strong, but have {totals}."
     }
+    :too_few_in_all(party) =>
+      "{has(council, party, allotment.total(party))} in all, but its councilors' fewest seats "
+        + "come to {council.strength(party) * council.rules.fewest_seats}."
     :too_weak(party, id) =>
       "{has(council, party, allotment.seats(id, party))} on {council.committee_name(id)}, "
         + "and a strength of {council.strength(party)}."

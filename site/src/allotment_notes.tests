@@ -56,6 +56,15 @@ test "a party is too weak for one committee, or for two that nobody can sit on b
   ]
 }
 
+test "a total is pointed out just if it's less than the party's strength times the fewest seats" {
+  var town = unnamed_council_of([2, 2, 0], [2, 2, 2, 1])
+  change_rules(edit town, rules => rules.fewest_seats = 2)
+  expect notes_on(town, "1 1 0; 1 1 0; 1 1 0; 1 0 0") == [
+    "A and B are equally strong, but have 4 seats and 3.",
+    "B has 3 seats in all, but its councilors' fewest seats come to 4.",
+  ]
+}
+
 test "nothing is pointed out about a table that's out of date" {
   var town = unnamed_council_of([4, 2], [3])
   allot(edit town, "0 3")

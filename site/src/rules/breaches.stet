@@ -2,9 +2,10 @@
 import ./allotment { Allotment }
 import ./balance
 import ./council { Committee, CommitteeId, Council, MemberId, PartyId }
+import ./quotas
 import ./workload { Workload }
 
-part breaches_meaning
+part breaches_meaning, breaches_needs
 
 pub type Breach =
   | barred(member: MemberId, committee: CommitteeId)
@@ -71,8 +72,8 @@ pub fn all(council: Council) -> List<Breach> {
     if of_control(council, id, committee) is some(breach) { found.push(breach) }
   }
 
-  cannot_seat_all = total_lacking(council) > council.vacancies()
-  for member, _ in council.members {
+  needed = needs(council)
+  for member, details in council.members {
     invariant every breach: Breach {
       found.has(breach)
         == (breach.is_real(council) and not (breach.member() is some(who) and _rest.has(who)))
@@ -80,7 +81,7 @@ pub fn all(council: Council) -> List<Breach> {
 
     load = workload.of(council, member)
     found.append(of_workload(council, load))
-    if cannot_seat_all and seats_lacking(council, load) > 0 {
+    if seats_lacking(council, load) > 0 and needed.is_short(details.party) {
       found.push(:too_few(member, seats_lacking(council, load)))
     }
   }
@@ -149,12 +150,6 @@ pub fn of_workload(council: Council, load: Workload) -> List<Breach> {
 pub fn seats_lacking(council: Council, load: Workload) -> Int {
   if council.members.get(load.member)?.has_vote != true { return 0 }
   max(council.rules.fewest_seats - load.voting_seats, 0)
-}
-
-pub fn total_lacking(council: Council) -> Int {
-  claim result == council.members.keys().sum(member => votes_lacking(council, member))
-
-  council.members.keys().sum(member => seats_lacking(council, workload.of(council, member)))
 }
 
 // The party that's to have a majority on every committee, if the rules say so and there is one.

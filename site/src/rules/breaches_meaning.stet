@@ -95,31 +95,33 @@ spec fn vacant_on(committee: Committee) -> Int {
   committee.size - committee.seats.count((_, seat) => seat.has_vote)
 }
 
-// Whether the vacant seats could still give a councilor their fewest. Under a table, their party has
-// to have room for all that it lacks, and what another has no room for doesn't count.
+// Whether the vacant seats could still give a councilor their fewest. Under a table, their party
+// has to have room for all that it lacks, and what another has no room for doesn't count.
 spec fn can_wait(council: Council, member: MemberId) -> Bool {
   vacant = council.committees.values().sum(committee => vacant_on(committee))
   if council.allotment_in_force() is some(allotment) {
     council.members.get(member)?.party is some(own)
       and party_lacking(council, own) <= party_room(council, allotment, own)
-      and council.parties.keys().sum(
-        party => min(party_lacking(council, party), party_room(council, allotment, party))
-      ) <= vacant
+      and council.parties.keys()
+          .sum(party => min(party_lacking(council, party), party_room(council, allotment, party)))
+        <= vacant
   } else {
     council.members.keys().sum(other => votes_lacking(council, other)) <= vacant
   }
 }
 
 spec fn party_lacking(council: Council, party: PartyId) -> Int {
-  council.members.keys().sum(
-    id => if council.members.get(id)?.party == party { votes_lacking(council, id) } else { 0 }
-  )
+  council.members.keys()
+    .sum(id => if council.members.get(id)?.party == party { votes_lacking(council, id) } else { 0 })
 }
 
 // The vacant seats that the table still allows a party.
 spec fn party_room(council: Council, allotment: Allotment, party: PartyId) -> Int {
   council.committees.keys().sum(id => if council.committees.get(id) is some(committee) {
-    min(vacant_on(committee), max(allotment.seats(id, party) - party_votes(council, committee, party), 0))
+    min(
+      vacant_on(committee),
+      max(allotment.seats(id, party) - party_votes(council, committee, party), 0),
+    )
   } else {
     0
   })

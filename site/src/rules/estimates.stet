@@ -2,7 +2,7 @@
 // exchange would take seconds, so the search adds these up, and reviews only the best. Each
 // estimate is none if that part would do harm.
 import ./balance { Tally }
-import ./breaches
+import ./breaches { Needs, Shift }
 import ./council { Committee, CommitteeId, Council, PartyId }
 import ./quotas { Quota }
 import ./review { Benefit }
@@ -43,13 +43,23 @@ pub fn for_allotment(from: Quota, to: Quota) -> Benefit? {
   if to.room() > 0 { Benefit { allotment: min(from.excess(), 1) } } else { none }
 }
 
-// What it mends to give a spare seat to a councilor who has too few. Nobody is reported for that
-// while the vacant seats could go round, so it may mend nothing, or everyone's breach at once.
-pub fn for_making_up_a_seat(council: Council) -> Benefit {
-  lacking = breaches.total_lacking(council)
-  beyond_vacancies = lacking - council.vacancies()
-  if beyond_vacancies <= 0 { return Benefit {} }
-  Benefit { rules: if beyond_vacancies == 1 { lacking } else { 1 } }
+// Nobody is reported for too few seats while the vacant ones could go round. So a seat for one of
+// them, or more room for their party, may mend nothing, or several breaches at once.
+pub fn for_fewest_seats(needs: Needs, shifts: [Shift]) -> Benefit? {
+  if shifts.is_empty() { return Benefit {} }
+  Benefit { rules: try needs.mended_by(shifts) }
+}
+
+// What it does to two parties' room, under a table, for one to pass the other a seat.
+pub fn shifts_of_room(from: Quota, to: Quota, vacancies: Int) -> List<Shift> {
+  if from.party == to.party { return [] }
+  [(from, -1), (to, 1)]
+    .map(((was, more)) => Shift {
+      party: was.party,
+      room: min(Quota { ..was, held: was.held + more }.room(), vacancies)
+        - min(was.room(), vacancies),
+    })
+    .filter(it => it.room != 0)
 }
 
 pub fn for_member(

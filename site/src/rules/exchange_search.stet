@@ -1,10 +1,11 @@
 // Lists the exchanges that look worth making: one seat that changes hands, or two that are swapped.
+import ./allotment { Allotment }
 import ./balance
-import ./breaches
+import ./breaches { Needs, Shift }
 import ./council { Committee, CommitteeId, Council, Handover, MemberId, PartyId }
 import ./estimates
 import ./finish
-import ./quotas
+import ./quotas { Quota }
 import ./review { Benefit }
 import ./workload { Workload }
 
@@ -30,12 +31,16 @@ data Holding {
   leaving: Benefit?,
 }
 
+data Opening { vacancies: Int, quotas: Map<PartyId, Quota> }
+
 data Search {
   councilors: List<Councilor>,
   holdings: List<Holding>,
   overall: Passes,
   by_committee: Map<CommitteeId, Passes>,
-  making_up_a_seat: Benefit,
+  needs: Needs,
+  // It has the committees with a vacant seat, if a table is in force. A full one gives no room.
+  openings: Map<CommitteeId, Opening>,
   // It's empty unless the board has no fair finish, and no table.
   toward_a_finish: Map<Trade, Benefit>,
 }
@@ -65,7 +70,7 @@ fn Search.replacement(self, holding: Holding, taker: Councilor) -> Exchange? {
     .plus(try taker.moves.get(holding.committee))
     .plus(try @passing(holding, taker.party))
     .plus(try @overall.get((holding.party, taker.party)))
-    .plus(if taker.has_too_few { @making_up_a_seat } else { Benefit {} })
+    .plus(try estimates.for_fewest_seats(@needs, @shifts(holding, taker.party) + taker.made_up()))
     .plus(@looking_ahead(holding, taker.party, none))
   if not benefit.is_worthwhile() { return none }
   Exchange { handovers: [holding.handed_to(taker.load.member)], benefit }
@@ -77,6 +82,9 @@ fn Search.swap(self, one: Holding, other: Holding) -> Exchange? {
     .plus(try other.moves.get(one.committee))
     .plus(try @passing(one, other.party))
     .plus(try @passing(other, one.party))
+    .plus(
+      try estimates.for_fewest_seats(@needs, @shifts(one, other.party) + @shifts(other, one.party))
+    )
     .plus(@looking_ahead(one, other.party, other.committee))
   if not benefit.is_worthwhile() { return none }
   Exchange { handovers: [one.handed_to(other.member), other.handed_to(one.member)], benefit }
@@ -84,6 +92,15 @@ fn Search.swap(self, one: Holding, other: Holding) -> Exchange? {
 
 fn Search.passing(self, holding: Holding, to: PartyId) -> Benefit? {
   (try @by_committee.get(holding.committee)).get((holding.party, to))
+}
+
+fn Search.shifts(self, holding: Holding, to: PartyId) -> List<Shift> {
+  opening = @openings.get(holding.committee) else return []
+  estimates.shifts_of_room(opening.quotas[holding.party], opening.quotas[to], opening.vacancies)
+}
+
+fn Councilor.made_up(self) -> List<Shift> {
+  if @has_too_few { [Shift { party: @party, lacking: -1 }] } else { [] }
 }
 
 fn Search.looking_ahead(self, holding: Holding, to: PartyId, back_on: CommitteeId?) -> Benefit {
@@ -109,14 +126,32 @@ fn prepare(council: Council) -> Search {
     councilors,
     overall: passes_overall(council),
     by_committee,
-    making_up_a_seat: estimates.for_making_up_a_seat(council),
+    needs: breaches.needs(council),
+    openings: openings_of(council),
   }
+}
+
+fn openings_of(council: Council) -> Map<CommitteeId, Opening> {
+  var found = Map<CommitteeId, Opening>()
+  allotment = council.allotment_in_force() else return found
+  for id, committee in council.committees {
+    if committee.vacancies() == 0 { continue }
+    found[id] = Opening {
+      vacancies: committee.vacancies(),
+      quotas: quotas_on(council, allotment, id),
+    }
+  }
+
+  found
+}
+
+fn quotas_on(council: Council, allotment: Allotment, id: CommitteeId) -> Map<PartyId, Quota> {
+  Map.of(council.parties.keys(), party => (party, quotas.of(council, allotment, id, party)))
 }
 
 fn passes_on(council: Council, id: CommitteeId) -> Passes {
   if council.allotment_in_force() is some(allotment) {
-    quota =
-      Map.of(council.parties.keys(), party => (party, quotas.of(council, allotment, id, party)))
+    quota = quotas_on(council, allotment, id)
     return passes(council, (from, to) => estimates.for_allotment(quota[from], quota[to]))
   }
 

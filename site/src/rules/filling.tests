@@ -304,14 +304,14 @@ test "whatever a table leaves a party, all its seats are filled, and go first to
   var rng = random.new(each(0..200))
   var town = random_council(edit rng)
   change_rules(edit town, rules => rules.fewest_seats = 1 + rng.below(2))
-  seat_at_random(edit town, edit rng, 0)
-  town = allotted_as_seated(town)
+  var seated = copy town
+  seat_at_random(edit seated, edit rng, 0)
+  town.set_allotment(allotted_as_seated(copy seated).allotment)
   unavoidable = town.parties.keys().map(party => {
     own = town.voters_in(party)
-    max(own.size * town.rules.fewest_seats - own.sum(it => town.voting_seats_of(it)), 0)
+    max(own.size * town.rules.fewest_seats - own.sum(it => seated.voting_seats_of(it)), 0)
   })
 
-  town.clear_seats()
   after = filled(town)
   expect after.vacancies() == 0 and lacking_by_party(after) == unavoidable
 }

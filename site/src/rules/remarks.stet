@@ -11,6 +11,7 @@ pub type Remark =
   | no_majority(PartyId, CommitteeId)
   // These are all the parties of some strength.
   | unequal(List<PartyId>)
+  | too_few_in_all(PartyId)
   | too_weak(PartyId, CommitteeId)
   | too_weak_for_both(PartyId, CommitteeId, CommitteeId)
 
@@ -53,6 +54,10 @@ fn on_strength(council: Council, allotment: Allotment, party: PartyId) -> List<R
   strength = council.strength(party)
   seated_on = council.committees.keys().filter(id => allotment.seats(id, party) > 0)
   var found = List<Remark>()
+  if allotment.total(party) < strength * council.rules.fewest_seats {
+    found.push(:too_few_in_all(party))
+  }
+
   for at, one in seated_on {
     if allotment.seats(one, party) > strength { found.push(:too_weak(party, one)) }
     for other in seated_on[at + 1..] {

@@ -91,6 +91,8 @@ data Draft {
   seats: List<Int>,
   counts: List<Count>,
   faults: Int,
+  // The seats that each councilor is given before any other has more, if a table leaves too few.
+  owed_each: Int,
   // What the flow would charge for these names, by their wishes and their workloads.
   cost: Int = 0,
 }
@@ -139,6 +141,7 @@ fn Draft.set_taken(edit self, at: Int, is_taken: Bool) {
   more = if is_taken { 1 } else { -1 }
   other_seats = @counts[cell.own].held - Int(not is_taken)
   @cost += more * (cell.cost + other_seats * seat_flow.workload_cost)
+  if other_seats >= @owed_each { @cost += more * seat_flow.unowed_seat_cost }
   @faults += more * cell.rivals.count(rival => @is_taken[rival])
   @faults += @counts[cell.on_committee].add(more)
   @faults += @counts[cell.overall].add(more)
@@ -150,8 +153,7 @@ fn Draft.set_taken(edit self, at: Int, is_taken: Bool) {
 fn draft_of(council: Council, start: [Nomination]) -> Draft {
   (parties, committees) = (council.parties.keys(), council.committees.keys())
   var counts = counts_for_parties(council)
-  can_seat_everyone = breaches.total_lacking(council) <= council.vacancies()
-  fewest: Int = if can_seat_everyone { council.rules.fewest_seats } else { 0 }
+  needs = breaches.needs(council)
   rival_columns = committees.map(
     one => committees
       .filter(other => workload.exclude_each_other(council, one, other))
@@ -159,6 +161,7 @@ fn draft_of(council: Council, start: [Nomination]) -> Draft {
   )
   var cells = List<Cell>()
   for party_at, party in parties {
+    fewest: Int = if needs.is_short(party) { 0 } else { council.rules.fewest_seats }
     for member in council.voters_in(party) {
       (load, row_start) = (workload.of(council, member), cells.size)
       for column, committee in committees {
@@ -185,6 +188,7 @@ fn draft_of(council: Council, start: [Nomination]) -> Draft {
     ),
     cells,
     columns: committees.size,
+    owed_each: if council.is_allotted() { council.rules.fewest_seats } else { 0 },
     faults: counts.sum(it => it.faults()),
     counts,
   }

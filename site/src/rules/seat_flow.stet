@@ -22,7 +22,7 @@ import ./workload { Workload }
 pub data Nomination { member: MemberId, committee: CommitteeId }
 
 // A seat that nobody is owed costs more than any difference in wishes or workloads could.
-const unowed_seat_cost = 1_000_000
+pub const unowed_seat_cost = 1_000_000
 
 // Each of a councilor's seats costs this much more than their last, which spreads the work.
 pub const workload_cost = 3

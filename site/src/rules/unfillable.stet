@@ -2,7 +2,7 @@
 //
 // Previewing every name on every committee would hold the board up. So this asks about balance once
 // for each party, and about the rest from each councilor's workload.
-import ./breaches
+import ./breaches { Needs, Shift }
 import ./council { Committee, CommitteeId, Council, PartyId }
 import ./finish { Tallies }
 import ./placement
@@ -31,12 +31,7 @@ pub fn all(council: Council) -> List<Unfillable> {
     loads[party] = council.voters_in(party).map(member => workload.of(council, member))
   }
 
-  board = Board {
-    council,
-    tallies: finish.tallies(council),
-    loads,
-    is_every_seat_promised: breaches.total_lacking(council) == council.vacancies(),
-  }
+  board = Board { council, tallies: finish.tallies(council), loads, needs: breaches.needs(council) }
 
   var found = List<Unfillable>()
   for id, committee in council.committees {
@@ -54,17 +49,22 @@ data Board {
   council: read Council,
   tallies: Tallies,
   loads: Map<PartyId, List<Workload>>,
-  // Whether it would take all the vacant seats to bring everyone up to the fewest.
-  is_every_seat_promised: Bool,
+  needs: Needs,
 }
 
 fn Board.rooms_if_nobody_fits(self, id: CommitteeId, committee: Committee) -> List<Room>? {
   var stopped = List<Room>()
+  rivals = @with_room_for_all(id, committee)
   for party, loads in @loads {
     shared = stops_for_party(@council, committee, party)
-    own = loads
-      .filter(it => not committee.has_voter(it.member))
-      .map(it => @stops_for_member(it, id))
+
+    // Whether the seat is needed for others, if its taker has too few and if they have enough.
+    (if_lacking, if_seated) = (@is_needed(rivals, party, 1), @is_needed(rivals, party, 0))
+    own = loads.filter(it => not committee.has_voter(it.member)).map(load => {
+      is_needed = if breaches.seats_lacking(@council, load) > 0 { if_lacking } else { if_seated }
+      @stops_for_member(load, id, is_needed)
+    })
+
     if shared.is_empty() and own.any(it => it.is_empty()) {
       if @has_room(id, party) { return none }
     } else {
@@ -73,6 +73,20 @@ fn Board.rooms_if_nobody_fits(self, id: CommitteeId, committee: Committee) -> Li
   }
 
   stopped.filter(it => @has_room(id, it.party))
+}
+
+// The parties that a table allows every vacant seat here, so that they lose room whoever takes one.
+fn Board.with_room_for_all(self, id: CommitteeId, committee: Committee) -> List<PartyId> {
+  allotment = @council.allotment_in_force() else return []
+  @council.parties.keys()
+    .filter(party => quotas.of(@council, allotment, id, party).room() >= committee.vacancies())
+}
+
+// Whether someone would be left with too few seats, if the party took one that makes up this many.
+fn Board.is_needed(self, rivals: [PartyId], party: PartyId, made_up: Int) -> Bool {
+  shifts = rivals.filter(it => it != party).map(it => Shift { party: it, room: -1 })
+    + [Shift { party, lacking: -made_up, room: -1 }]
+  @needs.mended_by(shifts, filled: 1) is none
 }
 
 fn Board.has_room(self, id: CommitteeId, party: PartyId) -> Bool {
@@ -90,7 +104,7 @@ fn stops_for_party(council: Council, committee: Committee, party: PartyId) -> Li
   [:majority(leader)]
 }
 
-fn Board.stops_for_member(self, load: Workload, id: CommitteeId) -> List<Stop> {
+fn Board.stops_for_member(self, load: Workload, id: CommitteeId, is_needed: Bool) -> List<Stop> {
   var found = List<Stop>()
   for other in load.committees {
     if other != id and workload.meet_together(@council, other, id) { found.push(:clash(other)) }
@@ -107,9 +121,6 @@ fn Board.stops_for_member(self, load: Workload, id: CommitteeId) -> List<Stop> {
     })
   }
 
-  if @is_every_seat_promised and breaches.seats_lacking(@council, load) == 0 {
-    found.push(:others_fewest_seats)
-  }
-
+  if is_needed { found.push(:others_fewest_seats) }
   found
 }

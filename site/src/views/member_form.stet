@@ -100,7 +100,9 @@ view Wishes(edit wishes: List<CommitteeId>) {
               icon={icons.x}
               class="small"
               label="Withdraw {wish.name}"
-              on.click={if not double_clicks.is_second(event) { @wishes.retain(it => it != wish.committee) }}
+              on.click={
+                if not double_clicks.is_second(event) { @wishes.retain(it => it != wish.committee) }
+              }
             />
           </div>
         }
