@@ -54,12 +54,14 @@ pub fn all(council: Council) -> List<Breach> {
   }
 
   // Whatever a table allots, a full board reports every councilor who has too few seats.
-  claim if council.vacancies() == 0 {
-    every id, member in council.members {
-      if member.has_vote and votes_held(council, id) < council.rules.fewest_seats {
-        any breach in result { breach.subject() == :too_few(id, 0) }
-      }
+  claim every id, member in council.members {
+    if council.vacancies() == 0
+        and member.has_vote
+        and votes_held(council, id) < council.rules.fewest_seats {
+      result.has(:too_few(id, council.rules.fewest_seats - votes_held(council, id)))
     }
+  } by {
+    nobody_waits_on_a_full_board(council, id)
   }
 
   var found = List<Breach>()

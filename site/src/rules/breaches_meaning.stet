@@ -164,6 +164,12 @@ proof fn strengths_fit(council: Council, one: PartyId, other: PartyId) {
       <= council.members.count((_, it) => it.has_vote)
 }
 
+proof fn nobody_waits_on_a_full_board(council: Council, member: MemberId) {
+  claim if council.vacancies() == 0 and votes_lacking(council, member) > 0 {
+    not can_wait(council, member)
+  }
+}
+
 proof fn no_breach_means_rules_kept(council: Council) {
   require council.vacancies() == 0
 

@@ -21,11 +21,29 @@ pub fn needs(council: Council) -> Needs {
   }
 
   var groups = List<Need>()
-  for party, _ in council.parties {
+  parties = council.parties.keys()
+  for at, party in parties {
+    invariant groups.sum(it => min(it.lacking, it.room)) == parties[..at].sum(
+      it => min(party_lacking(council, it), party_room(council, allotment, it))
+    )
+    invariant every own: PartyId {
+      groups.any(it => it.is_of(own) and it.lacking > it.room)
+        == (parties[..at].has(own)
+          and party_lacking(council, own) > party_room(council, allotment, own))
+    }
+
+    prove party_lacking(council, party) >= 0 and party_room(council, allotment, party) >= 0
     lacking = lacking_in(council, party)
     if lacking > 0 {
       groups.push(Need { party, lacking, room: room_for(council, allotment, party) })
     }
+  }
+
+  prove vacancies == council.committees.values().sum(committee => vacant_on(committee))
+  prove groups.sum(it => min(it.lacking, it.room)) == council.parties.keys()
+    .sum(it => min(party_lacking(council, it), party_room(council, allotment, it)))
+  prove every id, member in council.members {
+    if votes_lacking(council, id) > 0 { member.party is some(own) and parties.has(own) }
   }
 
   Needs { groups, vacancies }
