@@ -2,13 +2,14 @@
 import icons { Icon }
 import ../allotment_notes
 import ../desk
+import ../rules/choice { Choice }
 import ../rules/council { CommitteeId, PartyId }
 import ../rules/keeping
 import ../rules/proposal
 import ../words
 import ./allotment_table { AllotmentTable }
+import ./choice_field { ChoiceField }
 import ./parts { Panel }
-import ./rules_screen { CommitteeChoice }
 
 pub view AllotmentScreen() {
   live why_not_propose = proposal.why_not(desk.council)
@@ -74,33 +75,33 @@ view Notes() {
 }
 
 view MoveForm() {
-  var committee: CommitteeId? = none
-  var from: PartyId? = none
-  var to: PartyId? = none
+  var committee: Choice<CommitteeId>? = none
+  var from: Choice<PartyId>? = none
+  var to: Choice<PartyId>? = none
+
+  live parties = desk.council.parties.keys()
 
   fn move_seat() {
-    (some(id), some(giver), some(taker)) = (@committee, @from, @to) else return
-    desk.change(council => council.move_allotted_seat(id, giver, taker))
+    (some(place), some(giver), some(taker)) = (@committee, @from, @to) else return
+    desk.change(
+      council => council.move_allotted_seat(
+        place.id_in(council),
+        giver.id_in(council),
+        taker.id_in(council),
+      )
+    )
   }
 
   <form class="inline-form" on.submit={move_seat()}>
-    <CommitteeChoice label="On committee" chosen={edit @committee}/>
-    <PartyChoice label="From party" chosen={edit @from}/>
-    <PartyChoice label="To party" chosen={edit @to}/>
+    <ChoiceField
+      label="On committee"
+      ids={desk.council.committees.keys()}
+      chosen={edit @committee}
+    />
+    <ChoiceField label="From party" ids={@parties} chosen={edit @from}/>
+    <ChoiceField label="To party" ids={@parties} chosen={edit @to}/>
     <button disabled={@committee is none or @from is none or @to is none or @from == @to}>
       "Move a seat"
     </button>
   </form>
-}
-
-view PartyChoice(label: Str, edit chosen: PartyId?) {
-  <label>
-    {label}
-    <select value={edit @chosen}>
-      <option value="">"Choose…"</option>
-      for id, party in desk.council.parties key id {
-        <option value="{Int(id)}">{party.name}</option>
-      }
-    </select>
-  </label>
 }

@@ -6,6 +6,7 @@ import widgets/combobox
 import widgets/dialog
 import ../desk
 import ../names
+import ../rules/choice { Choice }
 import ../rules/council { CommitteeId, Council, Member, MemberId, Refusal }
 import ../words
 import ./double_clicks
@@ -14,26 +15,49 @@ import ./parts { DialogTitle, IconButton }
 
 pub view MemberForm(id: MemberId, member: Member, on.close) {
   var opened_with = copy member
-  var draft = copy member
+  var name = copy member.name
+  var party = member.party.map(it => choice.kept(it))
+  var has_vote = member.has_vote
+  var wishes = member.wishes.map(it => choice.kept(it))
+  var barred = member.barred_from.map(it => choice.kept(it))
   var typed_bar = ""
   var problem: Text? = none
+
+  task notice_losses {
+    restart on desk.council
+
+    @wishes = @wishes.map(it => it.as_of(desk.council))
+    @barred = @barred.map(it => it.as_of(desk.council))
+  }
 
   fn save() {
     others =
       desk.council.members.keys().filter(it => it != id).map(it => desk.council.member_name(it))
-    @problem = names.problem(@draft.name, others)
+    @problem = names.problem(@name, others)
     if @problem is not none { return }
 
-    var changed = Member { ..@draft, name: names.tidy(@draft.name) }
+    var bars = copy @barred
     if committee_called(@typed_bar) is some(committee) {
-      changed.barred_from.push_unique(committee)
+      choice.add(edit bars, committee, desk.council)
     } else if not names.tidy(@typed_bar).is_empty() {
       @problem = "No committee is called “{names.tidy(@typed_bar)}”. "
         + "Choose one for “May not sit on”, or empty that field."
       return
     }
 
-    if change(id, @opened_with, council => council.change_member(id, changed)) { on.close() }
+    is_saved = change(id, @opened_with, council => {
+      changed = Member {
+        name: names.tidy(@name),
+        party: @party?.id_in(council),
+        has_vote: @has_vote,
+        wishes: @wishes.map(it => it.id_in(council)),
+        barred_from: bars.map(it => it.id_in(council)),
+      }
+
+      council.change_member(id, changed)
+    })
+
+    if is_saved { on.close() }
   }
 
   fn remove() {
@@ -43,15 +67,15 @@ pub view MemberForm(id: MemberId, member: Member, on.close) {
   <dialog.AlertDialog aria-label={member.name} on.close={on.close()}>
     <DialogTitle text={member.name} on.close={on.close()}/>
     <form on.submit={save()}>
-      <label>"Full name" <input required autofocus value={edit @draft.name}/></label>
-      <PartyAndVote party={edit @draft.party} has_vote={edit @draft.has_vote}/>
-      if not @draft.has_vote and desk.council.voting_seats_of(id) > 0 {
+      <label>"Full name" <input required autofocus value={edit @name}/></label>
+      <PartyAndVote party={edit @party} has_vote={edit @has_vote}/>
+      if not @has_vote and desk.council.voting_seats_of(id) > 0 {
         <p class="alert warning">
           "Saving this will vacate {words.seats(desk.council.voting_seats_of(id))}."
         </p>
       }
-      <Wishes wishes={edit @draft.wishes}/>
-      <Bars barred={edit @draft.barred_from} typed={edit @typed_bar}/>
+      <Wishes wishes={edit @wishes}/>
+      <Bars barred={edit @barred} typed={edit @typed_bar}/>
       if @problem is some(problem) { <p class="danger" role="alert">{problem}</p> }
       <footer>
         <button type="button" class="ghost danger" on.click={remove()}>
@@ -77,44 +101,38 @@ fn committee_called(typed: Str) -> CommitteeId? {
   desk.council.committees.keys().first_where(id => names.are_same(committee_name(id), typed))
 }
 
-data Wish { committee: CommitteeId, name: Text }
-
-view Wishes(edit wishes: List<CommitteeId>) {
-  live rows = @wishes.map(committee => Wish { committee, name: committee_name(committee) })
-
+view Wishes(edit wishes: List<Choice<CommitteeId>>) {
   <fieldset class="wishes">
     <legend>"Preferences"</legend>
-    if not @rows.is_empty() {
+    if not @wishes.is_empty() {
       <Sortable
-        items={@rows}
-        id={it => it.committee}
-        name={it => it.name}
+        items={@wishes}
+        id={it => it.value()}
+        name={it => it.label(desk.council)}
         label="Preferences"
-        on.move={value.apply(edit @wishes, it => it)}
+        on.move={value.apply(edit @wishes, it => it.value())}
       >
         view row(wish) {
           <div class="wish">
-            <span>{wish.name}</span>
-            <small class="muted">{words.choice(@wishes.find(wish.committee) else 0)}</small>
+            <span>{wish.label(desk.council)}</span>
+            <small class="muted">{words.choice(@wishes.find(wish) else 0)}</small>
             <IconButton
               icon={icons.x}
               class="small"
-              label="Withdraw {wish.name}"
-              on.click={
-                if not double_clicks.is_second(event) { @wishes.retain(it => it != wish.committee) }
-              }
+              label="Withdraw {wish.label(desk.council)}"
+              on.click={if not double_clicks.is_second(event) { @wishes.retain(it => it != wish) }}
             />
           </div>
         }
       </Sortable>
     }
     <div class="offers" tabindex="-1">
-      for id, committee in desk.council.committees if not @wishes.has(id) key id {
+      for id, committee in desk.council.committees if not @wishes.any(it => it.is_of(id)) key id {
         <button
           type="button"
           class="small"
           aria-label="Ask for {committee.name}"
-          on.click={@wishes.push(id)}
+          on.click={choice.add(edit @wishes, id, desk.council)}
         >
           <Icon name={icons.plus}/>{committee.name}
         </button>
@@ -128,6 +146,10 @@ view Wishes(edit wishes: List<CommitteeId>) {
 
 fn option_for(id: CommitteeId) -> combobox.Option {
   combobox.Option { value: "{Int(id)}", label: committee_name(id) }
+}
+
+fn chip_for(bar: Choice<CommitteeId>) -> combobox.Option {
+  combobox.Option { value: bar.value(), label: bar.label(desk.council) }
 }
 
 // Enter takes the first option, so that's the committee whose whole name is typed, if there is one.
@@ -144,14 +166,15 @@ fn options_for(typed: Str) -> List<combobox.Option> {
   options
 }
 
-view Bars(edit barred: List<CommitteeId>, edit typed: Text) {
+view Bars(edit barred: List<Choice<CommitteeId>>, edit typed: Text) {
   // A chip's × is the widget's own, so a second click on one can only be taken back.
-  var before_click = List<CommitteeId>()
+  var before_click = List<Choice<CommitteeId>>()
 
   fn choose(options: [combobox.Option]) {
-    @barred = []
-    for option in options {
-      @barred.push_unique(CommitteeId(option.value.cut(' ').0.to_int() else panic("it has no id")))
+    @barred.retain(it => options.has(chip_for(it)))
+    for option in options.filter(option => not @barred.any(it => chip_for(it) == option)) {
+      number = option.value.cut(' ').0.to_int() else panic("it has no id")
+      choice.add(edit @barred, CommitteeId(number), desk.council)
     }
   }
 
@@ -168,7 +191,7 @@ view Bars(edit barred: List<CommitteeId>, edit typed: Text) {
     <label for="barred">"May not sit on"</label>
     <combobox.MultiSelect
       id="barred"
-      chosen={@barred.map(id => option_for(id))}
+      chosen={@barred.map(it => chip_for(it))}
       options={options_for(@typed)}
       on.search={@typed = value}
       on.change={choose(value)}

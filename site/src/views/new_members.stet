@@ -2,11 +2,13 @@
 import widgets/dialog
 import ../desk
 import ../names
+import ../rules/choice { Choice }
 import ../rules/council { Member, PartyId }
+import ./choice_field { ChoiceField }
 import ./parts { DialogTitle }
 
 pub view NewMembers(on.close) {
-  var party = next_party_to_name()
+  var party = next_party_to_name().map(id => choice.made(id, desk.council))
   var has_vote = true
   var typed = ""
   var problem: Text? = none
@@ -16,9 +18,11 @@ pub view NewMembers(on.close) {
     @problem = first_problem(new_names)
     if @problem is not none { return }
 
-    members = new_names.map(name => Member { name, party: @party, has_vote: @has_vote })
     is_added = desk.change_members(council => {
-      for member in members { council.add_member(member) }
+      party_id = @party?.id_in(council)
+      for name in new_names {
+        council.add_member(Member { name, party: party_id, has_vote: @has_vote })
+      }
     })
 
     if is_added { on.close() }
@@ -53,15 +57,12 @@ fn first_problem(new_names: [Text]) -> Text? {
   none
 }
 
-pub view PartyAndVote(edit party: PartyId?, edit has_vote: Bool) {
-  <label>
-    "Party"
-    <select value={edit @party}>
-      for id, choice in desk.council.parties key id {
-        <option value="{Int(id)}">{choice.name}</option>
-      }
-      <option value="">"No party"</option>
-    </select>
-  </label>
+pub view PartyAndVote(edit party: Choice<PartyId>?, edit has_vote: Bool) {
+  <ChoiceField
+    label="Party"
+    ids={desk.council.parties.keys()}
+    chosen={edit @party}
+    optional="No party"
+  />
   <label><input type="checkbox" checked={edit @has_vote}/>"Has a vote in council"</label>
 }

@@ -3,7 +3,9 @@ import icons
 import ../desk
 import ../names
 import ../rules/breaches
+import ../rules/choice { Choice }
 import ../rules/council { CommitteeId, Rules }
+import ./choice_field { ChoiceField }
 import ./double_clicks
 import ./parts { IconButton, Panel }
 
@@ -95,17 +97,22 @@ view Majority() {
 }
 
 view KeptApart() {
-  var one: CommitteeId? = none
-  var other: CommitteeId? = none
+  var one: Choice<CommitteeId>? = none
+  var other: Choice<CommitteeId>? = none
+
+  live committees = desk.council.committees.keys()
 
   fn add() {
-    (some(a), some(b)) = (@one, @other) else return
-    pair = (min(a, b), max(a, b))
-    change(rules => {
+    (some(first), some(second)) = (@one, @other) else return
+    is_added = desk.change(council => {
+      (a, b) = (first.id_in(council), second.id_in(council))
+      var rules = council.rules
+      pair = (min(a, b), max(a, b))
       if not rules.kept_apart.has((pair.1, pair.0)) { rules.kept_apart.push_unique(pair) }
+      council.set_rules(rules)
     })
 
-    (@one, @other) = (none, none)
+    if is_added { (@one, @other) = (none, none) }
   }
 
   <Panel
@@ -131,21 +138,9 @@ view KeptApart() {
       }
     </ul>
     <form class="inline-form" on.submit={add()}>
-      <CommitteeChoice label="One committee" chosen={edit @one}/>
-      <CommitteeChoice label="The other" chosen={edit @other}/>
+      <ChoiceField label="One committee" ids={@committees} chosen={edit @one}/>
+      <ChoiceField label="The other" ids={@committees} chosen={edit @other}/>
       <button disabled={@one is none or @other is none or @one == @other}>"Keep apart"</button>
     </form>
   </Panel>
-}
-
-pub view CommitteeChoice(label: Str, edit chosen: CommitteeId?) {
-  <label>
-    {label}
-    <select value={edit @chosen}>
-      <option value="">"Choose…"</option>
-      for id, committee in desk.council.committees key id {
-        <option value="{Int(id)}">{committee.name}</option>
-      }
-    </select>
-  </label>
 }
