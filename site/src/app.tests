@@ -1,7 +1,7 @@
 import json
-import test_tabs { BrowserTab, css, open_tab, role }
+import test_tabs { BrowserTab, css, open_tab }
 import ./rules/proposal
-import ./views/steps { figures }
+import ./views/steps { figures, go_to }
 
 with test_tabs
 
@@ -30,13 +30,13 @@ test "a clerk goes from nothing to a finished set of appointments" {
   tab.click("Start your own council")
   add_party(tab, "Oak", 3)
   add_party(tab, "Elm", 2)
-  tab.click(role(:tab, "Committees"))
+  go_to(tab, "Committees")
   add_committee(tab, "Parks", 3)
   add_committee(tab, "Roads", 2)
-  tab.click(role(:tab, "Members"))
+  go_to(tab, "Members")
   add_members(tab, "Ann\nBo\nCy")
   add_members(tab, "Di\nEd")
-  tab.click(role(:tab, "Seats"))
+  go_to(tab, "Seats")
   tab.click("Fill vacant seats")
   expect figures(tab)[..5] == ["5 of 5", "Fair", "Fair", "No clashes", "Kept"]
   expect tab.texts(css(".roster .held")) == ["3 of 3", "2 of 2"]
@@ -48,7 +48,7 @@ test "every screen fits a phone, with the example or with nothing" {
   tab.resize(390, 800)
   if each(false, true) { tab.click("Start your own council") }
   for screen in Screen.all {
-    tab.click(role(:tab, screen.title))
+    go_to(tab, screen.title)
     expect not tab.overflows_horizontally(css("html"))
   }
 }
@@ -66,7 +66,7 @@ test "no screen cuts a long name off, on a phone, a laptop or paper" {
   tab.store(:local, "council", with_long_names(each(false, true)))
   tab.resize(each(390, 1100), 800)
   for screen in Screen.all {
-    tab.click(role(:tab, screen.title))
+    go_to(tab, screen.title)
     expect cut_off(tab) == []
   }
 

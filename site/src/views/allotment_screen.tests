@@ -1,6 +1,6 @@
-import test_tabs { css, role }
+import test_tabs { css }
 import ../rules/helpers { allotted, board_of, unnamed_council_of }
-import ./steps { move_seat, open_allotment, propose_for, rows, saved_in }
+import ./steps { go_to, move_seat, open_allotment, open_screen, propose_for, rows, saved_in }
 
 with test_tabs
 
@@ -53,9 +53,9 @@ test "a party with no seat on a committee has none to move" {
 
 test "a table that's out of date is still shown, and can only be replaced or removed" {
   tab = propose_for(unnamed_council_of([4, 2], [3, 6]))
-  tab.click(role(:tab, "Parties"))
+  go_to(tab, "Parties")
   tab.click("Remove B")
-  tab.click(role(:tab, "Allotment"))
+  go_to(tab, "Allotment")
   expect tab.has_text(css(".alert"), "out of date") and not tab.is_visible("Move a seat")
   expect tab.texts(css(".allotment-table th")) == ["Committee", "Seats", "A", "(removed)"]
   expect rows(tab, ".allotment-table", 4)[2] == "Total | 9 | 6 | 3"
@@ -65,8 +65,7 @@ test "a table that's out of date is still shown, and can only be replaced or rem
 
 test "two tabs can each move a seat, but not the same last one" {
   tab = propose_for(unnamed_council_of([4, 2], [3, 3]))
-  other = test_tabs.open_tab("/")
-  other.click(role(:tab, "Allotment"))
+  other = open_screen("Allotment")
   move_seat(tab, "Committee 1", "B", "A")
   move_seat(other, "Committee 2", "A", "B")
   move_seat(other, "Committee 1", "B", "A")

@@ -1,12 +1,12 @@
 // Boards that are stuck, though no party is out of its range and no rule is broken.
 import random
-import test_tabs { css, role, wait }
+import test_tabs { css, wait }
 import ../rules/council { CommitteeId, Council, Member, PartyId, Seat }
 import ../rules/helpers { allot, board_of, change_member, change_rules, meet_at }
 import ../rules/placement
 import ../rules/plain
 import ../rules/towns
-import ./steps { figures, open_board, replace_on }
+import ./steps { figures, go_to, open_board, replace_on }
 
 with test_tabs
 
@@ -22,10 +22,10 @@ test "a board with no fair finish says so, and its first suggestion reopens one"
   expect figures(tab)[..3] == ["6 of 10", "Fair so far", "No fair finish"]
   expect tab.texts(css(".summary .failing dt")) == ["Overall balance"]
   expect tab.texts(css(".attention li")) == [no_fair_way]
-  tab.click(role(:tab, "Report"))
+  go_to(tab, "Report")
   expect tab.texts(css(".checks .danger")) == ["6 of 10 seats filled.", no_fair_way]
 
-  tab.click(role(:tab, "Seats"))
+  go_to(tab, "Seats")
   expect tab.texts(css(".suggestion:first-of-type small")) == ["A", "B"]
   expect tab.texts(css(".effect"))[0] == "Reopens a fair finish."
   tab.click(css(".suggestion:first-of-type button"))
@@ -108,10 +108,10 @@ test "a seat that no name fits is explained for as long as that's so" {
   expect tab.texts(css(".attention li, .attention p")) == [entry]
   tab.reload()
   expect tab.texts(css(".attention li, .attention p")) == [entry]
-  tab.click(role(:tab, "Report"))
+  go_to(tab, "Report")
   expect tab.texts(css(".checks .danger")) == ["5 of 6 seats filled.", entry]
 
-  tab.click(role(:tab, "Seats"))
+  go_to(tab, "Seats")
   replace_on(tab, "Planning", "B1", "B2")
   expect tab.texts(css(".attention li, .attention p"))
     == ["Nothing so far, with 1 seat still to fill."]
@@ -145,7 +145,7 @@ test "the board and the report list just the committees whose every candidate is
     == without_a_fit.map(id => town.committee_name(id))
   expect entries.all(it => it.split('.').list().size == 3)
   expect entries.is_empty() or not tab.has_text(css(".attention"), "Nothing so far")
-  tab.click(role(:tab, "Report"))
+  go_to(tab, "Report")
   expect tab.texts(css(".checks .no-fit")) == entries
 }
 
@@ -180,7 +180,7 @@ test "a party above its allotted seats is a fault, and one that's out of range a
     "B holds 2 seats on Parks, and is allotted 1.",
   ]
   expect tab.texts(css(".about-allotment li")) == faults
-  tab.click(role(:tab, "Report"))
+  go_to(tab, "Report")
   expect tab.texts(css(".checks dt")).last() == "Allotment"
   expect tab.texts(css(".checks dd")).reversed()[..2] == faults.reversed()
 }
@@ -192,6 +192,6 @@ test "a table that's out of date needs attention, but binds nothing" {
   tab = open_board(town)
   expect tab.texts(css(".attention li, .attention p")) == [words.outdated_allotment]
   expect not tab.has_text(css(".summary"), "Allotment")
-  tab.click(role(:tab, "Report"))
+  go_to(tab, "Report")
   expect not tab.has_text(css(".report"), "llot")
 }

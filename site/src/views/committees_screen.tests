@@ -1,5 +1,5 @@
 import test_tabs { css, role }
-import ./steps { figures, open_screen, rows }
+import ./steps { figures, go_to, open_screen, rows }
 
 with test_tabs
 
@@ -21,7 +21,7 @@ test "a new committee is checked, listed with its clashes, and given its ranges"
   tab.click("1st")
   tab.click("Save")
   expect rows(tab, ".committee-table", 5)[8] == "Harbor | 10 | 1st Thu, 17:00–17:45 | Audit | "
-  tab.click(role(:tab, "Seats"))
+  go_to(tab, "Seats")
   expect tab.texts(css("#committee-9 .held")) == ["0 of 4", "0 of 2–3", "0 of 2", "0 of 1–2"]
 }
 
@@ -34,7 +34,7 @@ test "moving a meeting ends its clash, but a full committee can't be shrunk" {
   expect tab.has_text(css(".toast"), "Take someone off it first.")
   tab.type("Seats with a vote", "6")
   tab.click("Save")
-  tab.click(role(:tab, "Seats"))
+  go_to(tab, "Seats")
   expect figures(tab)[3] == "No clashes"
 }
 
@@ -42,6 +42,6 @@ test "a committee that's removed takes its seats out of the total" {
   tab = open_screen("Committees")
   tab.click("Remove Finance")
   tab.click(role(:button, "Remove"))
-  tab.click(role(:tab, "Seats"))
+  go_to(tab, "Seats")
   expect figures(tab)[0] == "41 of 44"
 }

@@ -1,8 +1,8 @@
 import random
-import test_tabs { css, open_tab, role }
+import test_tabs { css, open_tab }
 import ../rules/helpers { board_of, change_member, change_rules }
 import ../rules/towns
-import ./steps { figures, open_board, open_copy, saved_in }
+import ./steps { figures, go_to, open_board, open_copy, saved_in }
 
 with test_tabs
 
@@ -37,9 +37,9 @@ test "a copy that repeats a wish or a pair lists it once" {
     .replace("[[2,6]]", "[[2,6],[6,2]]")
     .replace(`"wishes":[1,3]`, `"wishes":[1,3,1]`)
   open_copy(tab, edited)
-  tab.click(role(:tab, "Rules"))
+  go_to(tab, "Rules")
   expect tab.texts(css(".list div")) == ["Finance and Audit"]
-  tab.click(role(:tab, "Members"))
+  go_to(tab, "Members")
   tab.click("Edit Tom Hallworth")
   expect tab.texts(css(".wish span")) == ["Planning", "Public Works"]
 }
@@ -84,9 +84,9 @@ test "a council from the first version opens, without what it says of a missing 
   }
 
   expect tab.texts(css(".about-rules li")) == ["Ann may not sit on Parks."]
-  tab.click(role(:tab, "Members"))
+  go_to(tab, "Members")
   expect tab.is_visible("Roads, Parks")
-  tab.click(role(:tab, "Report"))
+  go_to(tab, "Report")
   expect tab.texts(css(".own-rules li"))
     == ["No councilor may have more than 2 seats.", "Nobody may sit on both Parks and Roads."]
 }
@@ -96,7 +96,7 @@ test "work isn't replaced without asking, and Undo brings it back" {
   tab.click("Clear seats")
   tab.click("Start your own council")
   tab.click("Replace")
-  tab.click(role(:tab, "Seats"))
+  go_to(tab, "Seats")
   expect tab.is_visible("Before you place names")
   tab.click("Undo")
   expect figures(tab)[0] == "0 of 53"

@@ -1,5 +1,5 @@
-import test_tabs { BrowserTab, css, open_tab, role }
-import ./steps { figures }
+import test_tabs { BrowserTab, css, open_tab }
+import ./steps { figures, go_to }
 
 with test_tabs
 
@@ -64,7 +64,7 @@ test "a chosen name is put back by Escape, or by leaving the board" {
   if each(true, false) {
     tab.press("escape")
   } else {
-    for screen in ["Rules", "Seats"] { tab.click(role(:tab, screen)) }
+    for screen in ["Rules", "Seats"] { go_to(tab, screen) }
   }
 
   expect tab.is_visible("Fill a seat on Audit")

@@ -32,7 +32,7 @@ test "barring someone from a committee that they sit on is reported" {
   tab.type("May not sit on", "lic")
   tab.click(role(:option, "Licensing"))
   tab.click("Save")
-  tab.click(role(:tab, "Seats"))
+  go_to(tab, "Seats")
   expect tab.texts(css(".about-rules li")) == ["Tom Hallworth may not sit on Licensing."]
 }
 
@@ -54,7 +54,7 @@ test "a councilor who loses the vote or leaves stops counting for their party" {
   expect tab.is_visible("Saving this will vacate 2 seats.")
   tab.click(each("Save", "Remove from the council"))
   expect tab.is_visible("The strength of Civic Alliance has gone from 10 to 9.")
-  tab.click(role(:tab, "Seats"))
+  go_to(tab, "Seats")
   expect figures(tab)[0] == "48 of 53"
 
   // The share is now 53 × 9 ÷ 24, which is 19 7/8.
@@ -70,7 +70,7 @@ test "saving a member doesn't erase a bar that another tab has entered meanwhile
   other.click("Save")
   tab.click("Ask for Ethics")
   tab.click("Save")
-  other.click(role(:tab, "Seats"))
+  go_to(other, "Seats")
   expect other.texts(css(".about-rules li")) == ["Tom Hallworth may not sit on Licensing."]
 }
 

@@ -13,7 +13,7 @@ test "each member is listed with their preferences and their seats" {
 test "pasted names take up a party's strength, and names without a vote don't" {
   tab = open_screen("Parties")
   tab.type("Strength of Riverside", "6")
-  tab.click(role(:tab, "Members"))
+  go_to(tab, "Members")
   tab.click("Add members")
   tab.type("Names, one on each line", " Ada Finn \n\nBo Reyes\n")
   tab.click("Add")
@@ -24,7 +24,7 @@ test "pasted names take up a party's strength, and names without a vote don't" {
   tab.type("Names, one on each line", "Cy Old\nDi Old")
   tab.click("Add")
   expect tab.is_visible("Names still to enter: 1 for Riverside.")
-  tab.click(role(:tab, "Parties"))
+  go_to(tab, "Parties")
   expect tab.value("Strength of Riverside") == "6"
 }
 

@@ -1,7 +1,7 @@
 import random
 import test_tabs { css, role }
 import unicode
-import ./steps { figures, open_screen, saved_in }
+import ./steps { figures, go_to, open_screen, saved_in }
 
 with test_tabs
 
@@ -73,6 +73,6 @@ test "removing a party asks first, and vacates its seats" {
   tab.click("Remove Riverside")
   expect tab.is_visible("Remove Riverside and its 3 members?")
   tab.click(role(:button, "Remove"))
-  tab.click(role(:tab, "Seats"))
+  go_to(tab, "Seats")
   expect figures(tab)[0] == "46 of 53"
 }

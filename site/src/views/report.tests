@@ -1,4 +1,4 @@
-import test_tabs { BrowserTab, css, open_tab, role }
+import test_tabs { BrowserTab, css, open_tab }
 import ../rules/council { Member }
 import ../rules/helpers { allot, change_rules, council_of, unnamed_council_of }
 import ./steps { figures, go_to, numbers, open_board, open_screen, propose_for, rows }
@@ -38,7 +38,7 @@ test "a finished report is printed without the page's controls, and fits the pap
   tab = open_tab("/")
   tab.click("Clear seats")
   tab.click("Fill vacant seats")
-  tab.click(role(:tab, "Report"))
+  go_to(tab, "Report")
   tab.resize(700, 1000)
   tab.set_printing(true)
   expect tab.is_visible("Every party is within its range on every committee.")
@@ -51,13 +51,13 @@ test "a finished report stops saying that no rule is broken once one is" {
   tab = open_tab("/")
   tab.click("Clear seats")
   tab.click("Fill vacant seats")
-  tab.click(role(:tab, "Report"))
+  go_to(tab, "Report")
   expect tab.is_visible("None of the council's rules is broken.")
 
   // 53 seats don't go round 25 councilors at two each.
-  tab.click(role(:tab, "Rules"))
+  go_to(tab, "Rules")
   tab.type("At most", "2")
-  tab.click(role(:tab, "Report"))
+  go_to(tab, "Report")
   expect not tab.is_visible("None of the council's rules is broken.")
   expect tab.has_text(css(".checks"), "has 1 seat too many.")
 }
@@ -66,7 +66,7 @@ test "a finished report's roundings come to the differences in its overall table
   tab = open_tab("/")
   tab.click("Clear seats")
   tab.click("Fill vacant seats")
-  tab.click(role(:tab, "Report"))
+  go_to(tab, "Report")
   totals = tab.texts(css(".chart .total .amount"))
   expect totals.size == 4
   expect totals == tab.texts(css("#report-overall tbody td:nth-child(6)"))
@@ -75,11 +75,11 @@ test "a finished report's roundings come to the differences in its overall table
 test "a finished report doesn't pass over a councilor who has no seat for want of a name" {
   tab = open_screen("Parties")
   tab.type("Strength of Civic Alliance", "11")
-  tab.click(role(:tab, "Seats"))
+  go_to(tab, "Seats")
   tab.click("Clear seats")
   tab.click("Fill vacant seats")
   expect figures(tab)[..5] == ["53 of 53", "Fair", "Fair", "No clashes", "1 breach"]
-  tab.click(role(:tab, "Report"))
+  go_to(tab, "Report")
   expect tab.texts(css(".checks .danger"))
     == ["Civic Alliance has 1 councilor still to be named, and so without a seat."]
 }
@@ -89,7 +89,7 @@ test "the printed roundings give each committee's whole name" {
   tab.click("Edit Planning")
   tab.type("Name", "Planning and Development")
   tab.click("Save")
-  tab.click(role(:tab, "Report"))
+  go_to(tab, "Report")
   tab.resize(700, 1000)
   tab.set_printing(true)
   expect not tab.overflows_horizontally(css(".step > span"))
@@ -97,7 +97,7 @@ test "the printed roundings give each committee's whole name" {
 
 test "the table is printed with its arithmetic before anyone is named, and until it's removed" {
   tab = propose_for(unnamed_council_of([7, 6, 2], [6, 3]))
-  tab.click(role(:tab, "Report"))
+  go_to(tab, "Report")
   expect rows(tab, "#report-allotment", 5) == [
     "Committee 1 | 6 | 3 6 × 7 ÷ 15 share 2 4/5 range 2–3 | 3 6 × 6 ÷ 15 share 2 2/5 range 2–3 | 0 6 × 2 ÷ 15 share 4/5 range 0–1",
     "Committee 2 | 3 | 1 3 × 7 ÷ 15 share 1 2/5 range 1–2 | 1 3 × 6 ÷ 15 share 1 1/5 range 1–2 | 1 3 × 2 ÷ 15 share 2/5 range 0–1",
@@ -110,7 +110,7 @@ test "the table is printed with its arithmetic before anyone is named, and until
 test "every figure of a table with many parties fits the paper" {
   set_time_limit(120s)
   tab = propose_for(unnamed_council_of(List.filled_by(11, at => 999 - 70 * at), [99, 98, 97]))
-  tab.click(role(:tab, "Report"))
+  go_to(tab, "Report")
   tab.resize(700, 1000)
   tab.set_printing(true)
   boxes = tab.bounding_boxes(css(".figure"))

@@ -1,17 +1,16 @@
-import test_tabs { css, open_tab, role }
+import test_tabs { css }
+import ./steps { open_screen }
 
 with test_tabs
 
 test "a party's roundings add up to its overall difference" {
-  tab = open_tab("/")
-  tab.click(role(:tab, "Balance"))
+  tab = open_screen("Balance")
   expect tab.texts(css(".chart.party-blue .amount"))
     == ["+3/5", "+2/5", "−1/5", "+1/5", "+3/5", "0", "+2/5", "open", "+2"]
 }
 
 test "the bars are drawn end to end, to the scale of the band" {
-  tab = open_tab("/")
-  tab.click(role(:tab, "Balance"))
+  tab = open_screen("Balance")
   band = tab.bounding_boxes(css(".chart.party-blue .band"))[0]
   bars = tab.bounding_boxes(css(".chart.party-blue .bar"))
 

@@ -1,4 +1,4 @@
-import test_tabs { BrowserTab, css, role }
+import test_tabs { BrowserTab, css }
 import ../rules/helpers { board_of, change_rules }
 import ./steps { click_twice, go_to, open_board, open_screen }
 
@@ -7,7 +7,7 @@ with test_tabs
 test "the limits on a councilor's seats are applied on the board, and can be lifted" {
   tab = open_screen("Rules")
   tab.type("At most", "2")
-  tab.click(role(:tab, "Seats"))
+  go_to(tab, "Seats")
   expect tab.texts(css(".about-rules li")) == [
     "Margaret Okafor has 1 seat too many.",
     "Helen Voss has 1 seat too many.",
@@ -15,16 +15,16 @@ test "the limits on a councilor's seats are applied on the board, and can be lif
   ]
   expect tab.texts(css(".obstacles li"))
     == ["Civic Alliance is due at least 21 seats, but its 10 named councilors can hold only 20."]
-  tab.click(role(:tab, "Rules"))
+  go_to(tab, "Rules")
   tab.type("At most", "")
-  tab.click(role(:tab, "Seats"))
+  go_to(tab, "Seats")
   expect tab.count(css(".about-rules li")) == 0
 }
 
 test "a longer gap between meetings makes more clashes" {
   tab = open_screen("Rules")
   tab.type("Minutes", "31")
-  tab.click(role(:tab, "Seats"))
+  go_to(tab, "Seats")
   expect tab.is_visible("Mayor Edith Marsh sits on Finance and Personnel, whose meetings clash.")
   expect tab.count(css(".about-clashes li")) == 4
 }
@@ -39,7 +39,7 @@ test "a pair of committees is kept apart once, whichever way round it's entered"
 
   expect tab.texts(css(".list div")) == ["Finance and Audit", "Parks and Audit"]
   tab.click("Allow both Finance and Audit")
-  tab.click(role(:tab, "Seats"))
+  go_to(tab, "Seats")
   expect tab.texts(css(".about-rules li")) == ["Clara Moreau may not sit on both Parks and Audit."]
 }
 
@@ -54,9 +54,9 @@ test "the majority rule is applied once a party has a majority" {
   tab = open_screen("Rules")
   tab.click("That party has a majority on every committee")
   expect tab.is_visible("No party has a majority at present.")
-  tab.click(role(:tab, "Parties"))
+  go_to(tab, "Parties")
   tab.type("Strength of Civic Alliance", "16")
-  tab.click(role(:tab, "Seats"))
+  go_to(tab, "Seats")
   expect tab.texts(css(".about-rules li"))[0]
     == "Civic Alliance is 1 seat short of a majority on Planning."
 }
@@ -67,7 +67,7 @@ test "a committee that has gone since it was chosen isn't kept apart" {
   tab.type("Name", "Harbor")
   tab.type("Seats with a vote", "3")
   tab.click("Save")
-  tab.click(role(:tab, "Rules"))
+  go_to(tab, "Rules")
   tab.type("One committee", "Audit")
   tab.type("The other", "Harbor")
   tab.click("Undo")

@@ -6,7 +6,7 @@ import ../rules/council { Council }
 
 pub fn open_screen(title: Str) -> BrowserTab {
   tab = open_tab("/")
-  tab.click(role(:tab, title))
+  go_to(tab, title)
   tab
 }
 
@@ -19,7 +19,7 @@ pub fn open_board(town: Council) -> BrowserTab {
 
 pub fn open_allotment(town: Council) -> BrowserTab {
   tab = open_board(town)
-  tab.click(role(:tab, "Allotment"))
+  go_to(tab, "Allotment")
   tab
 }
 
