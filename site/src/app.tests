@@ -1,7 +1,7 @@
 import json
 import test_tabs { BrowserTab, css, open_tab }
 import ./rules/proposal
-import ./views/steps { figures, go_to }
+import ./views/steps { Checks, checks, go_to }
 
 with test_tabs
 
@@ -38,7 +38,7 @@ test "a clerk goes from nothing to a finished set of appointments" {
   add_members(tab, "Di\nEd")
   go_to(tab, "Seats")
   tab.click("Fill vacant seats")
-  expect figures(tab)[..5] == ["5 of 5", "Fair", "Fair", "No clashes", "Kept"]
+  expect checks(tab) == Checks { filled: "5 of 5" }
   expect tab.texts(css(".roster .held")) == ["3 of 3", "2 of 2"]
 }
 

@@ -6,7 +6,9 @@ import ../rules/helpers {
   allotted, board_of, change_rules, council_of, meet_at, unnamed_council_of,
 }
 import ../words
-import ./steps { figures, go_to, move_seat, numbers, open_board, open_copy, propose_for, saved_in }
+import ./steps {
+  Checks, checks, go_to, move_seat, numbers, open_board, open_copy, propose_for, saved_in,
+}
 
 with test_tabs
 
@@ -31,7 +33,7 @@ test "a table that's made before anyone is named is printed, and then filled" {
   tab.store(:local, "council", json.encode(town))
   go_to(tab, "Seats")
   tab.click("Fill vacant seats")
-  expect figures(tab)[..6] == ["53 of 53", "Fair", "Fair", "No clashes", "Kept", "No faults"]
+  expect checks(tab) == Checks { filled: "53 of 53", allotment: "No faults" }
   expect numbers(tab, ".committee .held b", 4) == four_parties
 }
 
@@ -41,7 +43,7 @@ test "a narrow majority finishes its board under a table, which outlasts the maj
   change_rules(edit town, rules => rules.majority_keeps_control = true)
   tab = open_board(town)
   tab.click("Fill vacant seats")
-  expect figures(tab)[0] == "49 of 53"
+  expect checks(tab).filled == "49 of 53"
   tab.click("Clear seats")
   go_to(tab, "Allotment")
   tab.click("Propose")
@@ -55,8 +57,8 @@ test "a narrow majority finishes its board under a table, which outlasts the maj
 
   go_to(tab, "Seats")
   tab.click("Fill vacant seats")
-  expect figures(tab)[..6]
-    == ["53 of 53", "Fair", "3 parties out", "No clashes", "Kept", "No faults"]
+  expect checks(tab)
+    == Checks { filled: "53 of 53", overall: "3 parties out", allotment: "No faults" }
   expect tab.texts(css(".about-overall li")).map(it => it.cut('.').0.text())
     == out_of_range.map(it => "{it}, as allotted")
   expect tab.count(css(".suggestion")) == 0
@@ -72,7 +74,7 @@ test "a narrow majority finishes its board under a table, which outlasts the maj
   expect numbers(tab, ".figure b", 3)
     == "6 3 2; 5 3 1; 4 3 1; 4 2 1; 3 2 1; 2 2 1; 2 1 1; 2 1 0; 28 17 8"
   go_to(tab, "Seats")
-  expect saved_in(tab).committees == seated and figures(tab)[5] == "4 faults"
+  expect saved_in(tab).committees == seated and checks(tab).allotment == "4 faults"
   expect tab.texts(css(".about-allotment li")) == [
     "A holds 5 seats on Committee 3, and is allotted 4.",
     "A holds 4 seats on Committee 5, and is allotted 3.",
@@ -80,7 +82,7 @@ test "a narrow majority finishes its board under a table, which outlasts the maj
     "A holds 3 seats on Committee 7, and is allotted 2.",
   ]
   tab.click("Undo")
-  expect allotted(saved_in(tab)) == with_majority and figures(tab)[5] == "No faults"
+  expect allotted(saved_in(tab)) == with_majority and checks(tab).allotment == "No faults"
 }
 
 test "a seat that's moved from under a name is mended by an exchange" {
@@ -101,8 +103,13 @@ test "a seat that's moved from under a name is mended by an exchange" {
   expect tab.texts(css(".effect"))[0] == "Helps to keep to the allotment."
   tab.click(css(".suggestion:first-of-type button"))
   tab.click("Fill vacant seats")
-  expect figures(tab)[..6]
-    == ["6 of 6", "1 of 2 out", "2 parties out", "No clashes", "Kept", "No faults"]
+  expect checks(tab) == Checks {
+    filled: "6 of 6",
+    committees: "1 of 2 out",
+    overall: "2 parties out",
+    allotment: "No faults",
+  }
+
   expect tab.texts(css(".attention li")).map(it => it.contains(", as allotted."))
     == [true, true, true, true]
 }
@@ -122,7 +129,7 @@ test "a party that's allotted more than it can attend is pointed out, and its se
 
   go_to(tab, "Seats")
   tab.click("Fill vacant seats")
-  expect figures(tab)[0] == "8 of 9"
+  expect checks(tab).filled == "8 of 9"
   is_on_planning = saved_in(tab).committees[CommitteeId(1)].vacancies() == 0
   (taken, vacant) = if is_on_planning { ("Planning", "Finance") } else { ("Finance", "Planning") }
   expect tab.texts(css(".no-fit li")) == [

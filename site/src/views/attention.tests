@@ -6,7 +6,7 @@ import ../rules/helpers { allot, board_of, change_member, change_rules, meet_at 
 import ../rules/placement
 import ../rules/plain
 import ../rules/towns
-import ./steps { figures, go_to, open_board, replace_on }
+import ./steps { Checks, balances, checks, go_to, open_board, replace_on }
 
 with test_tabs
 
@@ -19,7 +19,8 @@ fn with_parks_empty(on_finance: Str) -> Council {
 
 test "a board with no fair finish says so, and its first suggestion reopens one" {
   tab = open_board(with_parks_empty("A3 A4 B2"))
-  expect figures(tab)[..3] == ["6 of 10", "Fair so far", "No fair finish"]
+  expect checks(tab)
+    == Checks { filled: "6 of 10", committees: "Fair so far", overall: "No fair finish" }
   expect tab.texts(css(".summary .failing dt")) == ["Overall balance"]
   expect tab.texts(css(".attention li")) == [no_fair_way]
   go_to(tab, "Report")
@@ -29,9 +30,10 @@ test "a board with no fair finish says so, and its first suggestion reopens one"
   expect tab.texts(css(".suggestion:first-of-type small")) == ["A", "B"]
   expect tab.texts(css(".effect"))[0] == "Reopens a fair finish."
   tab.click(css(".suggestion:first-of-type button"))
-  expect figures(tab)[..3] == ["6 of 10", "Fair so far", "Fair so far"]
+  expect checks(tab)
+    == Checks { filled: "6 of 10", committees: "Fair so far", overall: "Fair so far" }
   tab.click("Fill vacant seats")
-  expect figures(tab)[..3] == ["10 of 10", "Fair", "Fair"]
+  expect checks(tab) == Checks { filled: "10 of 10" }
 }
 
 test "with every name pinned, there's still no fair finish, and no exchange" {
@@ -41,9 +43,10 @@ test "with every name pinned, there's still no fair finish, and no exchange" {
   }
 
   tab = open_board(town)
-  expect figures(tab)[2] == "No fair finish" and tab.count(css(".suggestion")) == 0
+  expect checks(tab).overall == "No fair finish" and tab.count(css(".suggestion")) == 0
   tab.click("Fill vacant seats")
-  expect figures(tab)[..3] == ["9 of 10", "Fair so far", "No fair finish"]
+  expect checks(tab)
+    == Checks { filled: "9 of 10", committees: "Fair so far", overall: "No fair finish" }
   expect tab.texts(css("#committee-3 .held")) == ["1 of 2", "2 of 2"]
   expect tab.texts(css(".attention li"))
     == [no_fair_way, "Parks has a vacant seat that no name fits. No party has room for it."]
@@ -51,7 +54,7 @@ test "with every name pinned, there's still no fair finish, and no exchange" {
 
 test "a board that can still be finished fairly needs no attention" {
   tab = open_board(with_parks_empty("A3 B2 B3"))
-  expect figures(tab)[1..3] == ["Fair so far", "Fair so far"]
+  expect balances(tab) == ("Fair so far", "Fair so far")
   expect tab.texts(css(".attention p")) == ["Nothing so far, with 4 seats still to fill."]
 }
 
@@ -61,8 +64,7 @@ test "both balances read as fair just when the vacant seats can still meet every
   town = towns.shortsighted(edit rng, 5)
   is_fair = plain.has_fair_finish(town)
   tab = open_board(town)
-  expect figures(tab)[1..3]
-    == ["Fair so far", if is_fair { "Fair so far" } else { "No fair finish" }]
+  expect balances(tab) == ("Fair so far", if is_fair { "Fair so far" } else { "No fair finish" })
   expect tab.is_visible(no_fair_way) == not is_fair
 }
 
@@ -77,19 +79,19 @@ test "where one exchange can't reopen a fair finish, two can, and each says what
     )
   )
   for effect in ["Brings a fair finish closer.", "Reopens a fair finish."] {
-    expect figures(tab)[2] == "No fair finish" and tab.texts(css(".effect"))[0] == effect
+    expect checks(tab).overall == "No fair finish" and tab.texts(css(".effect"))[0] == effect
     tab.click(css(".suggestion:first-of-type button"))
     wait(1s)
   }
 
-  expect figures(tab)[1..3] == ["Fair so far", "Fair so far"]
+  expect balances(tab) == ("Fair so far", "Fair so far")
 }
 
 test "a council in which nobody has a vote isn't blamed for the seats that it has given" {
   var town = board_of([], [("Parks", 3, "")])
   town.add_member(Member { name: "Youth", party: none, has_vote: false })
   tab = open_board(town)
-  expect figures(tab)[2] == "No fair finish"
+  expect checks(tab).overall == "No fair finish"
   expect tab.texts(css(".about-overall li"))
     == ["No councilor has a vote, so there's no fair way to fill the seats."]
 }
@@ -116,7 +118,7 @@ test "a seat that no name fits is explained for as long as that's so" {
   expect tab.texts(css(".attention li, .attention p"))
     == ["Nothing so far, with 1 seat still to fill."]
   tab.click("Fill vacant seats")
-  expect figures(tab)[0] == "6 of 6"
+  expect checks(tab).filled == "6 of 6"
 }
 
 test "seats that wait for a party's names are explained" {
@@ -124,7 +126,8 @@ test "seats that wait for a party's names are explained" {
   town.set_strength(PartyId(2), 2)
   tab = open_board(town)
   tab.click("Fill vacant seats")
-  expect figures(tab)[..3] == ["4 of 6", "Fair so far", "Fair so far"]
+  expect checks(tab)
+    == Checks { filled: "4 of 6", committees: "Fair so far", overall: "Fair so far" }
   expect tab.texts(css(".no-fit li")) == ["Planning", "Finance"].map(
     name => "{name} has a vacant seat that no name fits. Only B has room, and it has names still to enter."
   )
@@ -157,8 +160,14 @@ test "a party above its allotted seats is a fault, and one that's out of range a
   change_rules(edit town, rules => rules.majority_keeps_control = true)
   allot(edit town, "1 2; 2 1; 2 1")
   tab = open_board(town)
-  expect figures(tab)[..6]
-    == ["8 of 9", "3 of 3 out", "2 parties out", "No clashes", "2 breaches", "2 faults"]
+  expect checks(tab) == Checks {
+    filled: "8 of 9",
+    committees: "3 of 3 out",
+    overall: "2 parties out",
+    rules: "2 breaches",
+    allotment: "2 faults",
+  }
+
   expect tab.texts(css(".about-committees li")) == [
     "A has 1 seat on Planning, below its fair range of 2, as allotted.",
     "B has 2 seats on Planning, above its fair range of 1, as allotted.",

@@ -1,6 +1,6 @@
 import test_tabs { css, open_tab }
 import ../rules/helpers { allot, board_of }
-import ./steps { figures, open_board }
+import ./steps { Checks, checks, first_choices, open_board }
 
 with test_tabs
 
@@ -26,12 +26,13 @@ test "a cleared board is filled without a fault, around a pinned seat" {
   tab.click("Tom Hallworth on Licensing")
   tab.click("Pin, so suggestions leave it")
   tab.click("Clear seats")
-  expect figures(tab)[0] == "1 of 53"
+  expect checks(tab).filled == "1 of 53"
   expect tab.is_visible("Mayor Edith Marsh on Finance")
 
   // Tom's first choice is Planning, which clashes with the seat that he's pinned to.
   tab.click("Fill vacant seats")
-  expect figures(tab) == ["53 of 53", "Fair", "Fair", "No clashes", "Kept", "24 of 25"]
+  expect checks(tab) == Checks { filled: "53 of 53" }
+  expect first_choices(tab) == "24 of 25"
   expect tab.is_visible("Filled 52 seats.") and tab.is_disabled("Fill vacant seats")
   expect tab.is_visible("Tom Hallworth on Licensing")
 }

@@ -1,5 +1,5 @@
 import test_tabs { css, role }
-import ./steps { figures, go_to, open_screen, rows }
+import ./steps { checks, go_to, open_screen, rows }
 
 with test_tabs
 
@@ -35,7 +35,7 @@ test "moving a meeting ends its clash, but a full committee can't be shrunk" {
   tab.type("Seats with a vote", "6")
   tab.click("Save")
   go_to(tab, "Seats")
-  expect figures(tab)[3] == "No clashes"
+  expect checks(tab).meetings == "No clashes"
 }
 
 test "a committee that's removed takes its seats out of the total" {
@@ -43,5 +43,5 @@ test "a committee that's removed takes its seats out of the total" {
   tab.click("Remove Finance")
   tab.click(role(:button, "Remove"))
   go_to(tab, "Seats")
-  expect figures(tab)[0] == "41 of 44"
+  expect checks(tab).filled == "41 of 44"
 }

@@ -1,8 +1,8 @@
 // Everyone is to have a seat, but the table leaves a party too few to go round.
 import test_tabs { BrowserTab, css }
-import ../rules/council { CommitteeId, Council, PartyId }
+import ../rules/council { Council, PartyId }
 import ../rules/helpers { allot, allotted, board_of, change_rules, seat }
-import ./steps { figures, go_to, move_seat, open_board, propose_for, saved_in }
+import ./steps { checks, go_to, move_seat, open_board, propose_for, saved_in }
 
 with test_tabs
 
@@ -41,13 +41,13 @@ test "a party whose total can't go round is pointed out, whoever is named" {
 test "a councilor whose party has no room is reported at once, and no seat is held for them" {
   set_time_limit(120s)
   tab = open_board(town_of([5, 3, 1]))
-  expect figures(tab)[4] == "Kept"
+  expect checks(tab).rules == "Kept"
   go_to(tab, "Allotment")
   tab.click("Propose")
   go_to(tab, "Seats")
-  expect figures(tab)[4] == "1 breach" and breaches(tab) == ["C1 has 1 seat too few."]
+  expect checks(tab).rules == "1 breach" and breaches(tab) == ["C1 has 1 seat too few."]
   tab.click("Fill vacant seats")
-  expect figures(tab)[0] == "12 of 12" and breaches(tab) == ["C1 has 1 seat too few."]
+  expect checks(tab).filled == "12 of 12" and breaches(tab) == ["C1 has 1 seat too few."]
   expect without_a_seat(saved_in(tab)) == ["C1"]
 }
 
@@ -61,7 +61,7 @@ test "what one party has no room for doesn't count against another's councilors"
   tab.type("Find a member", "A4")
   expect tab.texts(css(".candidate .badge")) == ["Party is owed a seat"]
   tab.press("enter")
-  expect figures(tab)[0] == "11 of 12" and breaches(tab) == ["C1 has 1 seat too few."]
+  expect checks(tab).filled == "11 of 12" and breaches(tab) == ["C1 has 1 seat too few."]
   tab.click("Fill vacant seats")
   expect tab.is_visible("B3 on Works") and breaches(tab) == ["C1 has 1 seat too few."]
 }
@@ -76,7 +76,7 @@ test "a party with too little room has all who lack a seat reported, and its sea
   expect breaches(tab) == ["B1", "B2", "B3", "C1"].map(name => "{name} has 1 seat too few.")
   tab.click("Fill vacant seats")
   left_out = without_a_seat(saved_in(tab))
-  expect figures(tab)[0] == "12 of 12"
+  expect checks(tab).filled == "12 of 12"
     and left_out.map(name => name.first_bytes(1).text()) == ["B", "C"]
   expect breaches(tab) == left_out.map(name => "{name} has 1 seat too few.")
 }

@@ -2,7 +2,7 @@ import random
 import test_tabs { css, open_tab }
 import ../rules/helpers { board_of, change_member, change_rules }
 import ../rules/towns
-import ./steps { figures, go_to, open_board, open_copy, saved_in }
+import ./steps { checks, go_to, open_board, open_copy, saved_in }
 
 with test_tabs
 
@@ -13,7 +13,7 @@ test "a saved copy opens in another browser" {
   tab.click("Save a copy")
   other = open_tab("/", browser: "laptop")
   open_copy(other, tab.downloads()[0].body)
-  expect figures(other)[0] == "0 of 53"
+  expect checks(other).filled == "0 of 53"
 }
 
 test "a file that isn't a council changes nothing" {
@@ -99,7 +99,7 @@ test "work isn't replaced without asking, and Undo brings it back" {
   go_to(tab, "Seats")
   expect tab.is_visible("Before you place names")
   tab.click("Undo")
-  expect figures(tab)[0] == "0 of 53"
+  expect checks(tab).filled == "0 of 53"
 }
 
 fn own_town() -> Council {

@@ -1,5 +1,5 @@
 import test_tabs { BrowserTab, css, open_tab }
-import ./steps { figures, go_to }
+import ./steps { checks, go_to }
 
 with test_tabs
 
@@ -34,9 +34,9 @@ test "names are dragged onto a committee, between two, onto each other and off a
   tab.drag("Colin Ames on Audit", css("#committee-8 h3"))
   expect tab.is_visible("Colin Ames on Ethics") and not tab.is_visible("Colin Ames on Audit")
   tab.drag("Colin Ames on Ethics", "Walter Finch on Planning")
-  expect tab.is_visible("Colin Ames on Planning") and figures(tab)[0] == "51 of 53"
+  expect tab.is_visible("Colin Ames on Planning") and checks(tab).filled == "51 of 53"
   tab.drag("Walter Finch on Ethics", css("#roll h2"))
-  expect figures(tab)[0] == "50 of 53"
+  expect checks(tab).filled == "50 of 53"
 }
 
 test "the mayor can't be dragged into a voting seat" {
@@ -76,5 +76,5 @@ test "a tap on a name opens its menu, and doesn't start a drag" {
   tab.visit("/")
   tab.tap("Tom Hallworth on Planning")
   tab.tap("Take off the committee")
-  expect figures(tab)[0] == "49 of 53"
+  expect checks(tab).filled == "49 of 53"
 }

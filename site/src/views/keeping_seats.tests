@@ -4,7 +4,7 @@ import ../rules/council { CommitteeId, Council, Seat }
 import ../rules/helpers { allotted, board_of, council_of, id_of }
 import ../words
 import ./steps {
-  figures, go_to, move_seat, numbers, open_allotment, open_copy, propose_for, saved_in,
+  Checks, checks, go_to, move_seat, numbers, open_allotment, open_copy, propose_for, saved_in,
 }
 
 with test_tabs
@@ -39,7 +39,8 @@ test "after a councilor changes party, the committees can be left as they are" {
     "B has 3 seats in all, below its fair range of 4.",
   ]
   go_to(tab, "Seats")
-  expect figures(tab)[..6] == ["7 of 7", "Fair", "2 parties out", "No clashes", "Kept", "No faults"]
+  expect checks(tab)
+    == Checks { filled: "7 of 7", overall: "2 parties out", allotment: "No faults" }
   expect tab.texts(css(".attention li")).map(it => it.contains(", as allotted.")) == [true, true]
   expect tab.count(css(".suggestion")) == 0
 
@@ -60,7 +61,8 @@ test "a board that's out of range is kept, and its departures are pointed out" {
     "B has 2 seats on Finance, above its fair range of 1.",
   ]
   go_to(tab, "Seats")
-  expect figures(tab)[..6] == ["6 of 6", "2 of 2 out", "Fair", "No clashes", "Kept", "No faults"]
+  expect checks(tab)
+    == Checks { filled: "6 of 6", committees: "2 of 2 out", allotment: "No faults" }
   tab.click("Undo")
   expect saved_in(tab) == lopsided()
 }
@@ -78,7 +80,7 @@ test "a seat can be moved in a table that was kept, and keeping again puts it ba
 
 fn expect_printed_without_fault(tab: BrowserTab, written: Str) {
   go_to(tab, "Seats")
-  expect figures(tab)[5] == "No faults"
+  expect checks(tab).allotment == "No faults"
   go_to(tab, "Report")
   expect numbers(tab, "#report-allotment .figure b", 3) == written
   go_to(tab, "Allotment")
@@ -91,7 +93,7 @@ test "a finished board replaces the proposal, and is printed and saved" {
     board_of([7, 6, 2], [("Planning", 6, "A1 A2 A3 B1 B2 C1"), ("Finance", 3, "A4 B3 B4")])
   )
   go_to(tab, "Seats")
-  expect allotted(saved_in(tab)) == "3 3 0; 1 1 1" and figures(tab)[5] == "2 faults"
+  expect allotted(saved_in(tab)) == "3 3 0; 1 1 1" and checks(tab).allotment == "2 faults"
   go_to(tab, "Allotment")
   tab.click(keep)
   with_totals = "3 2 1; 1 2 0; 4 4 1"
@@ -149,5 +151,5 @@ test "it goes by the board as another tab has left it" {
   expect tab.is_disabled(keep) and tab.is_visible(still_vacant)
   other.click("Fill vacant seats")
   tab.click(keep)
-  expect allotted(saved_in(other)) == "2 1; 2 1" and figures(other)[5] == "No faults"
+  expect allotted(saved_in(other)) == "2 1; 2 1" and checks(other).allotment == "No faults"
 }

@@ -1,6 +1,6 @@
 import test_tabs { BrowserTab, css, role }
 import ../rules/helpers { board_of }
-import ./steps { figures, go_to, open_board, open_screen, saved_in }
+import ./steps { checks, go_to, open_board, open_screen, saved_in }
 
 with test_tabs
 
@@ -55,7 +55,7 @@ test "a councilor who loses the vote or leaves stops counting for their party" {
   tab.click(each("Save", "Remove from the council"))
   expect tab.is_visible("The strength of Civic Alliance has gone from 10 to 9.")
   go_to(tab, "Seats")
-  expect figures(tab)[0] == "48 of 53"
+  expect checks(tab).filled == "48 of 53"
 
   // The share is now 53 × 9 ÷ 24, which is 19 7/8.
   expect tab.texts(css(".roster .held"))[0] == "21 of 19–20 over"
@@ -96,7 +96,7 @@ test "a bar that's typed and not picked is saved, once" {
     tab.click("Save")
     expect saved_bars(tab, "A1") == ["Planning"]
     go_to(tab, "Seats")
-    expect figures(tab)[4] == "1 breach"
+    expect checks(tab).rules == "1 breach"
     go_to(tab, "Report")
     expect tab.is_visible("A1 may not sit on Planning.")
     go_to(tab, "Members")

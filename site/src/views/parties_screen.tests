@@ -1,7 +1,7 @@
 import random
 import test_tabs { css, role }
 import unicode
-import ./steps { figures, go_to, open_screen, saved_in }
+import ./steps { checks, go_to, open_screen, saved_in }
 
 with test_tabs
 
@@ -74,5 +74,5 @@ test "removing a party asks first, and vacates its seats" {
   expect tab.is_visible("Remove Riverside and its 3 members?")
   tab.click(role(:button, "Remove"))
   go_to(tab, "Seats")
-  expect figures(tab)[0] == "46 of 53"
+  expect checks(tab).filled == "46 of 53"
 }

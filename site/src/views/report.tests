@@ -1,7 +1,7 @@
 import test_tabs { BrowserTab, css, open_tab }
 import ../rules/council { Member }
 import ../rules/helpers { allot, change_rules, council_of, unnamed_council_of }
-import ./steps { figures, go_to, numbers, open_board, open_screen, propose_for, rows }
+import ./steps { Checks, checks, go_to, numbers, open_board, open_screen, propose_for, rows }
 
 with test_tabs
 
@@ -78,7 +78,7 @@ test "a finished report doesn't pass over a councilor who has no seat for want o
   go_to(tab, "Seats")
   tab.click("Clear seats")
   tab.click("Fill vacant seats")
-  expect figures(tab)[..5] == ["53 of 53", "Fair", "Fair", "No clashes", "1 breach"]
+  expect checks(tab) == Checks { filled: "53 of 53", rules: "1 breach" }
   go_to(tab, "Report")
   expect tab.texts(css(".checks .danger"))
     == ["Civic Alliance has 1 councilor still to be named, and so without a seat."]
@@ -178,7 +178,7 @@ test "a result that's as allotted is shown whole, on screen and on paper" {
   expect numbers(tab, ".figure b", 3) == "3 1 0; 3 1 0; 4 1 1; 10 3 1"
   go_to(tab, "Seats")
   tab.click("Fill vacant seats")
-  expect figures(tab)[0] == "14 of 14"
+  expect checks(tab).filled == "14 of 14"
   expect_whole_results(tab)
   expect tab.texts(css("#report-overall {results}"))
     == ["2 over, as allotted", "1 short, as allotted", "1 short, as allotted"]

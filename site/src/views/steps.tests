@@ -55,7 +55,40 @@ pub fn saved_in(tab: BrowserTab) -> Council {
   json.decode<Council>(tab.stored(:local, "council") else return example.town())
 }
 
-pub fn figures(tab: BrowserTab) -> List<Text> { tab.texts(css(".summary dd")) }
+// The checks along the top of the board. Each default is what a full board with no fault reads.
+pub data Checks {
+  filled: Text,
+  committees: Text = "Fair",
+  overall: Text = "Fair",
+  meetings: Text = "No clashes",
+  rules: Text = "Kept",
+  // It's only there while a table is in force.
+  allotment: Text? = none,
+}
+
+pub fn checks(tab: BrowserTab) -> Checks {
+  shown = figures_by_title(tab)
+  Checks {
+    filled: shown["Seats filled"],
+    committees: shown["Committee balance"],
+    overall: shown["Overall balance"],
+    meetings: shown["Meetings"],
+    rules: shown["Council's rules"],
+    allotment: shown.get("Allotment"),
+  }
+}
+
+// Committee balance, and then overall balance.
+pub fn balances(tab: BrowserTab) -> (Text, Text) {
+  shown = checks(tab)
+  (shown.committees, shown.overall)
+}
+
+pub fn first_choices(tab: BrowserTab) -> Text { figures_by_title(tab)["First choices granted"] }
+
+fn figures_by_title(tab: BrowserTab) -> Map<Text, Text> {
+  Map.of(tab.texts(css(".summary :is(dt, dd)")).chunks(2).list(), it => (it[0], it[1]))
+}
 
 pub fn replace_on(tab: BrowserTab, committee: Str, holder: Str, newcomer: Str) {
   tab.click("{holder} on {committee}")

@@ -1,5 +1,5 @@
 import test_tabs { css, open_tab }
-import ./steps { click_twice, figures }
+import ./steps { Checks, checks, click_twice, first_choices }
 
 with test_tabs
 
@@ -12,8 +12,9 @@ test "the first suggestion mends both of the example's problems" {
   expect tab.texts(css(".effect"))[0]
     == "Helps overall balance. Ends 1 clash. Suits preferences better."
   tab.click(best)
-  expect figures(tab)
-    == ["50 of 53", "Fair so far", "Fair so far", "No clashes", "Kept", "19 of 25"]
+  expect checks(tab)
+    == Checks { filled: "50 of 53", committees: "Fair so far", overall: "Fair so far" }
+  expect first_choices(tab) == "19 of 25"
 }
 
 test "a double click makes one exchange" {
