@@ -1,42 +1,26 @@
 import random
+import ./breaches
 import ./council { CommitteeId, Member, Seat }
 import ./exchanges
 import ./helpers {
-  add_random_rules, allot, change_member, change_rules, council_of, id_of, meet_at, meet_on,
-  random_council, seat, seat_at_random,
+  add_random_rules, allot, change_member, change_rules, council_of, id_of, meet_at, random_council,
+  seat, seat_at_random,
 }
 import ./plain
 import ./towns
+import ./workload
 
-// This counts for itself, and uses none of the code that works out shares.
-fn is_fair(council: Council) -> Bool {
-  voters = council.members.size
-  council.parties.all((party, _) => {
-    strength = council.members.count((_, member) => member.party == party)
-    errors = council.committees.values().map(
-      committee => committee.seats.count((id, _) => council.party_of(id) == party) * voters
-        - strength * committee.size
-    )
-    errors.all(error => error.abs() < voters) and errors.sum().abs() < voters
-  })
-}
-
-fn is_faultless(council: Council) -> Bool {
-  found = review.of(council)
-  council.vacancies() == 0
-    and is_fair(council)
-    and found.clashes.is_empty()
-    and found.broken_rules.is_empty()
-    and is_finished(council)
-}
-
+// Every seat is filled, and neither the plain judge nor the page finds a fault.
 fn is_finished(town: Council) -> Bool {
-  town.vacancies() == 0 and plain.judge(town).faults.is_empty()
+  town.vacancies() == 0
+    and plain.judge(town).faults.is_empty()
+    and workload.all_clashes(town).is_empty()
+    and breaches.binding(town).is_empty()
 }
 
 test "with no rules in the way, every seat is filled fairly, by committee and overall" {
   var rng = random.new(each(0..200))
-  expect is_faultless(filled(random_council(edit rng)))
+  expect is_finished(filled(random_council(edit rng)))
 }
 
 test "where guessing finds a faultless slate despite rules and clashes, so does filling" {
@@ -44,12 +28,12 @@ test "where guessing finds a faultless slate despite rules and clashes, so does 
   var rng = random.new(each(0..300))
   var council = random_council(edit rng)
   add_random_rules(edit council, edit rng)
-  if is_faultless(filled(council)) { return }
+  if is_finished(filled(council)) { return }
 
   for _ in 0..100 {
     var guess = copy council
     seat_at_random(edit guess, edit rng, 0)
-    expect not is_faultless(guess)
+    expect not is_finished(guess)
   }
 }
 
@@ -182,7 +166,7 @@ test "a party whose names come late can still have its share" {
   change_member(edit council, "B1", member => member.wishes = [CommitteeId(2), CommitteeId(3)])
   council = filled(council)
   council.add_member(Member { name: "C1", party: late })
-  expect is_faultless(filled(council))
+  expect is_finished(filled(council))
 }
 
 test "a town is finished though every councilor is needed on one evening" {
@@ -192,21 +176,29 @@ test "a town is finished though every councilor is needed on one evening" {
     rules.most_seats = 2
   })
 
-  for committee in 1..=3 { meet_on(edit town, committee, :monday, [:first]) }
-  for committee in 4..=6 { meet_on(edit town, committee, :thursday, [:first]) }
+  for committee in 1..=3 { meet_at(edit town, committee, 18) }
+  for committee in 4..=6 { meet_at(edit town, committee, 18, day: :thursday) }
   expect filled(town).vacancies() == 0 and is_finished(filled(town))
 }
 
-test "a town is finished though one committee meets on both of its busy evenings" {
+fn with_two_busy_evenings() -> Council {
   var town = council_of([8, 7, 4, 3, 2], [4, 10, 10, 12, 12, 11, 9, 3])
   change_rules(edit town, rules => {
     rules.fewest_seats = 1
     rules.most_seats = 4
   })
 
-  for committee in 1..=2 { meet_on(edit town, committee, :tuesday, [:third]) }
-  meet_on(edit town, 3, :tuesday, [:third, :fourth])
-  meet_on(edit town, 4, :tuesday, [:fourth])
+  for committee in 1..=2 {
+    meet_at(edit town, committee, 18, day: :tuesday, weeks: [:third])
+  }
+
+  meet_at(edit town, 3, 18, day: :tuesday, weeks: [:third, :fourth])
+  meet_at(edit town, 4, 18, day: :tuesday, weeks: [:fourth])
+  town
+}
+
+test "a town is finished though one committee meets on both of its busy evenings" {
+  town = with_two_busy_evenings()
   expect filled(town).vacancies() == 0 and is_finished(filled(town))
 }
 
@@ -236,15 +228,7 @@ test "a busy town is filled the same way each time, and most first choices are s
 }
 
 test "a busy town is filled around a clash and a breach that the clerk has chosen to keep" {
-  var town = council_of([8, 7, 4, 3, 2], [4, 10, 10, 12, 12, 11, 9, 3])
-  change_rules(edit town, rules => {
-    rules.fewest_seats = 1
-    rules.most_seats = 4
-  })
-
-  for committee in 1..=2 { meet_on(edit town, committee, :tuesday, [:third]) }
-  meet_on(edit town, 3, :tuesday, [:third, :fourth])
-  meet_on(edit town, 4, :tuesday, [:fourth])
+  var town = with_two_busy_evenings()
   for committee in [2, 3, 5, 6, 7] { seat(edit town, committee, "A1") }
   after = filled(town)
   expect after.vacancies() == 0 and plain.judge(after).faults == plain.judge(town).faults

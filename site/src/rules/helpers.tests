@@ -88,17 +88,16 @@ pub fn change_rules(edit council: Council, change: fn(edit Rules)) {
   council.set_rules(rules)
 }
 
-// The committee meets for two hours on the first Monday.
-pub fn meet_at(edit council: Council, number: Int, hour: Int) {
+// The committee meets for two hours.
+pub fn meet_at(
+  edit council: Council,
+  number: Int,
+  hour: Int,
+  day: Day = :monday,
+  weeks: List<Week> = [:first],
+) {
   committee = council.committees.get(CommitteeId(number)) else panic("no such committee")
-  meeting = Meeting { day: :monday, weeks: [:first], starts: hour * 60, ends: (hour + 2) * 60 }
-  council.change_committee(CommitteeId(number), committee.name, committee.size, meeting)
-}
-
-// The committee meets from 18:00 to 20:00.
-pub fn meet_on(edit council: Council, number: Int, day: Day, weeks: List<Week>) {
-  committee = council.committees.get(CommitteeId(number)) else panic("no such committee")
-  meeting = Meeting { day, weeks, starts: 18 * 60, ends: 20 * 60 }
+  meeting = Meeting { day, weeks, starts: hour * 60, ends: (hour + 2) * 60 }
   council.change_committee(CommitteeId(number), committee.name, committee.size, meeting)
 }
 

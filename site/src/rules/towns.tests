@@ -1,9 +1,9 @@
 // Random councils like a clerk's own: eight committees, councilors who haven't been named yet,
 // members without a vote, and a board that may be partly filled.
 import random
-import ./council { CommitteeId, Council, Member, Rules, Seat }
+import ./council { Council, Member, Rules, Seat }
 import ./filling
-import ./helpers { change_member, council_of, meet_on }
+import ./helpers { change_member, council_of, meet_at }
 import ./meeting { Day, Meeting, Week }
 import ./plain
 import ./proposal
@@ -195,7 +195,7 @@ fn with_busy_evenings(edit rng: random.Rng) -> Council {
   // It's filled before it has any meetings, just for a fair number of seats for each party.
   town = filling.filled(town)
   for at, own in weeks {
-    if not own.is_empty() { meet_on(edit town, at + 1, :tuesday, own) }
+    if not own.is_empty() { meet_at(edit town, at + 1, 18, day: :tuesday, weeks: own) }
   }
 
   town
