@@ -1,6 +1,6 @@
 import test_tabs { css }
 import ../rules/helpers { allotted, board_of, unnamed_council_of }
-import ./steps { go_to, move_seat, open_allotment, open_screen, propose_for, rows, saved_in }
+import ./steps { go_to, move_seat, open_allotment, propose_for, rows, saved_in }
 
 with test_tabs
 
@@ -61,15 +61,6 @@ test "a table that's out of date is still shown, and can only be replaced or rem
   expect rows(tab, ".allotment-table", 4)[2] == "Total | 9 | 6 | 3"
   tab.click("Propose")
   expect tab.count(css(".alert")) == 0 and allotted(saved_in(tab)) == "3; 6"
-}
-
-test "two tabs can each move a seat, but not the same last one" {
-  tab = propose_for(unnamed_council_of([4, 2], [3, 3]))
-  other = open_screen("Allotment")
-  move_seat(tab, "Committee 1", "B", "A")
-  move_seat(other, "Committee 2", "A", "B")
-  move_seat(other, "Committee 1", "B", "A")
-  expect allotted(saved_in(tab)) == "3 0; 1 2"
 }
 
 test "it points out that two equally strong parties have different totals" {

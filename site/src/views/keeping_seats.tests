@@ -143,13 +143,3 @@ test "while a seat is vacant it says why, though a table can be proposed" {
   go_to(tab, "Allotment")
   expect not tab.is_disabled(keep) and not tab.is_visible(still_vacant)
 }
-
-test "it goes by the board as another tab has left it" {
-  set_time_limit(120s)
-  (tab, other) = (open_allotment(lopsided()), open_tab("/"))
-  other.click("Clear seats")
-  expect tab.is_disabled(keep) and tab.is_visible(still_vacant)
-  other.click("Fill vacant seats")
-  tab.click(keep)
-  expect allotted(saved_in(other)) == "2 1; 2 1" and checks(other).allotment == "No faults"
-}

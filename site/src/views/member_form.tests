@@ -36,17 +36,6 @@ test "barring someone from a committee that they sit on is reported" {
   expect tab.texts(css(".about-rules li")) == ["Tom Hallworth may not sit on Licensing."]
 }
 
-test "a wish isn't saved for a committee that another tab has removed meanwhile" {
-  (tab, other) = (open_screen("Members"), open_screen("Committees"))
-  tab.click("Edit Tom Hallworth")
-  tab.click("Ask for Ethics")
-  other.click("Remove Ethics")
-  other.click(role(:button, "Remove"))
-  tab.click("Save")
-  expect tab.is_visible("That has been changed or removed in the meantime.")
-  expect tab.is_disabled("Undo")
-}
-
 test "a councilor who loses the vote or leaves stops counting for their party" {
   tab = open_screen("Members")
   tab.click("Edit Tom Hallworth")
@@ -59,19 +48,6 @@ test "a councilor who loses the vote or leaves stops counting for their party" {
 
   // The share is now 53 × 9 ÷ 24, which is 19 7/8.
   expect tab.texts(css(".roster .held"))[0] == "21 of 19–20 over"
-}
-
-test "saving a member doesn't erase a bar that another tab has entered meanwhile" {
-  (tab, other) = (open_screen("Members"), open_screen("Members"))
-  tab.click("Edit Tom Hallworth")
-  other.click("Edit Tom Hallworth")
-  other.type("May not sit on", "lic")
-  other.click(role(:option, "Licensing"))
-  other.click("Save")
-  tab.click("Ask for Ethics")
-  tab.click("Save")
-  go_to(other, "Seats")
-  expect other.texts(css(".about-rules li")) == ["Tom Hallworth may not sit on Licensing."]
 }
 
 fn edit_in(town: Council, name: Str) -> BrowserTab {

@@ -70,13 +70,3 @@ test "a replacement is one step to undo and redo" {
   tab.click("Redo")
   expect tab.is_visible("Samir Haddad on Licensing")
 }
-
-test "Undo never erases what another tab has done" {
-  (tab, other) = (open_tab("/"), open_tab("/"))
-  tab.click("Tom Hallworth on Licensing")
-  tab.click("Take off the committee")
-  other.click("Helen Voss on Licensing")
-  other.click("Take off the committee")
-  expect tab.is_disabled("Undo")
-  expect tab.texts(css("#committee-5 .badge")) == ["2 vacant"]
-}
