@@ -1,8 +1,8 @@
 import random
 import test_tabs { css, open_tab }
-import ../rules/helpers { board_of, change_member, change_rules }
+import ../rules/helpers { board_of, change_member, change_rules, unnamed_council_of }
 import ../rules/towns
-import ./steps { checks, go_to, open_board, open_copy, saved_in }
+import ./steps { checks, go_to, open_board, open_copy, propose_for, saved_in }
 
 with test_tabs
 
@@ -146,4 +146,14 @@ test "the clerk is told if what was saved can't be read" {
   tab.store(:local, "council", "damaged")
   tab.reload()
   expect tab.has_text(css(".alert"), "couldn't be read")
+}
+
+test "a copy is refused if its table doesn't add up, or has a negative figure" {
+  set_time_limit(120s)
+  tab = propose_for(unnamed_council_of([10, 7, 5, 3], [11, 9, 8, 7, 6, 5, 4, 3]))
+  town = saved_in(tab)
+  edited = json.encode(town).replace("[[1,5],[2,3]", each("[[1,6],[2,3]", "[[1,9],[2,-1]"))
+  open_copy(tab, edited)
+  expect tab.is_visible("That isn't a council that was saved from this page.")
+  expect saved_in(tab) == town
 }

@@ -114,3 +114,6 @@ pub fn click_twice(tab: BrowserTab, target: Str, gap: Duration) {
     wait(pause)
   }
 }
+
+// What the Allotment screen points out about the table.
+pub fn remarks(tab: BrowserTab) -> List<Text> { tab.texts(css(".remarks li")) }

@@ -1,13 +1,13 @@
-// A clerk allots the seats, and then goes on to name councilors to them.
+// A clerk has allotted the seats, and goes on to name councilors to them.
 import json
 import test_tabs { BrowserTab, css, open_tab }
-import ../rules/council { CommitteeId, Member, PartyId }
+import ../rules/council { CommitteeId, Council, Member, PartyId }
 import ../rules/helpers {
-  allotted, board_of, change_rules, council_of, meet_at, unnamed_council_of,
+  allot, allotted, board_of, change_rules, council_of, meet_at, seat, unnamed_council_of,
 }
 import ../words
 import ./steps {
-  Checks, checks, go_to, move_seat, numbers, open_board, open_copy, propose_for, saved_in,
+  Checks, checks, go_to, move_seat, numbers, open_board, open_copy, propose_for, remarks, saved_in,
 }
 
 with test_tabs
@@ -53,7 +53,7 @@ test "a narrow majority finishes its board under a table, which outlasts the maj
     "B has 15 seats in all, below its fair range of 16–17",
     "C has 6 seats in all, below its fair range of 8–9",
   ]
-  expect tab.texts(css(".remarks li")) == out_of_range.map(it => "{it}.")
+  expect remarks(tab) == out_of_range.map(it => "{it}.")
 
   go_to(tab, "Seats")
   tab.click("Fill vacant seats")
@@ -90,7 +90,7 @@ test "a seat that's moved from under a name is mended by an exchange" {
   tab = propose_for(board_of([4, 2], [("Planning", 3, "A1 A2 B1"), ("Finance", 3, "")]))
   expect allotted(saved_in(tab)) == "2 1; 2 1"
   move_seat(tab, "Planning", "A", "B")
-  expect tab.texts(css(".remarks li")) == [
+  expect remarks(tab) == [
     "A has 1 seat on Planning, below its fair range of 2.",
     "A has 3 seats in all, below its fair range of 4.",
     "B has 2 seats on Planning, above its fair range of 1.",
@@ -121,7 +121,7 @@ test "a party that's allotted more than it can attend is pointed out, and its se
   tab = propose_for(town)
   expect allotted(saved_in(tab)) == "3 2 0; 2 1 1" and tab.count(css(".remarks li")) == 0
   move_seat(tab, "Planning", "B", "C")
-  expect tab.texts(css(".remarks li")) == [
+  expect remarks(tab) == [
     "B has 2 seats in all, below its fair range of 3.",
     "C has 2 seats in all, above its fair range of 1.",
     "C has 2 seats on Planning and Finance, which clash, and a strength of 1.",
@@ -136,6 +136,85 @@ test "a party that's allotted more than it can attend is pointed out, and its se
     "{vacant} has a vacant seat that no name fits. Only C has room, and its councilors are stopped by a clash with {taken}.",
   ]
 }
+
+// Everyone is to have a seat, but the table leaves a party too few to go round.
+
+const table_without_c = "3 1 0; 3 1 0; 3 1 0"
+const about_c = "C has 0 seats in all, but its councilors' fewest seats come to 1."
+
+fn town_of(named: [Int]) -> Council {
+  var town = board_of(named, [("Planning", 4, ""), ("Finance", 4, ""), ("Works", 4, "")])
+  for at, strength in [5, 3, 1] { town.set_strength(PartyId(at + 1), strength) }
+  change_rules(edit town, rules => {
+    rules.majority_keeps_control = true
+    rules.fewest_seats = 1
+  })
+
+  town
+}
+
+fn breaches(tab: BrowserTab) -> List<Text> { tab.texts(css(".about-rules li")) }
+
+fn without_a_seat(town: Council) -> List<Text> {
+  town.members.keys().filter(id => town.voting_seats_of(id) == 0).map(id => town.member_name(id))
+}
+
+test "a party whose total can't go round is pointed out, whoever is named" {
+  set_time_limit(120s)
+  tab = propose_for(town_of(each([5, 3, 1], [0, 0, 0])))
+  expect allotted(saved_in(tab)) == table_without_c
+  expect remarks(tab) == [
+    "A has 9 seats in all, above its fair range of 6–7.",
+    "B has 3 seats in all, below its fair range of 4.",
+    "C has 0 seats in all, below its fair range of 1–2.",
+    about_c,
+  ]
+}
+
+test "a councilor whose party has no room is reported at once, and no seat is held for them" {
+  set_time_limit(120s)
+  tab = open_board(town_of([5, 3, 1]))
+  expect checks(tab).rules == "Kept"
+  go_to(tab, "Allotment")
+  tab.click("Propose")
+  go_to(tab, "Seats")
+  expect checks(tab).rules == "1 breach" and breaches(tab) == ["C1 has 1 seat too few."]
+  tab.click("Fill vacant seats")
+  expect checks(tab).filled == "12 of 12" and breaches(tab) == ["C1 has 1 seat too few."]
+  expect without_a_seat(saved_in(tab)) == ["C1"]
+}
+
+test "what one party has no room for doesn't count against another's councilors" {
+  set_time_limit(120s)
+  var town = town_of([5, 3, 1])
+  allot(edit town, table_without_c)
+  for at, names in ["A1 A2 A3 B1", "A1 A4 A5 B2", "A2 A3"] { seat(edit town, at + 1, names) }
+  tab = open_board(town)
+  tab.click("Fill a seat on Works")
+  tab.type("Find a member", "A4")
+  expect tab.texts(css(".candidate .badge")) == ["Party is owed a seat"]
+  tab.press("enter")
+  expect checks(tab).filled == "11 of 12" and breaches(tab) == ["C1 has 1 seat too few."]
+  tab.click("Fill vacant seats")
+  expect tab.is_visible("B3 on Works") and breaches(tab) == ["C1 has 1 seat too few."]
+}
+
+test "a party with too little room has all who lack a seat reported, and its seats are spread" {
+  set_time_limit(120s)
+  tab = propose_for(town_of([5, 3, 1]))
+  move_seat(tab, "Planning", "B", "A")
+  expect remarks(tab).filter(it => it.contains("fewest"))
+    == ["B has 2 seats in all, but its councilors' fewest seats come to 3.", about_c]
+  go_to(tab, "Seats")
+  expect breaches(tab) == ["B1", "B2", "B3", "C1"].map(name => "{name} has 1 seat too few.")
+  tab.click("Fill vacant seats")
+  left_out = without_a_seat(saved_in(tab))
+  expect checks(tab).filled == "12 of 12"
+    and left_out.map(name => name.first_bytes(1).text()) == ["B", "C"]
+  expect breaches(tab) == left_out.map(name => "{name} has 1 seat too few.")
+}
+
+// The council changes, and the table is no longer in force.
 
 fn set_strength_of_d(tab: BrowserTab, strength: Int) {
   go_to(tab, "Parties")
@@ -167,14 +246,4 @@ test "a table that's out of date is kept through a reload and a copy, and comes 
   expect_out_of_date(other)
   set_strength_of_d(other, 3)
   expect other.count(css(".attention")) == 0 and allotted(saved_in(other)) == four_parties
-}
-
-test "a copy is refused if its table doesn't add up, or has a negative figure" {
-  set_time_limit(120s)
-  tab = propose_for(unnamed_council_of([10, 7, 5, 3], eight_sizes))
-  town = saved_in(tab)
-  edited = json.encode(town).replace("[[1,5],[2,3]", each("[[1,6],[2,3]", "[[1,9],[2,-1]"))
-  open_copy(tab, edited)
-  expect tab.is_visible("That isn't a council that was saved from this page.")
-  expect saved_in(tab) == town
 }
