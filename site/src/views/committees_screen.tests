@@ -1,5 +1,6 @@
 import test_tabs { css, role }
-import ./steps { checks, go_to, open_screen, rows }
+import ../rules/helpers { board_of }
+import ./steps { checks, go_to, open_board, open_screen, rows, saved_in }
 
 with test_tabs
 
@@ -44,4 +45,20 @@ test "a committee that's removed takes its seats out of the total" {
   tab.click(role(:button, "Remove"))
   go_to(tab, "Seats")
   expect checks(tab).filled == "41 of 44"
+}
+
+test "a size that the form can't take is never saved as the one before it" {
+  set_time_limit(120s)
+  town = board_of([2, 1], [("Parks", 1, "")])
+  tab = open_board(town)
+  go_to(tab, "Committees")
+  for typed in steps.impossible_numbers {
+    tab.click("Edit Parks")
+    tab.type("Name", "Harbor")
+    tab.type("Seats with a vote", typed)
+    tab.click("Save")
+    expect tab.is_focused("Seats with a vote") and tab.is_visible(css("dialog input:invalid"))
+    tab.click("Close")
+    expect saved_in(tab) == town
+  }
 }

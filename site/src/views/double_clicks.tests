@@ -1,6 +1,6 @@
 // Nothing is removed that the clerk didn't aim at, though the next thing moves under the pointer.
 import test_tabs { BrowserTab, css, wait }
-import ../rules/council { CommitteeId, Council, Party }
+import ../rules/council { Council, Party }
 import ../rules/helpers { allot, board_of, change_member, change_rules }
 import ./steps { click_twice, go_to, open_board, saved_in }
 
@@ -89,4 +89,40 @@ test "a second Enter doesn't fall on the next pair's bin" {
   tab.press_in("Allow both Arts and Docks", "enter")
   tab.press("enter")
   expect tab.texts(css(".list div")) == ["Arts and Locks", "Arts and Parks"]
+}
+
+fn with_two_pairs() -> BrowserTab {
+  tab = open_board(
+    board_of(
+      [4, 2],
+      [("Planning", 1, "A1"), ("Finance", 1, "A2"), ("Audit", 1, "B1"), ("Works", 1, "B1")],
+    )
+  )
+  go_to(tab, "Rules")
+  for (one, other) in [("Planning", "Finance"), ("Audit", "Works")] {
+    tab.type("One committee", one)
+    tab.type("The other", other)
+    tab.click("Keep apart")
+  }
+
+  tab
+}
+
+test "a double click on a pair's bin removes that pair alone" {
+  set_time_limit(120s)
+  tab = with_two_pairs()
+  click_twice(tab, "Allow both Planning and Finance", each(80ms, 400ms))
+  expect tab.texts(css(".list div")) == ["Audit and Works"]
+  go_to(tab, "Report")
+  expect tab.is_visible("B1 may not sit on both Audit and Works.")
+  go_to(tab, "Rules")
+  tab.click("Undo")
+  expect tab.texts(css(".list div")) == ["Planning and Finance", "Audit and Works"]
+}
+
+test "two separate clicks on one spot remove two pairs" {
+  set_time_limit(120s)
+  tab = with_two_pairs()
+  click_twice(tab, "Allow both Planning and Finance", 2s)
+  expect tab.texts(css(".list div")) == []
 }

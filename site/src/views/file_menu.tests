@@ -1,8 +1,8 @@
 import random
 import test_tabs { css, open_tab }
-import ../rules/helpers { board_of, change_member, change_rules, unnamed_council_of }
+import ../rules/helpers { change_member, change_rules, unnamed_council_of }
 import ../rules/towns
-import ./steps { checks, go_to, open_board, open_copy, propose_for, saved_in }
+import ./steps { checks, go_to, open_copy, propose_for, saved_in }
 
 with test_tabs
 
@@ -89,40 +89,6 @@ test "a council from the first version opens, without what it says of a missing 
   go_to(tab, "Report")
   expect tab.texts(css(".own-rules li"))
     == ["No councilor may have more than 2 seats.", "Nobody may sit on both Parks and Roads."]
-}
-
-test "work isn't replaced without asking, and Undo brings it back" {
-  tab = open_tab("/")
-  tab.click("Clear seats")
-  tab.click("Start your own council")
-  tab.click("Replace")
-  go_to(tab, "Seats")
-  expect tab.is_visible("Before you place names")
-  tab.click("Undo")
-  expect checks(tab).filled == "0 of 53"
-}
-
-fn own_town() -> Council {
-  board_of([4, 2], [("Planning", 3, "A1 A2 B1"), ("Finance", 3, "A3 A4 B2")])
-}
-
-test "the question gives Undo's limits, and saves a copy that outlasts another tab's change" {
-  set_time_limit(120s)
-  tab = open_board(own_town())
-  tab.click("File")
-  tab.click("Load the example town")
-  expect tab.texts(css("dialog p")) == [
-    "Undo can bring it back until this page is closed or reloaded, another tab changes the council, or you make 200 more changes. To keep it, save a copy first.",
-  ]
-  tab.click("Save a copy")
-  expect saved_in(tab) == own_town() and tab.is_disabled("Undo")
-
-  tab.click("Replace")
-  open_tab("/").click("Fill vacant seats")
-  expect tab.is_disabled("Undo")
-  open_copy(tab, tab.downloads()[0].body)
-  tab.click("Replace")
-  expect saved_in(tab) == own_town()
 }
 
 test "the spreadsheet has a row for each seat, and says who has no vote" {

@@ -1,7 +1,8 @@
 import random
 import test_tabs { css, role }
 import unicode
-import ./steps { checks, go_to, open_screen, saved_in }
+import ../rules/helpers { council_of }
+import ./steps { checks, go_to, open_board, open_screen, saved_in }
 
 with test_tabs
 
@@ -75,4 +76,19 @@ test "removing a party asks first, and vacates its seats" {
   tab.click(role(:button, "Remove"))
   go_to(tab, "Seats")
   expect checks(tab).filled == "46 of 53"
+}
+
+test "a strength that the form can't take is never saved as the one before it" {
+  set_time_limit(120s)
+  town = council_of([2, 1], [1])
+  tab = open_board(town)
+  go_to(tab, "Parties")
+  for typed in steps.impossible_numbers {
+    tab.type("New party", "Z")
+    tab.type("Councilors with a vote", "3")
+    tab.type("Councilors with a vote", typed)
+    tab.click("Add party")
+    expect tab.is_focused("Councilors with a vote") and tab.is_visible(css("form input:invalid"))
+    expect saved_in(tab) == town
+  }
 }

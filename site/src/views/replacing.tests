@@ -3,8 +3,8 @@ import json
 import test_tabs { BrowserTab, css, open_tab }
 import ../example
 import ../rules/council { Council }
-import ../rules/helpers { council_of }
-import ./steps { go_to, open_board, open_copy, saved_in }
+import ../rules/helpers { board_of, council_of }
+import ./steps { checks, go_to, open_board, open_copy, saved_in }
 
 with test_tabs
 
@@ -92,4 +92,35 @@ test "Undo brings the council back after one change fewer than the question says
   tab.click("Replace")
   change_a_rule(tab, (limit else 250) - 1)
   expect comes_back(tab)
+}
+
+test "work isn't replaced without asking, and Undo brings it back" {
+  tab = open_tab("/")
+  tab.click("Clear seats")
+  tab.click("Start your own council")
+  tab.click("Replace")
+  go_to(tab, "Seats")
+  expect tab.is_visible("Before you place names")
+  tab.click("Undo")
+  expect checks(tab).filled == "0 of 53"
+}
+
+test "the question gives Undo's limits, and saves a copy that outlasts another tab's change" {
+  set_time_limit(120s)
+  town = board_of([4, 2], [("Planning", 3, "A1 A2 B1"), ("Finance", 3, "A3 A4 B2")])
+  tab = open_board(town)
+  tab.click("File")
+  tab.click("Load the example town")
+  expect tab.texts(css("dialog p")) == [
+    "Undo can bring it back until this page is closed or reloaded, another tab changes the council, or you make 200 more changes. To keep it, save a copy first.",
+  ]
+  tab.click("Save a copy")
+  expect saved_in(tab) == town and tab.is_disabled("Undo")
+
+  tab.click("Replace")
+  open_tab("/").click("Fill vacant seats")
+  expect tab.is_disabled("Undo")
+  open_copy(tab, tab.downloads()[0].body)
+  tab.click("Replace")
+  expect saved_in(tab) == town
 }

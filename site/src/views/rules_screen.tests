@@ -1,6 +1,6 @@
-import test_tabs { BrowserTab, css }
+import test_tabs { css }
 import ../rules/helpers { board_of, change_rules }
-import ./steps { click_twice, go_to, open_board, open_screen }
+import ./steps { go_to, open_board, open_screen }
 
 with test_tabs
 
@@ -74,42 +74,6 @@ test "a committee that has gone since it was chosen isn't kept apart" {
   tab.click("Keep apart")
   expect tab.is_visible("That has been changed or removed in the meantime.")
   expect tab.texts(css(".list div")) == ["Finance and Audit"]
-}
-
-fn with_two_pairs() -> BrowserTab {
-  tab = open_board(
-    board_of(
-      [4, 2],
-      [("Planning", 1, "A1"), ("Finance", 1, "A2"), ("Audit", 1, "B1"), ("Works", 1, "B1")],
-    )
-  )
-  go_to(tab, "Rules")
-  for (one, other) in [("Planning", "Finance"), ("Audit", "Works")] {
-    tab.type("One committee", one)
-    tab.type("The other", other)
-    tab.click("Keep apart")
-  }
-
-  tab
-}
-
-test "a double click on a pair's bin removes that pair alone" {
-  set_time_limit(120s)
-  tab = with_two_pairs()
-  click_twice(tab, "Allow both Planning and Finance", each(80ms, 400ms))
-  expect tab.texts(css(".list div")) == ["Audit and Works"]
-  go_to(tab, "Report")
-  expect tab.is_visible("B1 may not sit on both Audit and Works.")
-  go_to(tab, "Rules")
-  tab.click("Undo")
-  expect tab.texts(css(".list div")) == ["Planning and Finance", "Audit and Works"]
-}
-
-test "two separate clicks on one spot remove two pairs" {
-  set_time_limit(120s)
-  tab = with_two_pairs()
-  click_twice(tab, "Allow both Planning and Finance", 2s)
-  expect tab.texts(css(".list div")) == []
 }
 
 test "a pair that the browser has stored twice is listed once" {

@@ -117,3 +117,6 @@ pub fn click_twice(tab: BrowserTab, target: Str, gap: Duration) {
 
 // What the Allotment screen points out about the table.
 pub fn remarks(tab: BrowserTab) -> List<Text> { tab.texts(css(".remarks li")) }
+
+// No field for a size or a strength takes any of these.
+pub const impossible_numbers: List<Text> = ["", "two", "2.5", "-1", "1000"]

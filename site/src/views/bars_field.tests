@@ -1,14 +1,86 @@
-// A form saves just what it shows, or says why not and saves nothing.
+// The field "May not sit on" saves just what it shows, or says why not and saves nothing.
 import random
-import test_tabs { BrowserTab, css }
+import test_tabs { BrowserTab, css, role }
 import unicode
 import ../rules/council { CommitteeId, Council, MemberId }
-import ../rules/helpers { board_of, change_member }
-import ./steps { go_to, open_board, saved_in }
+import ../rules/helpers { board_of, change_member, id_of }
+import ./steps { checks, go_to, open_board, open_screen, saved_in }
 
 with test_tabs
 
 const bars = "May not sit on"
+
+fn edit_in(town: Council, name: Str) -> BrowserTab {
+  tab = open_board(town)
+  go_to(tab, "Members")
+  tab.click("Edit {name}")
+  tab
+}
+
+fn saved_bars(tab: BrowserTab, name: Str) -> List<Text> {
+  town = saved_in(tab)
+  town.members[id_of(town, name)].barred_from.map(id => town.committee_name(id))
+}
+
+test "barring someone from a committee that they sit on is reported" {
+  tab = open_screen("Members")
+  tab.click("Edit Tom Hallworth")
+  tab.type(bars, "lic")
+  tab.click(role(:option, "Licensing"))
+  tab.click("Save")
+  go_to(tab, "Seats")
+  expect tab.texts(css(".about-rules li")) == ["Tom Hallworth may not sit on Licensing."]
+}
+
+test "a bar that's typed and not picked is saved, once" {
+  set_time_limit(120s)
+  town = board_of([4, 2], [("Planning", 3, "A1 A2 B1"), ("Finance", 3, "A3 A4 B2")])
+  (tab, presses_tab) = (edit_in(town, "A1"), each(false, true))
+  for _ in 0..2 {
+    tab.type(bars, "Planning")
+    if presses_tab { tab.press("tab") }
+    tab.click("Save")
+    expect saved_bars(tab, "A1") == ["Planning"]
+    go_to(tab, "Seats")
+    expect checks(tab).rules == "1 breach"
+    go_to(tab, "Report")
+    expect tab.is_visible("A1 may not sit on Planning.")
+    go_to(tab, "Members")
+    tab.click("Edit A1")
+  }
+
+  tab.click("Close")
+  tab.click("Undo")
+  expect saved_in(tab) == town
+}
+
+fn two_plannings() -> Council {
+  board_of([4, 2], [("Planning Appeals", 3, ""), ("Planning", 3, "")])
+}
+
+test "a committee's whole name is taken before a longer one, unless the clerk moves to that" {
+  set_time_limit(120s)
+  (keys, barred) = each(("", "Planning"), ("enter", "Planning"), ("down enter", "Planning Appeals"))
+  tab = edit_in(two_plannings(), "A1")
+  tab.type(bars, " planning ")
+  for key in keys.words() { tab.press(key) }
+  tab.click("Save")
+  expect saved_bars(tab, "A1") == [barred]
+}
+
+test "part of a committee's name stops the save, until the field is emptied" {
+  set_time_limit(120s)
+  tab = edit_in(two_plannings(), "A2")
+  tab.type("Full name", "Ada")
+  tab.type(bars, "Plan")
+  tab.click("Save")
+  expect tab.texts(css("dialog [role=alert]"))
+    == ["No committee is called “Plan”. Choose one for “May not sit on”, or empty that field."]
+  expect saved_in(tab) == two_plannings()
+  tab.type(bars, "")
+  tab.click("Save")
+  expect saved_bars(tab, "Ada") == []
+}
 
 // Each name is part of one that comes before it, and A1 is barred from the last.
 fn look_alikes() -> Council {
@@ -91,27 +163,5 @@ test "whatever is done in a member's form, Save keeps what it shows or else says
     expect (saved.name, names_of(before, saved.wishes)) == ("Ada {round}", wishes)
     expect Set.of(names_of(before, saved.barred_from)) == barred
     expect saved.barred_from.size == barred.size and not tab.is_visible("Save")
-  }
-}
-
-test "a number that a form can't take is never saved as the one before it" {
-  set_time_limit(120s)
-  tab = open_board(look_alikes())
-  for typed in ["", "two", "2.5", "-1", "1000"] {
-    go_to(tab, "Committees")
-    tab.click("Edit Cole")
-    tab.type("Name", "Harbor")
-    tab.type("Seats with a vote", typed)
-    tab.click("Save")
-    expect tab.is_focused("Seats with a vote") and tab.is_visible(css("dialog input:invalid"))
-    tab.click("Close")
-
-    go_to(tab, "Parties")
-    tab.type("New party", "Z")
-    tab.type("Councilors with a vote", "3")
-    tab.type("Councilors with a vote", typed)
-    tab.click("Add party")
-    expect tab.is_focused("Councilors with a vote") and tab.is_visible(css("form input:invalid"))
-    expect saved_in(tab) == look_alikes()
   }
 }
