@@ -1,15 +1,9 @@
 import json
 import test_tabs { BrowserTab, css, open_tab }
 import ./rules/proposal
-import ./views/steps { Checks, checks, go_to }
+import ./views/steps { Checks, add_party, checks, go_to }
 
 with test_tabs
-
-fn add_party(tab: BrowserTab, name: Str, strength: Int) {
-  tab.type("New party", name)
-  tab.type("Councilors with a vote", "{strength}")
-  tab.press("enter")
-}
 
 fn add_committee(tab: BrowserTab, name: Str, size: Int) {
   tab.click("Add a committee")

@@ -63,6 +63,11 @@ pub fn board_of(strengths: [Int], committees: [(Str, Int, Str)]) -> Council {
   made
 }
 
+// Strengths are 4 and 2, and both committees are full and fair.
+pub fn fair_board() -> Council {
+  board_of([4, 2], [("Planning", 3, "A1 A2 B1"), ("Finance", 3, "A3 A4 B2")])
+}
+
 pub fn id_of(council: Council, name: Str) -> MemberId {
   council.members.keys().first_where(id => council.member_name(id) == name)
     else panic("no such member")

@@ -1,7 +1,7 @@
 // Making a table and changing it. What the board then does is in under_a_table.tests.
 import test_tabs { BrowserTab, css, open_tab }
 import ../rules/council { CommitteeId, Council, Seat }
-import ../rules/helpers { allotted, board_of, council_of, id_of, unnamed_council_of }
+import ../rules/helpers { allotted, board_of, council_of, fair_board, id_of, unnamed_council_of }
 import ../words
 import ./steps {
   Checks, checks, go_to, move_seat, numbers, open_allotment, open_copy, propose_for, remarks, rows,
@@ -143,6 +143,19 @@ test "a seat can be moved in a table that was kept, and keeping again puts it ba
   expect allotted(saved_in(tab)) == "3 0; 1 2"
   tab.click("Undo")
   expect allotted(saved_in(tab)) == "2 1; 1 2"
+}
+
+test "making the table that's already in force isn't a step for Undo" {
+  tab = open_allotment(fair_board())
+  for button in ["Propose", "Propose", keep] {
+    tab.click(button)
+    expect allotted(saved_in(tab)) == "2 1; 2 1"
+  }
+
+  tab.press("ctrl+z")
+  expect saved_in(tab).allotment is none
+  tab.press("ctrl+shift+z")
+  expect allotted(saved_in(tab)) == "2 1; 2 1"
 }
 
 fn expect_printed_without_fault(tab: BrowserTab, written: Str) {

@@ -3,7 +3,7 @@ import random
 import test_tabs { BrowserTab, css, role }
 import unicode
 import ../rules/council { CommitteeId, Council, MemberId }
-import ../rules/helpers { board_of, change_member, id_of }
+import ../rules/helpers { board_of, change_member, fair_board, id_of }
 import ./steps { checks, go_to, open_board, open_screen, saved_in }
 
 with test_tabs
@@ -34,7 +34,7 @@ test "barring someone from a committee that they sit on is reported" {
 
 test "a bar that's typed and not picked is saved, once" {
   set_time_limit(120s)
-  town = board_of([4, 2], [("Planning", 3, "A1 A2 B1"), ("Finance", 3, "A3 A4 B2")])
+  town = fair_board()
   (tab, presses_tab) = (edit_in(town, "A1"), each(false, true))
   for _ in 0..2 {
     tab.type(bars, "Planning")

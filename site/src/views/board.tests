@@ -1,6 +1,6 @@
 import test_tabs { css, open_tab }
-import ../rules/helpers { allot, board_of }
-import ./steps { Checks, checks, first_choices, open_board }
+import ../rules/helpers { allot, allotted, board_of, meet_at }
+import ./steps { Checks, checks, first_choices, go_to, open_board, saved_in }
 
 with test_tabs
 
@@ -48,4 +48,25 @@ test "under a table, each party's count is against its allotted number" {
     == ["Out of balance, as allotted", "Out of balance", "6 vacant"]
   expect tab.texts(css(".roster .held")) == ["4 of 9", "2 of 3"]
   expect tab.is_visible("Seats held, and the number allotted.")
+}
+
+test "a fill that stops short says whether it went by the ranges or the allotment" {
+  set_time_limit(120s)
+  var town = board_of([1, 1], [("Planning", 2, ""), ("Finance", 2, "")])
+  for committee in [1, 2] { meet_at(edit town, committee, 18) }
+  tab = open_board(town)
+  tab.click("Fill vacant seats")
+  expect tab.is_visible(
+    "Filled 2 seats. No name that fits the ranges, rules and meetings was found for 2 more."
+  )
+
+  tab.click("Undo")
+  go_to(tab, "Allotment")
+  tab.click("Propose")
+  expect allotted(saved_in(tab)) == "1 1; 1 1"
+  go_to(tab, "Seats")
+  tab.click("Fill vacant seats")
+  expect tab.is_visible(
+    "Filled 2 seats. No name that fits the allotment, rules and meetings was found for 2 more."
+  )
 }

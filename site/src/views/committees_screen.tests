@@ -1,5 +1,5 @@
 import test_tabs { css, role }
-import ../rules/helpers { board_of }
+import ../rules/helpers { board_of, fair_board }
 import ./steps { checks, go_to, open_board, open_screen, rows, saved_in }
 
 with test_tabs
@@ -61,4 +61,19 @@ test "a size that the form can't take is never saved as the one before it" {
     tab.click("Close")
     expect saved_in(tab) == town
   }
+}
+
+test "a committee can't take another's name, but can change the capitals of its own" {
+  tab = open_board(fair_board())
+  go_to(tab, "Committees")
+  tab.click("Edit Finance")
+  tab.type("Name", " planning ")
+  tab.click("Save")
+  expect tab.texts(css("dialog [role=alert]")) == ["“planning” is already listed."]
+  expect saved_in(tab) == fair_board()
+
+  tab.type("Name", "FINANCE")
+  tab.click("Save")
+  go_to(tab, "Seats")
+  expect tab.texts(css("#committee-2 :is(h3, .seat)")) == ["FINANCE", "A3", "A4", "B2"]
 }

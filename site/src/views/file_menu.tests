@@ -1,8 +1,9 @@
 import random
 import test_tabs { css, open_tab }
-import ../rules/helpers { change_member, change_rules, unnamed_council_of }
+import ../rules/council { CommitteeId, Member, Seat }
+import ../rules/helpers { board_of, change_member, change_rules, unnamed_council_of }
 import ../rules/towns
-import ./steps { checks, go_to, open_copy, propose_for, saved_in }
+import ./steps { checks, go_to, open_board, open_copy, propose_for, saved_in }
 
 with test_tabs
 
@@ -29,6 +30,16 @@ test "a copy doesn't open if its pair names a missing committee, or the same one
   open_copy(tab, edited)
   expect tab.is_visible("That isn't a council that was saved from this page.")
     and tab.is_disabled("Undo")
+}
+
+test "a copy is refused if its table doesn't add up, or has a negative figure" {
+  set_time_limit(120s)
+  tab = propose_for(unnamed_council_of([10, 7, 5, 3], [11, 9, 8, 7, 6, 5, 4, 3]))
+  town = saved_in(tab)
+  edited = json.encode(town).replace("[[1,5],[2,3]", each("[[1,6],[2,3]", "[[1,9],[2,-1]"))
+  open_copy(tab, edited)
+  expect tab.is_visible("That isn't a council that was saved from this page.")
+  expect saved_in(tab) == town
 }
 
 test "a copy that repeats a wish or a pair lists it once" {
@@ -100,6 +111,19 @@ test "the spreadsheet has a row for each seat, and says who has no vote" {
   expect text.contains("Finance,Mayor Edith Marsh,Civic Alliance,no")
 }
 
+test "the spreadsheet quotes a name with a comma, and leaves out a party that a member lacks" {
+  var town = board_of([2, 1], [("Planning", 3, "A1 B1")])
+  change_member(edit town, "A1", it => it.name = "Lee, Ann")
+  youth = town.add_member(Member { name: "Youth", party: none, has_vote: false })
+  town.appoint(CommitteeId(1), youth, seat: Seat { has_vote: false })
+  tab = open_board(town)
+  tab.click("File")
+  tab.click("Export for a spreadsheet")
+  text = tab.downloads()[0].text()
+  expect text.lines()[1..]
+    == [`Planning,"Lee, Ann",A,yes`, "Planning,B1,B,yes", "Planning,Youth,,no"]
+}
+
 test "the spreadsheet is marked as UTF-8, so that Excel keeps the accents in a name" {
   tab = open_tab("/")
   tab.click("File")
@@ -112,14 +136,4 @@ test "the clerk is told if what was saved can't be read" {
   tab.store(:local, "council", "damaged")
   tab.reload()
   expect tab.has_text(css(".alert"), "couldn't be read")
-}
-
-test "a copy is refused if its table doesn't add up, or has a negative figure" {
-  set_time_limit(120s)
-  tab = propose_for(unnamed_council_of([10, 7, 5, 3], [11, 9, 8, 7, 6, 5, 4, 3]))
-  town = saved_in(tab)
-  edited = json.encode(town).replace("[[1,5],[2,3]", each("[[1,6],[2,3]", "[[1,9],[2,-1]"))
-  open_copy(tab, edited)
-  expect tab.is_visible("That isn't a council that was saved from this page.")
-  expect saved_in(tab) == town
 }

@@ -1,5 +1,6 @@
 import test_tabs { css }
-import ./steps { checks, go_to, open_screen }
+import ../rules/helpers { fair_board }
+import ./steps { add_party, checks, go_to, open_board, open_screen }
 
 with test_tabs
 
@@ -37,4 +38,24 @@ test "a councilor who loses the vote or leaves stops counting for their party" {
 
   // The share is now 53 × 9 ÷ 24, which is 19 7/8.
   expect tab.texts(css(".roster .held"))[0] == "21 of 19–20 over"
+}
+
+test "a councilor who moves to a new party adds to its strength, and keeps their seat" {
+  set_time_limit(120s)
+  (entered, strength, voters) = each((0, 1, 6), (1, 2, 7))
+  tab = open_board(fair_board())
+  go_to(tab, "Parties")
+  add_party(tab, "C", entered)
+  go_to(tab, "Members")
+  tab.click("Edit A4")
+  tab.type(css("dialog select"), "C")
+  tab.click("Save")
+  expect tab.is_visible("The strength of A has gone from 4 to 3.")
+  expect tab.is_visible("The strength of C has gone from {entered} to {strength}.")
+
+  go_to(tab, "Seats")
+  expect tab.is_visible("A4 on Finance")
+  go_to(tab, "Report")
+  expect tab.texts(css(".strengths"))
+    == ["The council has {voters} members with a vote: A 3, B 2, C {strength}."]
 }

@@ -1,4 +1,7 @@
-import test_tabs { css, open_tab, role }
+import test_tabs { BrowserTab, css, open_tab, role }
+import ../rules/council { CommitteeId }
+import ../rules/helpers { allotted, board_of, change_member, change_rules }
+import ./steps { go_to, open_board, saved_in }
 
 with test_tabs
 
@@ -69,4 +72,28 @@ test "a replacement is one step to undo and redo" {
   expect tab.is_visible("Tom Hallworth on Licensing") and tab.is_disabled("Undo")
   tab.click("Redo")
   expect tab.is_visible("Samir Haddad on Licensing")
+}
+
+fn names_and_notes(tab: BrowserTab) -> List<Text> {
+  tab.texts(css(".candidate :is(.name, .badge)"))
+}
+
+test "a seat that only the majority rule asks for isn't called owed, until a table allots it" {
+  set_time_limit(120s)
+  var town = board_of([3, 2], [("Planning", 3, "A1 B1")])
+  change_rules(edit town, rules => rules.majority_keeps_control = true)
+  change_member(edit town, "B2", it => it.barred_from = [CommitteeId(1)])
+  tab = open_board(town)
+  tab.click("Fill a seat on Planning")
+  expect names_and_notes(tab) == ["A2", "A3", "B2", "Costs A its majority", "Barred from Planning"]
+  tab.click("Close")
+
+  go_to(tab, "Allotment")
+  tab.click("Propose")
+  expect allotted(saved_in(tab)) == "2 1"
+  go_to(tab, "Seats")
+  tab.click("Fill a seat on Planning")
+  owed = "Party is owed a seat"
+  expect names_and_notes(tab)
+    == ["A2", owed, "A3", owed, "B2", "Takes a party over its allotment", "Barred from Planning"]
 }

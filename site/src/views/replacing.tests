@@ -3,7 +3,7 @@ import json
 import test_tabs { BrowserTab, css, open_tab }
 import ../example
 import ../rules/council { Council }
-import ../rules/helpers { board_of, council_of }
+import ../rules/helpers { council_of, fair_board }
 import ./steps { checks, go_to, open_board, open_copy, saved_in }
 
 with test_tabs
@@ -107,7 +107,7 @@ test "work isn't replaced without asking, and Undo brings it back" {
 
 test "the question gives Undo's limits, and saves a copy that outlasts another tab's change" {
   set_time_limit(120s)
-  town = board_of([4, 2], [("Planning", 3, "A1 A2 B1"), ("Finance", 3, "A3 A4 B2")])
+  town = fair_board()
   tab = open_board(town)
   tab.click("File")
   tab.click("Load the example town")

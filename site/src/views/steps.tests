@@ -120,3 +120,9 @@ pub fn remarks(tab: BrowserTab) -> List<Text> { tab.texts(css(".remarks li")) }
 
 // No field for a size or a strength takes any of these.
 pub const impossible_numbers: List<Text> = ["", "two", "2.5", "-1", "1000"]
+
+pub fn add_party(tab: BrowserTab, name: Str, strength: Int) {
+  tab.type("New party", name)
+  tab.type("Councilors with a vote", "{strength}")
+  tab.press("enter")
+}

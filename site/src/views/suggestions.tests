@@ -1,5 +1,7 @@
 import test_tabs { css, open_tab }
-import ./steps { Checks, checks, click_twice, first_choices }
+import ../rules/council { CommitteeId, Seat }
+import ../rules/helpers { board_of, id_of }
+import ./steps { Checks, checks, click_twice, first_choices, go_to, open_board }
 
 with test_tabs
 
@@ -41,4 +43,22 @@ test "a pinned seat isn't offered in exchange" {
   tab.click("Tom Hallworth on Licensing")
   tab.click("Unpin")
   expect tab.is_visible(best)
+}
+
+test "filling again is advised for a fault that no exchange mends, unless it's as allotted" {
+  var town = board_of([4, 2], [("Planning", 3, "")])
+  for name in ["A1", "A2", "A3"] {
+    town.appoint(CommitteeId(1), id_of(town, name), seat: Seat { is_pinned: true })
+  }
+
+  tab = open_board(town)
+  none_found = "None was found that helps without causing a problem."
+  expect tab.texts(css(".suggestions p")) == [
+    none_found,
+    "Pin the seats that matter, clear the rest and fill them again, which can rearrange many at once.",
+  ]
+  go_to(tab, "Allotment")
+  tab.click("Keep the seats as they stand")
+  go_to(tab, "Seats")
+  expect tab.texts(css(".suggestions p")) == [none_found]
 }

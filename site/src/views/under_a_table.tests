@@ -214,6 +214,17 @@ test "a party with too little room has all who lack a seat reported, and its sea
   expect breaches(tab) == left_out.map(name => "{name} has 1 seat too few.")
 }
 
+test "if two parties have room for the same last seat, both councilors are reported until it's given" {
+  var town = board_of([2, 1, 1], [("Planning", 3, "A1 A2")])
+  change_rules(edit town, rules => rules.fewest_seats = 1)
+  allot(edit town, "1 1 1")
+  tab = open_board(town)
+  expect checks(tab).rules == "2 breaches"
+  expect breaches(tab) == ["B1 has 1 seat too few.", "C1 has 1 seat too few."]
+  tab.click("Fill vacant seats")
+  expect tab.is_visible("B1 on Planning") and breaches(tab) == ["C1 has 1 seat too few."]
+}
+
 // The council changes, and the table is no longer in force.
 
 fn set_strength_of_d(tab: BrowserTab, strength: Int) {
