@@ -1,29 +1,29 @@
 // Why no name fits a vacant seat, in two sentences for each committee. The board and the printed
 // report share these.
 import ./rules/council { CommitteeId, Council, PartyId }
-import ./rules/unfillable { Room, Stop }
+import ./rules/unfillable { Contender, Stop }
 import ./words
 
 pub fn without_a_fit(council: Council) -> List<Text> {
   unfillable.all(council).map(
     it => "{council.committee_name(it.committee)} has a vacant seat that no name fits. "
-      + describe_rooms(council, it.committee, it.rooms)
+      + describe_contenders(council, it.committee, it.contenders)
   )
 }
 
-fn describe_rooms(council: Council, id: CommitteeId, rooms: [Room]) -> Text {
-  if rooms.is_empty() { return "No party has room for it." }
+fn describe_contenders(council: Council, id: CommitteeId, contenders: [Contender]) -> Text {
+  if contenders.is_empty() { return "No party has room for it." }
 
-  with_room = rooms.map(it => it.party)
-  stopped = rooms.filter(it => not it.stops.is_empty()).map(it => it.party)
+  with_room = contenders.map(it => it.party)
+  stopped = contenders.filter(it => not it.stops.is_empty()).map(it => it.party)
   seated = with_room.filter(it => not stopped.has(it) and council.named_voters(it) > 0)
   unnamed = with_room.filter(it => council.strength(it) > council.named_voters(it))
   voteless = with_room.filter(it => council.strength(it) == 0)
 
-  only = if rooms.size < council.parties.size { "Only " } else { "" }
+  only = if contenders.size < council.parties.size { "Only " } else { "" }
   var clauses: List<Text> = ["{only}{parties_have(council, with_room)} room"]
   if not stopped.is_empty() {
-    reasons = describe_stops(council, id, rooms.flat_map(it => it.stops))
+    reasons = describe_stops(council, id, contenders.flat_map(it => it.stops))
     clauses.push("{councilors_of(council, stopped, with_room)} are stopped {reasons}")
   }
 

@@ -65,9 +65,8 @@ fn lacking_in(council: Council, party: PartyId) -> Int {
 fn room_for(council: Council, allotment: Allotment, party: PartyId) -> Int {
   claim result == party_room(council, allotment, party)
 
-  council.committees.keys().sum(
-    id => min(quotas.of(council, allotment, id, party).room(), council.committees[id].vacancies())
-  )
+  council.committees.keys()
+    .sum(id => quotas.of(council, allotment, id, party).room(council.committees[id].vacancies()))
 }
 
 // Whether those of a party's councilors who lack a seat are reported for it.

@@ -40,7 +40,7 @@ pub fn for_committee(
 // Under a table, this takes the place of both the estimates above.
 pub fn for_allotment(from: Quota, to: Quota) -> Benefit? {
   if from.party == to.party { return Benefit {} }
-  if to.room() > 0 { Benefit { allotment: min(from.excess(), 1) } } else { none }
+  if to.shortfall() > 0 { Benefit { allotment: min(from.excess(), 1) } } else { none }
 }
 
 // Nobody is reported for too few seats while the vacant ones could go round. So a seat for one of
@@ -56,8 +56,7 @@ pub fn shifts_of_room(from: Quota, to: Quota, vacancies: Int) -> List<Shift> {
   [(from, -1), (to, 1)]
     .map(((was, more)) => Shift {
       party: was.party,
-      room: min(Quota { ..was, held: was.held + more }.room(), vacancies)
-        - min(was.room(), vacancies),
+      room: Quota { ..was, held: was.held + more }.room(vacancies) - was.room(vacancies),
     })
     .filter(it => it.room != 0)
 }

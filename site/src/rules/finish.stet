@@ -37,19 +37,19 @@ pub fn is_dead_end(council: Council) -> Bool {
 
 // The fairest ways to finish one committee. Each party ends with at least its `certain` seats, and
 // the `spare` ones can go to any that have `room`. The lists are in the order of the parties.
-pub data Choices { certain: List<Int>, room: List<Int>, spare: Int }
+pub data Endings { certain: List<Int>, room: List<Int>, spare: Int }
 
-pub fn choices_on(tally: Tally) -> Choices {
+pub fn endings_of(tally: Tally) -> Endings {
   owed = tally.standings.map(it => it.range().shortfall(it.held))
   if owed.sum() > tally.vacancies {
-    return Choices {
+    return Endings {
       certain: tally.standings.map(it => it.held),
       room: owed,
       spare: tally.vacancies,
     }
   }
 
-  Choices {
+  Endings {
     certain: tally.standings.map(made_up),
     room: tally.standings.map(it => max(it.range().high - made_up(it), 0)),
     spare: tally.vacancies - owed.sum(),
@@ -63,27 +63,27 @@ fn made_up(standing: Standing) -> Int { max(standing.held, standing.range().low)
 pub fn misplaced_at_best(council: Council) -> Int { tallies(council).misplaced_at_best() }
 
 pub fn Tallies.misplaced_at_best(self) -> Int {
-  choices = @committees.map((_, tally) => choices_on(tally))
+  endings = @committees.map((_, tally) => endings_of(tally))
   var owed = List<Int>(), allowed = List<Int>(), excess = 0
   for at, standing in @overall.standings {
-    (range, certain) = (standing.range(), choices.sum(it => it.certain[at]))
+    (range, certain) = (standing.range(), endings.sum(it => it.certain[at]))
     owed.push(range.shortfall(certain))
     allowed.push(max(range.high - certain, 0))
     excess += range.excess(certain)
   }
 
-  never_given = owed.sum() - most_given(choices, owed)
-  forced_over = choices.sum(it => it.spare) - most_given(choices, allowed)
+  never_given = owed.sum() - most_given(endings, owed)
+  forced_over = endings.sum(it => it.spare) - most_given(endings, allowed)
   never_given + excess + forced_over
 }
 
 // How many of the spare seats can be given out, if no party takes more than its limit. It's a flow
 // from a source, through the committees and then the parties, to a sink.
-fn most_given(choices: [Choices], limits: [Int]) -> Int {
-  (first_party, source) = (choices.size, choices.size + limits.size)
+fn most_given(endings: [Endings], limits: [Int]) -> Int {
+  (first_party, source) = (endings.size, endings.size + limits.size)
   sink = source + 1
   var ends = List<(Int, Int)>(), capacities = List<u32>()
-  for committee, it in choices {
+  for committee, it in endings {
     ends.push((source, committee))
     capacities.push(u32(it.spare))
     for party, room in it.room {

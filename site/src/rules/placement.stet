@@ -102,7 +102,7 @@ pub fn Placement.preview(self, council: Council) -> Preview {
 
 fn is_owed_a_seat(council: Council, party: PartyId, id: CommitteeId) -> Bool {
   if council.allotment_in_force() is some(allotment) {
-    return quotas.of(council, allotment, id, party).room() > 0
+    return quotas.of(council, allotment, id, party).shortfall() > 0
   }
 
   standings = balance.on_committee(council, council.committees[id]).standings

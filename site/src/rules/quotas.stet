@@ -7,7 +7,11 @@ pub data Quota { committee: CommitteeId, party: PartyId, held: Int, allotted: In
 
 pub fn Quota.excess(self) -> Int { max(@held - @allotted, 0) }
 
-pub fn Quota.room(self) -> Int { max(@allotted - @held, 0) }
+pub fn Quota.shortfall(self) -> Int { max(@allotted - @held, 0) }
+
+// How many of the committee's vacant seats the party may take. That's less than its shortfall if
+// another party is above its figure there.
+pub fn Quota.room(self, vacancies: Int) -> Int { min(@shortfall(), vacancies) }
 
 pub fn of(council: Council, allotment: Allotment, committee: CommitteeId, party: PartyId) -> Quota {
   Quota {

@@ -206,7 +206,7 @@ fn counts_for_parties(council: Council) -> List<Count> {
     return parties.map(_ => Count {
       held: 0,
       allowed: Bounds { low: 0, high: council.vacancies() },
-    }) + on_each.map(it => Count { held: 0, allowed: Bounds { low: 0, high: it.room() } })
+    }) + on_each.map(it => Count { held: 0, allowed: Bounds { low: 0, high: it.shortfall() } })
   }
 
   counts_in(balance.overall(council))
@@ -214,10 +214,10 @@ fn counts_for_parties(council: Council) -> List<Count> {
 }
 
 fn counts_in(tally: Tally) -> List<Count> {
-  choices = finish.choices_on(tally)
+  endings = finish.endings_of(tally)
   List.filled_by(tally.standings.size, at => Count {
     held: tally.standings[at].held,
-    allowed: Bounds { low: choices.certain[at], high: choices.certain[at] + choices.room[at] },
+    allowed: Bounds { low: endings.certain[at], high: endings.certain[at] + endings.room[at] },
   })
 }
 

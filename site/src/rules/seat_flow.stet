@@ -113,7 +113,7 @@ fn committee_edges(council: Council, id: CommitteeId, committee: Committee) -> L
     return edges + council.parties.keys().map(party => Edge {
       from: :place(party, id),
       to: :committee(id),
-      capacity: quotas.of(council, allotment, id, party).room(),
+      capacity: quotas.of(council, allotment, id, party).shortfall(),
     })
   }
 

@@ -17,11 +17,11 @@ pub type Stop =
   | others_fewest_seats
   | majority(PartyId)
 
-// A party that could be given the seat, as far as balance or the allotment goes. If it has no
+// A party that has room for the seat, and what stops its councilors from taking it. If it has no
 // stops, every councilor that it has named has a vote there already.
-pub data Room { party: PartyId, stops: List<Stop> }
+pub data Contender { party: PartyId, stops: List<Stop> }
 
-pub data Unfillable { committee: CommitteeId, rooms: List<Room> }
+pub data Unfillable { committee: CommitteeId, contenders: List<Contender> }
 
 pub fn all(council: Council) -> List<Unfillable> {
   if council.vacancies() == 0 { return [] }
@@ -38,7 +38,7 @@ pub fn all(council: Council) -> List<Unfillable> {
     if committee.vacancies() == 0 { continue }
     found.push(Unfillable {
       committee: id,
-      rooms: board.rooms_if_nobody_fits(id, committee) else continue,
+      contenders: board.contenders_if_nobody_fits(id, committee) else continue,
     })
   }
 
@@ -52,8 +52,12 @@ data Board {
   needs: Needs,
 }
 
-fn Board.rooms_if_nobody_fits(self, id: CommitteeId, committee: Committee) -> List<Room>? {
-  var stopped = List<Room>()
+fn Board.contenders_if_nobody_fits(
+  self,
+  id: CommitteeId,
+  committee: Committee,
+) -> List<Contender>? {
+  var stopped = List<Contender>()
   rivals = @with_room_for_all(id, committee)
   for party, loads in @loads {
     shared = stops_for_party(@council, committee, party)
@@ -68,7 +72,7 @@ fn Board.rooms_if_nobody_fits(self, id: CommitteeId, committee: Committee) -> Li
     if shared.is_empty() and own.any(it => it.is_empty()) {
       if @has_room(id, party) { return none }
     } else {
-      stopped.push(Room { party, stops: own.flat_map(it => it) + shared })
+      stopped.push(Contender { party, stops: own.flat_map(it => it) + shared })
     }
   }
 
@@ -78,8 +82,10 @@ fn Board.rooms_if_nobody_fits(self, id: CommitteeId, committee: Committee) -> Li
 // The parties that a table allows every vacant seat here, so that they lose room whoever takes one.
 fn Board.with_room_for_all(self, id: CommitteeId, committee: Committee) -> List<PartyId> {
   allotment = @council.allotment_in_force() else return []
-  @council.parties.keys()
-    .filter(party => quotas.of(@council, allotment, id, party).room() >= committee.vacancies())
+  @council.parties.keys().filter(
+    party => quotas.of(@council, allotment, id, party).room(committee.vacancies())
+      == committee.vacancies()
+  )
 }
 
 // Whether someone would be left with too few seats, if the party took one that makes up this many.
@@ -91,7 +97,7 @@ fn Board.is_needed(self, rivals: [PartyId], party: PartyId, made_up: Int) -> Boo
 
 fn Board.has_room(self, id: CommitteeId, party: PartyId) -> Bool {
   if @council.allotment_in_force() is some(allotment) {
-    return quotas.of(@council, allotment, id, party).room() > 0
+    return quotas.of(@council, allotment, id, party).shortfall() > 0
   }
 
   placement.balance_warnings(@tallies, @tallies.with_seats(id, party, 1)).is_empty()

@@ -35,16 +35,16 @@ test "it lists what previewing every name would, with the same parties and the s
     expect (entry is not none)
       == (committee.vacancies() > 0 and previews.all(it => not it.warnings.is_empty()))
 
-    rooms = entry?.rooms else continue
+    contenders = entry?.contenders else continue
     for party, _ in town.parties {
       warnings = previews
         .filter(it => town.party_of(it.placement.member) == party)
         .flat_map(it => it.warnings)
       if warnings.is_empty() { continue }  // The party has nobody to preview.
 
-      room = rooms.first_where(it => it.party == party)
-      expect (room is none) == warnings.any(is_about_balance)
-      if room is some(it) {
+      contender = contenders.first_where(it => it.party == party)
+      expect (contender is none) == warnings.any(is_about_balance)
+      if contender is some(it) {
         expect Set.of(it.stops) == Set.of(warnings.map(one => as_stop(one, id)))
       }
     }
@@ -55,9 +55,9 @@ test "the nearly full towns have every kind of stop, and seats for which no part
   set_time_limit(120s)
   var rng = random.new(1)
   found = List.filled_by(200, _ => towns.nearly_full(edit rng, 7)).flat_map(all)
-  rooms = found.flat_map(it => it.rooms)
-  stops = rooms.flat_map(it => it.stops)
-  expect found.any(it => it.rooms.is_empty()) and rooms.any(it => it.stops.is_empty())
+  contenders = found.flat_map(it => it.contenders)
+  stops = contenders.flat_map(it => it.stops)
+  expect found.any(it => it.contenders.is_empty()) and contenders.any(it => it.stops.is_empty())
   expect stops.any(it => it is :clash(_)) and stops.any(it => it is :kept_apart(_))
   expect stops.has(:bar) and stops.has(:most_seats) and stops.has(:others_fewest_seats)
   expect stops.any(it => it is :majority(_))
