@@ -5,11 +5,9 @@
 // does, since the way out of one clash may lead through another. The seed and the number of steps
 // are fixed, so a board always gives the same slate.
 import random
-import ./balance { Tally }
 import ./breaches
-import ./council { Committee, CommitteeId, Council }
-import ./finish
-import ./quotas
+import ./council { Council }
+import ./party_limits
 import ./seat_flow { Nomination, can_join }
 import ./share { Bounds }
 import ./workload
@@ -151,33 +149,34 @@ fn Draft.set_taken(edit self, at: Int, is_taken: Bool) {
 
 // A fault that the board has already isn't counted, so long as it gets no worse.
 fn draft_of(council: Council, start: [Nomination]) -> Draft {
-  (parties, committees) = (council.parties.keys(), council.committees.keys())
-  var counts = counts_for_parties(council)
-  needs = breaches.needs(council)
+  (limits, needs) = (party_limits.of(council), breaches.needs(council))
+  committees = council.committees.keys()
+  allowances = committees.map(id => limits.on_committee(id))
   rival_columns = committees.map(
     one => committees
       .filter(other => workload.exclude_each_other(council, one, other))
       .filter_map(other => committees.find(other))
   )
-  var cells = List<Cell>()
-  for party_at, party in parties {
+  var cells = List<Cell>(), counts = List<Count>()
+  for party, in_all in limits.overall() {
+    overall = add_count(edit counts, 0, in_all.harmless)
+    on_each = allowances.map(it => add_count(edit counts, 0, it[party].harmless))
     fewest: Int = if needs.is_short(party) { 0 } else { council.rules.fewest_seats }
     for member in council.voters_in(party) {
       (load, row_start) = (workload.of(council, member), cells.size)
+      most = max(council.most_seats_each(), load.voting_seats)
+      own = add_count(edit counts, load.voting_seats, Bounds { low: fewest, high: most })
       for column, committee in committees {
         cells.push(Cell {
           nomination: Nomination { member, committee },
           can_join: can_join(council, load, committee),
           cost: seat_flow.wish_cost(council, member, committee),
-          on_committee: (column + 1) * parties.size + party_at,
-          overall: party_at,
-          own: counts.size,
+          on_committee: on_each[column],
+          overall,
+          own,
           rivals: rival_columns[column].map(it => row_start + it),
         })
       }
-
-      most = max(council.most_seats_each(), load.voting_seats)
-      counts.push(Count { held: load.voting_seats, allowed: Bounds { low: fewest, high: most } })
     }
   }
 
@@ -197,38 +196,8 @@ fn draft_of(council: Council, start: [Nomination]) -> Draft {
   draft
 }
 
-// Each party's overall, and then each party's on each committee. A table doesn't bind the totals.
-fn counts_for_parties(council: Council) -> List<Count> {
-  if council.allotment_in_force() is some(allotment) {
-    parties = council.parties.keys()
-    on_each = council.committees.keys()
-      .flat_map(id => parties.map(party => quotas.of(council, allotment, id, party)))
-    return parties.map(_ => Count {
-      held: 0,
-      allowed: Bounds { low: 0, high: council.vacancies() },
-    }) + on_each.map(it => Count { held: 0, allowed: Bounds { low: 0, high: it.shortfall() } })
-  }
-
-  counts_in(balance.overall(council))
-    + council.committees.values().flat_map(it => counts_on(council, it))
-}
-
-fn counts_in(tally: Tally) -> List<Count> {
-  endings = finish.endings_of(tally)
-  List.filled_by(tally.standings.size, at => Count {
-    held: tally.standings[at].held,
-    allowed: Bounds { low: endings.certain[at], high: endings.certain[at] + endings.room[at] },
-  })
-}
-
-fn counts_on(council: Council, committee: Committee) -> List<Count> {
-  var counts = counts_in(balance.on_committee(council, committee))
-  if breaches.controlling_party(council) is some(party)
-      and council.parties.keys().find(party) is some(at) {
-    within_reach =
-      min(breaches.majority_of(committee.size), counts[at].held + committee.vacancies())
-    counts[at].allowed.low = max(counts[at].allowed.low, within_reach)
-  }
-
-  counts
+// Returns where it has been put.
+fn add_count(edit counts: List<Count>, held: Int, allowed: Bounds) -> Int {
+  counts.push(Count { held, allowed })
+  counts.size - 1
 }

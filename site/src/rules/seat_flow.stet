@@ -5,18 +5,14 @@
 //
 //     source → party → councilor → that party's place on a committee → committee → sink
 //
-// The first edge is bounded by the party's overall range, and the fourth by its range on the
-// committee. The cheapest flow gives the seats that are owed first, and then follows people's
-// wishes. Under a table of allotted seats, the fourth is bounded by the party's figure, and the
-// first isn't bounded at all.
+// The first edge is bounded by the party's allowance overall, and the fourth by its allowance on
+// the committee. The cheapest flow gives the seats that are owed first, and then follows people's
+// wishes.
 import graph
-import ./balance
-import ./breaches
-import ./council { Committee, CommitteeId, Council, MemberId, PartyId }
+import ./council { CommitteeId, Council, MemberId, PartyId }
 import ./estimates
-import ./quotas
+import ./party_limits { Allowance }
 import ./review
-import ./share { Bounds }
 import ./workload { Workload }
 
 pub data Nomination { member: MemberId, committee: CommitteeId }
@@ -51,34 +47,36 @@ pub fn can_join(council: Council, load: Workload, committee: CommitteeId) -> Boo
 }
 
 pub fn all_edges(council: Council) -> List<Edge> {
-  var edges = party_edges(council)
+  limits = party_limits.of(council)
+  var edges = List<Edge>()
+  for party, allowance in limits.overall() {
+    edges.append(party_edges(:source, :party(party), allowance))
+  }
+
   for id, member in council.members {
     if member.has_vote and member.party is some(party) {
       edges.append(member_edges(council, id, party))
     }
   }
 
-  for id, committee in council.committees { edges.append(committee_edges(council, id, committee)) }
+  for id, committee in council.committees {
+    edges.push(Edge { from: :committee(id), to: :sink, capacity: committee.vacancies() })
+    for party, allowance in limits.on_committee(id) {
+      edges.append(party_edges(:place(party, id), :committee(id), allowance))
+    }
+  }
+
   edges
 }
 
-fn party_edges(council: Council) -> List<Edge> {
-  if council.is_allotted() {
-    return council.parties.keys()
-      .map(it => Edge { from: :source, to: :party(it), capacity: council.vacancies() })
+// The seats that a party is owed cost nothing, so they're given out first.
+fn party_edges(from: Node, to: Node, allowance: Allowance) -> List<Edge> {
+  var edges: List<Edge> = [Edge { from, to, capacity: allowance.owed, is_owed: true }]
+  if allowance.optional > 0 {
+    edges.push(Edge { from, to, capacity: allowance.optional, cost: unowed_seat_cost })
   }
 
-  balance.overall(council).standings
-    .flat_map(it => bounded(:source, :party(it.party), it.range(), it.held))
-}
-
-// Edges that carry enough to bring `held` into the range for nothing, and never take it above.
-fn bounded(from: Node, to: Node, range: Bounds, held: Int) -> List<Edge> {
-  owed = range.shortfall(held)
-  [
-    Edge { from, to, capacity: owed, is_owed: true },
-    Edge { from, to, capacity: max(range.high - held - owed, 0), cost: unowed_seat_cost },
-  ]
+  edges
 }
 
 fn member_edges(council: Council, id: MemberId, party: PartyId) -> List<Edge> {
@@ -103,30 +101,6 @@ fn member_edges(council: Council, id: MemberId, party: PartyId) -> List<Edge> {
 
 pub fn wish_cost(council: Council, member: MemberId, committee: CommitteeId) -> Int {
   review.first_choice_points - review.wish_points(council, member, committee)
-}
-
-fn committee_edges(council: Council, id: CommitteeId, committee: Committee) -> List<Edge> {
-  var edges: List<Edge> = [
-    Edge { from: :committee(id), to: :sink, capacity: committee.vacancies() },
-  ]
-  if council.allotment_in_force() is some(allotment) {
-    return edges + council.parties.keys().map(party => Edge {
-      from: :place(party, id),
-      to: :committee(id),
-      capacity: quotas.of(council, allotment, id, party).shortfall(),
-    })
-  }
-
-  for standing in balance.on_committee(council, committee).standings {
-    var range = standing.range()
-    if breaches.controlling_party(council) == standing.party {
-      range.low = max(range.low, breaches.majority_of(committee.size))
-    }
-
-    edges.append(bounded(:place(standing.party, id), :committee(id), range, standing.held))
-  }
-
-  edges
 }
 
 // Fills as many seats as it can, at the least cost.

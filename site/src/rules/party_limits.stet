@@ -1,0 +1,100 @@
+// What each party may hold, on each committee and on all of them together.
+//
+// The fair ranges and the majority rule decide that, unless a table is in force, which takes their
+// place. Fill, the search for exchanges and the warnings all ask here, so none of them has to know
+// which it is. review.stet works it out for itself, since it checks what the searches propose.
+import ./balance { Tally }
+import ./breaches
+import ./council { CommitteeId, Council, PartyId }
+import ./finish { Tallies }
+import ./quotas { Quota }
+import ./share { Bounds }
+
+// One committee's line of the table, against the seats that are held there.
+data Line { quotas: Map<PartyId, Quota>, vacancies: Int }
+
+// A table binds committee by committee, so it has nothing for the parties' totals.
+type Basis = by_ranges(Tallies) | by_table(Map<CommitteeId, Line>)
+
+pub type PartyLimits {
+  council: read Council,
+  basis: Basis,
+  // The party that has to be given a majority on every committee.
+  pub readonly in_control: PartyId?,
+}
+
+pub fn of(council: Council) -> PartyLimits {
+  allotment = council.allotment_in_force() else return PartyLimits {
+    council,
+    basis: :by_ranges(finish.tallies(council)),
+    in_control: breaches.controlling_party(council),
+  }
+
+  var lines = Map<CommitteeId, Line>()
+  for id, committee in council.committees {
+    lines[id] = Line {
+      quotas: Map.of(council.parties.keys(), it => (it, quotas.of(council, allotment, id, it))),
+      vacancies: committee.vacancies(),
+    }
+  }
+
+  PartyLimits { council, basis: :by_table(lines), in_control: none }
+}
+
+// How many of the vacant seats one party may be given, on one committee or on all together.
+pub data Allowance {
+  // It has first claim on the `owed` ones, and may have the `optional` ones as well.
+  owed: Int,
+  optional: Int = 0,
+  // What it may have been given once every seat is filled, if no fault is to be new or worse.
+  harmless: Bounds,
+}
+
+// A table gives every seat to some party, so none is optional.
+fn Allowance.up_to(seats: Int) -> Allowance {
+  Allowance { owed: seats, harmless: Bounds { low: 0, high: seats } }
+}
+
+pub fn PartyLimits.overall(self) -> Map<PartyId, Allowance> {
+  match @basis {
+    :by_ranges(tallies) => within_ranges(tallies.overall, none)
+    :by_table(_) => {
+      any_seat = Allowance.up_to(@council.vacancies())
+      Map.of(@council.parties.keys(), party => (party, any_seat))
+    }
+  }
+}
+
+pub fn PartyLimits.on_committee(self, id: CommitteeId) -> Map<PartyId, Allowance> {
+  match @basis {
+    :by_ranges(tallies) => within_ranges(tallies.committees[id], @in_control)
+    :by_table(lines) =>
+      Map.of(lines[id].quotas.values(), it => (it.party, Allowance.up_to(it.shortfall())))
+  }
+}
+
+fn within_ranges(tally: Tally, in_control: PartyId?) -> Map<PartyId, Allowance> {
+  endings = finish.endings_of(tally)
+  var found = Map<PartyId, Allowance>()
+  for at, standing in tally.standings {
+    (range, held) = (standing.range(), standing.held)
+    for_control = if standing.party == in_control {
+      breaches.majority_of(standing.share.seats) - held
+    } else {
+      0
+    }
+
+    owed = max(range.shortfall(held), for_control)
+    certain = endings.certain[at] - held
+    found[standing.party] = Allowance {
+      owed,
+      optional: max(range.high - held - owed, 0),
+      harmless: Bounds {
+        low: max(certain, min(for_control, tally.vacancies)),
+        high: certain + endings.room[at],
+      },
+    }
+  }
+
+  found
+}
