@@ -1,11 +1,9 @@
 // Lists the exchanges that look worth making: one seat that changes hands, or two that are swapped.
-import ./allotment { Allotment }
-import ./balance
 import ./breaches { Needs, Shift }
-import ./council { Committee, CommitteeId, Council, Handover, MemberId, PartyId }
+import ./council { CommitteeId, Council, Handover, MemberId, PartyId }
 import ./estimates
 import ./finish
-import ./quotas { Quota }
+import ./party_limits { PartyLimits }
 import ./review { Benefit }
 import ./workload { Workload }
 
@@ -31,17 +29,14 @@ data Holding {
   leaving: Benefit?,
 }
 
-data Opening { vacancies: Int, quotas: Map<PartyId, Quota> }
-
 data Search {
   councilors: List<Councilor>,
   holdings: List<Holding>,
   overall: Passes,
   by_committee: Map<CommitteeId, Passes>,
   needs: Needs,
-  // It has the committees with a vacant seat, if a table is in force. A full one gives no room.
-  openings: Map<CommitteeId, Opening>,
-  // It's empty unless the board has no fair finish, and no table.
+  limits: PartyLimits,
+  // It's empty unless the board is at a dead end.
   toward_a_finish: Map<Trade, Benefit>,
 }
 
@@ -95,8 +90,7 @@ fn Search.passing(self, holding: Holding, to: PartyId) -> Benefit? {
 }
 
 fn Search.shifts(self, holding: Holding, to: PartyId) -> List<Shift> {
-  opening = @openings.get(holding.committee) else return []
-  estimates.shifts_of_room(opening.quotas[holding.party], opening.quotas[to], opening.vacancies)
+  @limits.shifts_of_room(holding.committee, holding.party, to)
 }
 
 fn Councilor.made_up(self) -> List<Shift> {
@@ -118,63 +112,31 @@ fn prepare(council: Council) -> Search {
   councilors = council.members.keys()
     .filter_map(id => councilor(council, id))
     .sorted_by(it => it.load.voting_seats)
-  by_committee = Map.of(council.committees.keys(), id => (id, passes_on(council, id)))
+  limits = party_limits.of(council)
+  by_committee = Map.of(
+    council.committees.keys(),
+    id => (id, passes(council, (from, to) => limits.passing_on(id, from, to))),
+  )
   holdings = councilors.flat_map(it => holdings_of(council, it))
   Search {
-    toward_a_finish: trades_toward_a_finish(council, holdings, by_committee),
+    toward_a_finish: trades_toward_a_finish(limits, holdings, by_committee),
     holdings,
     councilors,
-    overall: passes_overall(council),
+    overall: passes(council, (from, to) => limits.passing_overall(from, to)),
     by_committee,
     needs: breaches.needs(council),
-    openings: openings_of(council),
+    limits,
   }
-}
-
-fn openings_of(council: Council) -> Map<CommitteeId, Opening> {
-  var found = Map<CommitteeId, Opening>()
-  allotment = council.allotment_in_force() else return found
-  for id, committee in council.committees {
-    if committee.vacancies() == 0 { continue }
-    found[id] = Opening {
-      vacancies: committee.vacancies(),
-      quotas: quotas_on(council, allotment, id),
-    }
-  }
-
-  found
-}
-
-fn quotas_on(council: Council, allotment: Allotment, id: CommitteeId) -> Map<PartyId, Quota> {
-  Map.of(council.parties.keys(), party => (party, quotas.of(council, allotment, id, party)))
-}
-
-fn passes_on(council: Council, id: CommitteeId) -> Passes {
-  if council.allotment_in_force() is some(allotment) {
-    quota = quotas_on(council, allotment, id)
-    return passes(council, (from, to) => estimates.for_allotment(quota[from], quota[to]))
-  }
-
-  committee = council.committees[id]
-  tally = balance.on_committee(council, committee)
-  passes(council, (from, to) => estimates.for_committee(council, committee, tally, from, to))
-}
-
-// A table binds committee by committee, so under one the totals don't come into it.
-fn passes_overall(council: Council) -> Passes {
-  if council.is_allotted() { return passes(council, (_, _) => Benefit {}) }
-  overall = balance.overall(council)
-  passes(council, (from, to) => estimates.for_overall(overall, from, to))
 }
 
 // The look-ahead only counts seats, so it's asked once for each trade, whoever makes it.
 fn trades_toward_a_finish(
-  council: Council,
+  limits: PartyLimits,
   holdings: [Holding],
   by_committee: Map<CommitteeId, Passes>,
 ) -> Map<Trade, Benefit> {
   var found = Map<Trade, Benefit>()
-  if council.is_allotted() or not finish.is_dead_end(council) { return found }
+  now = limits.dead_end() else return found
 
   held = Set.of(holdings.map(it => (it.committee, it.party)))
   var single = List<Trade>()
@@ -184,7 +146,6 @@ fn trades_toward_a_finish(
     }
   }
 
-  now = finish.tallies(council)
   before = now.misplaced_at_best()
   for at, one in single {
     after = one.made_on(now)

@@ -4,10 +4,12 @@
 // place. Fill, the search for exchanges and the warnings all ask here, so none of them has to know
 // which it is. review.stet works it out for itself, since it checks what the searches propose.
 import ./balance { Tally }
-import ./breaches
+import ./breaches { Shift }
 import ./council { CommitteeId, Council, PartyId }
+import ./estimates
 import ./finish { Tallies }
 import ./quotas { Quota }
+import ./review { Benefit }
 import ./share { Bounds }
 
 // One committee's line of the table, against the seats that are held there.
@@ -97,4 +99,38 @@ fn within_ranges(tally: Tally, in_control: PartyId?) -> Map<PartyId, Allowance> 
   }
 
   found
+}
+
+// What it would do for one party to pass a seat to another, or none if that would do harm.
+pub fn PartyLimits.passing_on(self, id: CommitteeId, from: PartyId, to: PartyId) -> Benefit? {
+  match @basis {
+    :by_ranges(tallies) =>
+      estimates.for_committee(@council, @council.committees[id], tallies.committees[id], from, to)
+    :by_table(lines) => estimates.for_allotment(lines[id].quotas[from], lines[id].quotas[to])
+  }
+}
+
+pub fn PartyLimits.passing_overall(self, from: PartyId, to: PartyId) -> Benefit? {
+  match @basis {
+    :by_ranges(tallies) => estimates.for_overall(tallies.overall, from, to)
+    :by_table(_) => Benefit {}
+  }
+}
+
+// What passing a seat does to the parties' room. Only a table keeps vacant seats for each party.
+pub fn PartyLimits.shifts_of_room(
+  self,
+  id: CommitteeId,
+  from: PartyId,
+  to: PartyId,
+) -> List<Shift> {
+  :by_table(lines) = @basis else return []
+  line = lines[id]
+  if line.vacancies == 0 { return [] }
+  estimates.shifts_of_room(line.quotas[from], line.quotas[to], line.vacancies)
+}
+
+// The tallies, if the ranges bind and the board has no fair finish.
+pub fn PartyLimits.dead_end(self) -> read Tallies? {
+  if @basis is :by_ranges(tallies) and finish.is_dead_end(@council) { tallies } else { none }
 }
