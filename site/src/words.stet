@@ -45,10 +45,10 @@ expect [0, 1, 2, 3, 10, 20].map(choice).join(", ")
 
 pub fn warning(council: Council, found: Warning) -> Text {
   match found {
-    :committee_balance => "Upsets committee balance"
-    :overall_balance => "Upsets overall balance"
-    :no_fair_finish => "Leaves no fair way to finish"
-    :over_allotment => "Takes a party over its allotment"
+    :upset(:committee_balance) => "Upsets committee balance"
+    :upset(:overall_balance) => "Upsets overall balance"
+    :upset(:no_fair_finish) => "Leaves no fair way to finish"
+    :upset(:over_allotment) => "Takes a party over its allotment"
     :clash(other) => "Clashes with {council.committee_name(other)}"
     :clash_for(member) => "Gives {council.member_name(member)} a clash"
     :breach(:barred(_, committee)) => "Barred from {council.committee_name(committee)}"

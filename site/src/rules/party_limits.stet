@@ -15,6 +15,8 @@ import ./share { Bounds }
 // One committee's line of the table, against the seats that are held there.
 data Line { quotas: Map<PartyId, Quota>, vacancies: Int }
 
+fn Line.room_for(self, party: PartyId) -> Int { @quotas[party].room(@vacancies) }
+
 // A table binds committee by committee, so it has nothing for the parties' totals.
 type Basis = by_ranges(Tallies) | by_table(Map<CommitteeId, Line>)
 
@@ -130,7 +132,64 @@ pub fn PartyLimits.shifts_of_room(
   estimates.shifts_of_room(line.quotas[from], line.quotas[to], line.vacancies)
 }
 
+// The parties that a table allows every vacant seat here, so that they lose room whoever takes one.
+pub fn PartyLimits.with_room_for_all(self, id: CommitteeId) -> List<PartyId> {
+  :by_table(lines) = @basis else return []
+  line = lines[id]
+  line.quotas.keys().filter(party => line.room_for(party) == line.vacancies)
+}
+
 // The tallies, if the ranges bind and the board has no fair finish.
 pub fn PartyLimits.dead_end(self) -> read Tallies? {
   if @basis is :by_ranges(tallies) and finish.is_dead_end(@council) { tallies } else { none }
+}
+
+// Whether a party is below its range, here or overall, or else below its figure here. A seat that
+// only the majority rule asks for doesn't count.
+pub fn PartyLimits.is_below_share(self, id: CommitteeId, party: PartyId) -> Bool {
+  match @basis {
+    :by_ranges(tallies) =>
+      is_below_range(tallies.committees[id], party) or is_below_range(tallies.overall, party)
+    :by_table(lines) => lines[id].quotas[party].shortfall() > 0
+  }
+}
+
+fn is_below_range(tally: Tally, party: PartyId) -> Bool {
+  tally.standings.any(it => it.party == party and it.held < it.range().low)
+}
+
+// A way in which a change of names takes the parties further from what they may hold.
+pub type Upset = committee_balance | overall_balance | no_fair_finish | over_allotment
+
+pub fn PartyLimits.upsets_in(self, after: Council) -> List<Upset> {
+  match @basis {
+    :by_ranges(tallies) => upsets_between(tallies, finish.tallies(after))
+    :by_table(lines) => {
+      is_further_above =
+        quotas.exceeded(after).any(it => it.held > lines[it.committee].quotas[it.party].held)
+      if is_further_above { [:over_allotment] } else { [] }
+    }
+  }
+}
+
+// Whether a party can take one of a committee's vacant seats with no upset.
+pub fn PartyLimits.has_room(self, id: CommitteeId, party: PartyId) -> Bool {
+  match @basis {
+    :by_ranges(tallies) => upsets_between(tallies, tallies.with_seats(id, party, 1)).is_empty()
+    :by_table(lines) => lines[id].room_for(party) > 0
+  }
+}
+
+fn upsets_between(before: Tallies, after: Tallies) -> List<Upset> {
+  var found = List<Upset>()
+  unbalances_one = before.committees.any(
+    (id, was) => after.committees.get(id) is some(now) and not now.is_no_worse_than(was)
+  )
+  if unbalances_one { found.push(:committee_balance) }
+  if not after.overall.is_no_worse_than(before.overall) { found.push(:overall_balance) }
+  if found.is_empty() and after.misplaced_at_best() > before.misplaced_at_best() {
+    found.push(:no_fair_finish)
+  }
+
+  found
 }

@@ -1,9 +1,7 @@
 // Putting a name on a committee, and seeing beforehand what that would do.
-import ./balance
 import ./breaches { Breach }
-import ./council { CommitteeId, Council, MemberId, PartyId, Refusal, Seat }
-import ./finish { Tallies }
-import ./quotas
+import ./council { CommitteeId, Council, MemberId, Refusal, Seat }
+import ./party_limits { PartyLimits, Upset }
 import ./workload
 
 // If the member both leaves a committee and replaces someone, the two trade places.
@@ -67,73 +65,34 @@ fn refuse_repeat(council: Council, committee: CommitteeId, member: MemberId, has
   if seat.has_vote or not has_vote { fail Refusal.already_seated }
 }
 
-pub type Warning =
-  | committee_balance
-  | overall_balance
-  | no_fair_finish
-  | over_allotment
-  | clash(CommitteeId)
-  | clash_for(MemberId)
-  | breach(Breach)
+pub type Warning = upset(Upset) | clash(CommitteeId) | clash_for(MemberId) | breach(Breach)
 
 pub data Preview {
   placement: Placement,
   // Where the committee comes in the member's wishes, counting from 0.
   wish: Int?,
-  // Whether their party is below its range, on this committee or overall. Under a table, it's
-  // whether the party has fewer here than it's allotted.
+  // Whether it gives another voting seat to a party that's below its share.
   is_owed: Bool,
   warnings: List<Warning>,
 }
 
 pub fn Placement.preview(self, council: Council) -> Preview {
   after = @applied_to(council)
-  member = council.members.get(@member) else fail Refusal.unknown
-  is_below = member.party is some(party) and is_owed_a_seat(council, party, @committee)
+  @preview_of(council, after, party_limits.of(council))
+}
+
+fn Placement.preview_of(self, council: Council, after: Council, limits: PartyLimits) -> Preview {
+  member = council.members[@member]
+  is_below = member.party is some(party) and limits.is_below_share(@committee, party)
   changes_party = @replacing.map(other => council.party_of(other) != member.party) else true
 
   Preview {
     placement: self,
     wish: member.wishes.find(@committee),
     is_owed: @has_vote and is_below and changes_party,
-    warnings: party_warnings(council, after) + @member_warnings(council, after),
+    warnings: limits.upsets_in(after).map(it => Warning.upset(it))
+      + @member_warnings(council, after),
   }
-}
-
-fn is_owed_a_seat(council: Council, party: PartyId, id: CommitteeId) -> Bool {
-  if council.allotment_in_force() is some(allotment) {
-    return quotas.of(council, allotment, id, party).shortfall() > 0
-  }
-
-  standings = balance.on_committee(council, council.committees[id]).standings
-    + balance.overall(council).standings
-  standings.any(it => it.party == party and it.held < it.range().low)
-}
-
-fn party_warnings(before: Council, after: Council) -> List<Warning> {
-  if not before.is_allotted() {
-    return balance_warnings(finish.tallies(before), finish.tallies(after))
-  }
-
-  if quotas.are_no_worse(quotas.exceeded(before), quotas.exceeded(after)) {
-    []
-  } else {
-    [:over_allotment]
-  }
-}
-
-pub fn balance_warnings(before: Tallies, after: Tallies) -> List<Warning> {
-  var found = List<Warning>()
-  unbalances_one = before.committees.any(
-    (id, was) => after.committees.get(id) is some(now) and not now.is_no_worse_than(was)
-  )
-  if unbalances_one { found.push(:committee_balance) }
-  if not after.overall.is_no_worse_than(before.overall) { found.push(:overall_balance) }
-  if found.is_empty() and after.misplaced_at_best() > before.misplaced_at_best() {
-    found.push(:no_fair_finish)
-  }
-
-  found
 }
 
 fn Placement.member_warnings(self, before: Council, after: Council) -> List<Warning> {
@@ -166,10 +125,12 @@ pub fn candidates(
   has_vote: Bool,
   replacing: MemberId?,
 ) -> List<Preview> {
+  limits = party_limits.of(council)
   var found = List<Preview>()
   for member, _ in council.members {
     placement = Placement { member, committee, has_vote, replacing }
-    found.push(placement.preview(council) catch _ { continue })
+    after = placement.applied_to(copy council) catch _ { continue }
+    found.push(placement.preview_of(council, after, limits))
   }
 
   found.sorted_by(

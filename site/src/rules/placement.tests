@@ -56,7 +56,8 @@ test "candidates come in order of fit, and each has its warnings" {
   expect (found[0].wish, found[0].is_owed, found[0].warnings) == (1, true, [])
   expect found[2].warnings == [:clash(second)]
   barred = Breach.barred(id_of(council, "A3"), first)
-  expect found[3].warnings == [:committee_balance, :overall_balance, :breach(barred)]
+  expect found[3].warnings
+    == [:upset(:committee_balance), :upset(:overall_balance), :breach(barred)]
 }
 
 test "easing a breach isn't warned of" {
@@ -122,6 +123,6 @@ test "a table takes the place of the ranges and the majority rule in the list of
   found = candidates(council, first, true, none)
   expect found.map(it => council.member_name(it.placement.member)) == ["B2", "A2", "A3"]
   expect found.map(it => it.is_owed) == [true, false, false]
-  expect found[0].warnings == [] and found[1].warnings == [:over_allotment]
+  expect found[0].warnings == [] and found[1].warnings == [:upset(:over_allotment)]
   expect candidates(council, first, false, none).all(it => it.warnings.is_empty())
 }

@@ -1,12 +1,10 @@
 // The vacant seats that no named councilor could take without a warning, and what's in the way.
 //
-// Previewing every name on every committee would hold the board up. So this asks about balance once
+// Previewing every name on every committee would hold the board up. So this asks about room once
 // for each party, and about the rest from each councilor's workload.
 import ./breaches { Needs, Shift }
 import ./council { Committee, CommitteeId, Council, PartyId }
-import ./finish { Tallies }
-import ./placement
-import ./quotas
+import ./party_limits { PartyLimits }
 import ./workload { Workload }
 
 pub type Stop =
@@ -31,7 +29,7 @@ pub fn all(council: Council) -> List<Unfillable> {
     loads[party] = council.voters_in(party).map(member => workload.of(council, member))
   }
 
-  board = Board { council, tallies: finish.tallies(council), loads, needs: breaches.needs(council) }
+  board = Board { council, limits: party_limits.of(council), loads, needs: breaches.needs(council) }
 
   var found = List<Unfillable>()
   for id, committee in council.committees {
@@ -47,7 +45,7 @@ pub fn all(council: Council) -> List<Unfillable> {
 
 data Board {
   council: read Council,
-  tallies: Tallies,
+  limits: PartyLimits,
   loads: Map<PartyId, List<Workload>>,
   needs: Needs,
 }
@@ -58,9 +56,9 @@ fn Board.contenders_if_nobody_fits(
   committee: Committee,
 ) -> List<Contender>? {
   var stopped = List<Contender>()
-  rivals = @with_room_for_all(id, committee)
+  rivals = @limits.with_room_for_all(id)
   for party, loads in @loads {
-    shared = stops_for_party(@council, committee, party)
+    shared = @stops_for_party(committee, party)
 
     // Whether the seat is needed for others, if its taker has too few and if they have enough.
     (if_lacking, if_seated) = (@is_needed(rivals, party, 1), @is_needed(rivals, party, 0))
@@ -70,22 +68,13 @@ fn Board.contenders_if_nobody_fits(
     })
 
     if shared.is_empty() and own.any(it => it.is_empty()) {
-      if @has_room(id, party) { return none }
+      if @limits.has_room(id, party) { return none }
     } else {
       stopped.push(Contender { party, stops: own.flat_map(it => it) + shared })
     }
   }
 
-  stopped.filter(it => @has_room(id, it.party))
-}
-
-// The parties that a table allows every vacant seat here, so that they lose room whoever takes one.
-fn Board.with_room_for_all(self, id: CommitteeId, committee: Committee) -> List<PartyId> {
-  allotment = @council.allotment_in_force() else return []
-  @council.parties.keys().filter(
-    party => quotas.of(@council, allotment, id, party).room(committee.vacancies())
-      == committee.vacancies()
-  )
+  stopped.filter(it => @limits.has_room(id, it.party))
 }
 
 // Whether someone would be left with too few seats, if the party took one that makes up this many.
@@ -95,18 +84,9 @@ fn Board.is_needed(self, rivals: [PartyId], party: PartyId, made_up: Int) -> Boo
   @needs.mended_by(shifts, filled: 1) is none
 }
 
-fn Board.has_room(self, id: CommitteeId, party: PartyId) -> Bool {
-  if @council.allotment_in_force() is some(allotment) {
-    return quotas.of(@council, allotment, id, party).shortfall() > 0
-  }
-
-  placement.balance_warnings(@tallies, @tallies.with_seats(id, party, 1)).is_empty()
-}
-
-fn stops_for_party(council: Council, committee: Committee, party: PartyId) -> List<Stop> {
-  if council.is_allotted() { return [] }
-  leader = breaches.controlling_party(council) else return []
-  if leader == party or breaches.short_of_majority(council, committee, leader) < 0 { return [] }
+fn Board.stops_for_party(self, committee: Committee, party: PartyId) -> List<Stop> {
+  leader = @limits.in_control else return []
+  if leader == party or breaches.short_of_majority(@council, committee, leader) < 0 { return [] }
   [:majority(leader)]
 }
 

@@ -2,10 +2,6 @@ import random
 import ./placement { Warning }
 import ./towns
 
-fn is_about_balance(warning: Warning) -> Bool {
-  warning is :committee_balance | :overall_balance | :no_fair_finish | :over_allotment
-}
-
 fn as_stop(warning: Warning, id: CommitteeId) -> Stop {
   match warning {
     :clash(other) => :clash(other)
@@ -43,7 +39,7 @@ test "it lists what previewing every name would, with the same parties and the s
       if warnings.is_empty() { continue }  // The party has nobody to preview.
 
       contender = contenders.first_where(it => it.party == party)
-      expect (contender is none) == warnings.any(is_about_balance)
+      expect (contender is none) == warnings.any(it => it is :upset(_))
       if contender is some(it) {
         expect Set.of(it.stops) == Set.of(warnings.map(one => as_stop(one, id)))
       }
