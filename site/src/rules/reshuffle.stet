@@ -1,4 +1,4 @@
-// Looks for a way to fill every vacant seat, for when slate.stet's search has stopped short.
+// Fill's second search, which looks for a way to fill every vacant seat.
 //
 // It starts from the flow's slate, which is full but has clashes, and tries replacements and swaps
 // among those names at random. It keeps a change that adds no fault, and now and then one that

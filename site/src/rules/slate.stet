@@ -1,9 +1,8 @@
-// Proposes names for the vacant seats.
+// Fill's first search, which proposes names for the vacant seats.
 //
 // A flow can't say "either of these committees, but not both", so it may give someone two that
 // clash. This search rules some of those out and solves it again, and backs up if that costs a
 // seat.
-import ./breaches
 import ./council { Council }
 import ./review
 import ./seat_flow { Nomination, Solution, can_join }
@@ -29,30 +28,6 @@ pub fn propose(council: Council) -> List<Nomination> {
   }
 
   best?.nominations else []
-}
-
-// Each party's likeliest name for each committee that still has a vacant seat. The search may have
-// ruled out a name that fits after all, or proposed one that was dropped.
-pub fn stopgaps(council: Council) -> List<Nomination> {
-  var found = List<Nomination>()
-  for id, committee in council.committees {
-    if committee.vacancies() == 0 { continue }
-    for party, _ in council.parties {
-      free = council.voters_in(party)
-        .map(member => workload.of(council, member))
-        .filter(load => can_join(council, load, id))
-      best = free.min_by(
-        load => (
-          -breaches.seats_lacking(council, load),
-          -review.wish_points(council, load.member, id),
-          load.voting_seats,
-        )
-      ) else continue
-      found.push(Nomination { member: best.member, committee: id })
-    }
-  }
-
-  found.sorted_by(it => -review.wish_points(council, it.member, it.committee))
 }
 
 fn merit(solution: Solution) -> (Int, Int) { (solution.nominations.size, solution.owed) }
