@@ -74,6 +74,11 @@ pub fn Needs.is_short(self, party: PartyId?) -> Bool {
   @are_overdrawn() or @groups.any(it => it.is_of(party) and it.lacking > it.room)
 }
 
+// Whether a party is short, and has seats of its own to share out, as it does under a table.
+pub fn Needs.is_rationed(self, party: PartyId) -> Bool {
+  @is_short(party) and @groups.any(it => it.party == party)
+}
+
 // Two parties have room for the same seat if a third is above its figure there. So each may have
 // room enough, and the vacant seats still not go round.
 fn Needs.are_overdrawn(self) -> Bool { @groups.sum(it => min(it.lacking, it.room)) > @vacancies }

@@ -5,12 +5,12 @@
 // does, since the way out of one clash may lead through another. The seed and the number of steps
 // are fixed, so a board always gives the same slate.
 import random
-import ./breaches
-import ./council { Council }
-import ./party_limits
+import ./breaches { Needs }
+import ./council { Council, PartyId }
+import ./party_limits { Allowance }
 import ./seat_flow { Nomination, can_join }
 import ./share { Bounds }
-import ./workload
+import ./workload { Workload }
 
 // After this many steps it gives up. Towns that can be finished seldom need a fifth of them.
 const most_steps = 500_000
@@ -66,15 +66,38 @@ fn Count.add(edit self, more: Int) -> Int {
   @faults() - before
 }
 
+// A councilor's voting seats, of which the first `owed` come before anyone's wishes.
+data Councilor { seats: Count, owed: Int }
+
+// It's a fault to have too few seats only if they go round. If the party's are rationed, they
+// should at least go first to those who lack one.
+fn Councilor.new(council: Council, needs: Needs, party: PartyId, load: Workload) -> Councilor {
+  fewest: Int = council.rules.fewest_seats
+  allowed = Bounds {
+    low: if needs.is_short(party) { 0 } else { fewest },
+    high: max(council.most_seats_each(), load.voting_seats),
+  }
+
+  Councilor {
+    seats: Count { held: load.voting_seats, allowed },
+    owed: if needs.is_rationed(party) { fewest } else { 0 },
+  }
+}
+
+fn Councilor.cost_of_seat(self, other_seats: Int) -> Int {
+  for_workload = other_seats * seat_flow.workload_cost
+  if other_seats < @owed { for_workload } else { for_workload + seat_flow.unowed_seat_cost }
+}
+
 // One councilor on one committee.
 data Cell {
   nomination: Nomination,
   can_join: Bool,
   cost: Int,
-  // Which counts it adds to: the party's on the committee, the party's overall and the councilor's.
+  // Where its councilor is in the draft, and their party's counts on the committee and overall.
+  councilor: Int,
   on_committee: Int,
   overall: Int,
-  own: Int,
   // The councilor's other cells that can't be taken along with this one.
   rivals: List<Int>,
 }
@@ -87,11 +110,10 @@ data Draft {
   is_taken: List<Bool>,
   // The cell that's taken for each vacant seat.
   seats: List<Int>,
-  counts: List<Count>,
+  councilors: List<Councilor>,
+  party_counts: List<Count>,
   faults: Int,
-  // The seats that each councilor is given before any other has more, if a table leaves too few.
-  owed_each: Int,
-  // What the flow would charge for these names, by their wishes and their workloads.
+  // What these names cost at the flow's prices, by their wishes and their workloads.
   cost: Int = 0,
 }
 
@@ -102,7 +124,7 @@ data Change { first: Move, second: Move? = none }
 fn Draft.random_change(self, edit rng: random.Rng) -> Change? {
   seat = rng.below(@seats.size)
   if rng.below(2) == 0 {
-    return Change { first: try @to_row(seat, rng.below(@cells.size / @columns)) }
+    return Change { first: try @to_row(seat, rng.below(@councilors.size)) }
   }
 
   other = rng.below(@seats.size)
@@ -137,13 +159,13 @@ fn Draft.give(edit self, seat: Int, cell: Int) {
 fn Draft.set_taken(edit self, at: Int, is_taken: Bool) {
   cell = @cells[at]
   more = if is_taken { 1 } else { -1 }
-  other_seats = @counts[cell.own].held - Int(not is_taken)
-  @cost += more * (cell.cost + other_seats * seat_flow.workload_cost)
-  if other_seats >= @owed_each { @cost += more * seat_flow.unowed_seat_cost }
+  edit councilor = @councilors[cell.councilor]
+  other_seats = councilor.seats.held - Int(not is_taken)
+  @cost += more * (cell.cost + councilor.cost_of_seat(other_seats))
+  @faults += councilor.seats.add(more)
   @faults += more * cell.rivals.count(rival => @is_taken[rival])
-  @faults += @counts[cell.on_committee].add(more)
-  @faults += @counts[cell.overall].add(more)
-  @faults += @counts[cell.own].add(more)
+  @faults += @party_counts[cell.on_committee].add(more)
+  @faults += @party_counts[cell.overall].add(more)
   @is_taken[at] = is_taken
 }
 
@@ -157,23 +179,21 @@ fn draft_of(council: Council, start: [Nomination]) -> Draft {
       .filter(other => workload.exclude_each_other(council, one, other))
       .filter_map(other => committees.find(other))
   )
-  var cells = List<Cell>(), counts = List<Count>()
+  var cells = List<Cell>(), councilors = List<Councilor>(), party_counts = List<Count>()
   for party, in_all in limits.overall() {
-    overall = add_count(edit counts, 0, in_all.harmless)
-    on_each = allowances.map(it => add_count(edit counts, 0, it[party].harmless))
-    fewest: Int = if needs.is_short(party) { 0 } else { council.rules.fewest_seats }
+    overall = add_count(edit party_counts, in_all)
+    on_each = allowances.map(it => add_count(edit party_counts, it[party]))
     for member in council.voters_in(party) {
       (load, row_start) = (workload.of(council, member), cells.size)
-      most = max(council.most_seats_each(), load.voting_seats)
-      own = add_count(edit counts, load.voting_seats, Bounds { low: fewest, high: most })
+      councilors.push(Councilor(council, needs, party, load))
       for column, committee in committees {
         cells.push(Cell {
           nomination: Nomination { member, committee },
           can_join: can_join(council, load, committee),
           cost: seat_flow.wish_cost(council, member, committee),
+          councilor: councilors.size - 1,
           on_committee: on_each[column],
           overall,
-          own,
           rivals: rival_columns[column].map(it => row_start + it),
         })
       }
@@ -187,17 +207,17 @@ fn draft_of(council: Council, start: [Nomination]) -> Draft {
     ),
     cells,
     columns: committees.size,
-    owed_each: if council.is_allotted() { council.rules.fewest_seats } else { 0 },
-    faults: counts.sum(it => it.faults()),
-    counts,
+    faults: party_counts.sum(it => it.faults()) + councilors.sum(it => it.seats.faults()),
+    councilors,
+    party_counts,
   }
 
   for at in copy draft.seats { draft.set_taken(at, true) }
   draft
 }
 
-// Returns where it has been put.
-fn add_count(edit counts: List<Count>, held: Int, allowed: Bounds) -> Int {
-  counts.push(Count { held, allowed })
+// Starts a count of the vacant seats that a party is given, and returns its place in the list.
+fn add_count(edit counts: List<Count>, allowance: Allowance) -> Int {
+  counts.push(Count { held: 0, allowed: allowance.harmless })
   counts.size - 1
 }
