@@ -3,18 +3,26 @@ import unicode
 
 pub fn tidy(typed: Str) -> Text { unicode.trim(typed) }
 
-// Capitals and outer spaces make no difference.
-pub fn are_same(one: Str, other: Str) -> Bool { unicode.name_key(one) == unicode.name_key(other) }
+// Where a name is in a list. Capitals and outer spaces make no difference.
+pub fn find(typed: Str, listed: [Text]) -> Int? {
+  key = unicode.name_key(typed)
+  listed.find_where(name => unicode.name_key(name) == key)
+}
+
+// The names of all but the one that's being changed, which may keep its own.
+pub fn of_others<Id: Key, T>(all: Map<Id, T>, own: Id?, name_of: fn(T) -> Text) -> List<Text> {
+  var found = List<Text>()
+  for id, item in all {
+    if own != id { found.push(name_of(item)) }
+  }
+
+  found
+}
 
 // What's wrong with a name, if anything, given the others of its kind.
 pub fn problem(typed: Str, others: [Text]) -> Text? {
   if tidy(typed).is_empty() { return "Enter a name." }
-  key = unicode.name_key(tidy(typed))
-  if others.any(other => unicode.name_key(other) == key) {
-    return "“{tidy(typed)}” is already listed."
-  }
-
-  none
+  if find(typed, others) is none { none } else { "“{tidy(typed)}” is already listed." }
 }
 
 pub fn first_letters(name: Str, count: Size) -> Text {

@@ -54,6 +54,15 @@ pub data Rules {
   kept_apart: List<(CommitteeId, CommitteeId)> = [],
 }
 
+// A pair is the same whichever way round it's written.
+pub fn Rules.keeps_apart(self, one: CommitteeId, other: CommitteeId) -> Bool {
+  @kept_apart.any(pair => pair == (one, other) or pair == (other, one))
+}
+
+pub fn Rules.add_pair(edit self, one: CommitteeId, other: CommitteeId) {
+  if not @keeps_apart(one, other) { @kept_apart.push((one, other)) }
+}
+
 pub type Council {
   pub name: Text = "",
   pub readonly rules: Rules = Rules {},

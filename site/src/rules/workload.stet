@@ -44,8 +44,7 @@ pub fn clashing_committees(council: Council, id: CommitteeId) -> List<CommitteeI
 
 // Whether nobody may sit on both, because they clash or are kept apart.
 pub fn exclude_each_other(council: Council, one: CommitteeId, other: CommitteeId) -> Bool {
-  (one != other and meet_together(council, one, other))
-    or council.rules.kept_apart.any(pair => pair == (one, other) or pair == (other, one))
+  (one != other and meet_together(council, one, other)) or council.rules.keeps_apart(one, other)
 }
 
 // A seat without a vote can clash too, since its holder still has to be in the room. Each pair is

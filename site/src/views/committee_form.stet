@@ -58,10 +58,7 @@ pub view CommitteeForm(id: CommitteeId?, committee: Committee?, on.close) {
   var problem: Text? = none
 
   fn save() {
-    others = desk.council.committees.keys()
-      .filter(it => id != it)
-      .map(it => desk.council.committee_name(it))
-    @problem = names.problem(@name, others)
+    @problem = names.problem(@name, names.of_others(desk.council.committees, id, it => it.name))
     if @problem is not none { return }
 
     meeting = @schedule.meeting() catch mistake {

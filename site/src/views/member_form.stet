@@ -31,9 +31,7 @@ pub view MemberForm(id: MemberId, member: Member, on.close) {
   }
 
   fn save() {
-    others =
-      desk.council.members.keys().filter(it => it != id).map(it => desk.council.member_name(it))
-    @problem = names.problem(@name, others)
+    @problem = names.problem(@name, names.of_others(desk.council.members, id, it => it.name))
     if @problem is not none { return }
 
     var bars = copy @barred
@@ -98,7 +96,8 @@ fn change(id: MemberId, opened_with: Member, make_change: fn(edit Council) fails
 fn committee_name(id: CommitteeId) -> Text { desk.council.committee_name(id) }
 
 fn committee_called(typed: Str) -> CommitteeId? {
-  desk.council.committees.keys().first_where(id => names.are_same(committee_name(id), typed))
+  at = try names.find(typed, desk.council.committees.map((_, it) => it.name))
+  desk.council.committees.keys()[at]
 }
 
 view Wishes(edit wishes: List<Choice<CommitteeId>>) {

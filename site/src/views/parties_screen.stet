@@ -102,7 +102,7 @@ fn change(id: PartyId, make_change: fn(edit Party)) {
 }
 
 fn rename(id: PartyId, typed: Str) {
-  others = desk.council.parties.keys().filter(it => it != id).map(it => desk.council.party_name(it))
+  others = names.of_others(desk.council.parties, id, it => it.name)
   if names.problem(typed, others) is some(problem) { return toasts.show(problem, kind: :warning) }
   change(id, party => party.name = names.tidy(typed))
 }
@@ -110,9 +110,7 @@ fn rename(id: PartyId, typed: Str) {
 fn set_initials(id: PartyId, typed: Str) {
   initials = names.first_letters(typed, 4)
   if initials.is_empty() { return }
-  others = desk.council.parties.keys()
-    .filter(it => it != id)
-    .filter_map(it => desk.council.parties.get(it)?.initials)
+  others = names.of_others(desk.council.parties, id, it => it.initials)
   if names.problem(initials, others) is some(problem) {
     return toasts.show(problem, kind: :warning)
   }

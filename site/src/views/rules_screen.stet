@@ -107,8 +107,7 @@ view KeptApart() {
     is_added = desk.change(council => {
       (a, b) = (first.id_in(council), second.id_in(council))
       var rules = council.rules
-      pair = (min(a, b), max(a, b))
-      if not rules.kept_apart.has((pair.1, pair.0)) { rules.kept_apart.push_unique(pair) }
+      rules.add_pair(min(a, b), max(a, b))
       council.set_rules(rules)
     })
 
