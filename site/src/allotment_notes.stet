@@ -2,7 +2,7 @@
 import ./rules/allotment { Allotment }
 import ./rules/balance
 import ./rules/breaches
-import ./rules/council { Council, PartyId }
+import ./rules/council { CommitteeId, Council, PartyId }
 import ./rules/remarks { Remark }
 import ./rules/workload
 import ./words
@@ -14,19 +14,10 @@ pub fn all(council: Council) -> List<Text> {
 
 fn describe(council: Council, allotment: Allotment, remark: Remark) -> Text {
   match remark {
-    :figure_out(party, id) => {
-      (seats, committee) = (allotment.seats(id, party), council.committees[id])
-      "{has(council, party, seats)} on {committee.name}, {outside(council, party, seats, committee.size)}."
-    }
-    :total_out(party) => {
-      seats = allotment.total(party)
-      "{has(council, party, seats)} in all, {outside(council, party, seats, council.seat_count())}."
-    }
-    :no_majority(party, id) => {
-      committee = council.committees[id]
-      "{has(council, party, allotment.seats(id, party))} on {committee.name}, "
-        + "but the majority rule requires {breaches.majority_of(committee.size)}."
-    }
+    :figure_out(party, id) => describe_range(council, party, allotment.seats(id, party), id)
+    :total_out(party) => describe_range(council, party, allotment.total(party), none)
+    :no_majority(party, id) => "{words.holding(council, party, allotment.seats(id, party), id)}, "
+      + "but the majority rule requires {breaches.majority_of(council.committees[id].size)}."
     :unequal(parties) => {
       names = words.list(parties.map(it => council.party_name(it)), "and")
       others = parties[1..].map(it => "{allotment.total(it)}")
@@ -34,25 +25,26 @@ fn describe(council: Council, allotment: Allotment, remark: Remark) -> Text {
       "{names} are equally strong, but have {totals}."
     }
     :too_few_in_all(party) =>
-      "{has(council, party, allotment.total(party))} in all, but its councilors' fewest seats "
-        + "come to {council.strength(party) * council.rules.fewest_seats}."
-    :too_weak(party, id) =>
-      "{has(council, party, allotment.seats(id, party))} on {council.committee_name(id)}, "
-        + "and a strength of {council.strength(party)}."
+      "{words.holding(council, party, allotment.total(party), none)}, but its councilors' fewest "
+        + "seats come to {council.strength(party) * council.rules.fewest_seats}."
+    :too_weak(party, id) => "{words.holding(council, party, allotment.seats(id, party), id)}, "
+      + "and a strength of {council.strength(party)}."
     :too_weak_for_both(party, one, other) => {
       seats = allotment.seats(one, party) + allotment.seats(other, party)
       why = if workload.meet_together(council, one, other) { "clash" } else { "are kept apart" }
-      "{has(council, party, seats)} on {council.committee_name(one)} and "
-        + "{council.committee_name(other)}, which {why}, and a strength of {council.strength(party)}."
+      "{words.holding(council, party, seats, one)} and {council.committee_name(other)}, "
+        + "which {why}, and a strength of {council.strength(party)}."
     }
   }
 }
 
-fn has(council: Council, party: PartyId, seats: Int) -> Text {
-  "{council.party_name(party)} has {words.seats(seats)}"
-}
+fn describe_range(council: Council, party: PartyId, seats: Int, committee: CommitteeId?) -> Text {
+  out_of: Int = if committee is some(id) {
+    council.committees[id].size
+  } else {
+    council.seat_count()
+  }
 
-fn outside(council: Council, party: PartyId, seats: Int, out_of: Int) -> Text {
   range = balance.share_of(council, party, out_of).fair_range()
-  "{if seats > range.high { "above" } else { "below" }} its fair range of {range.text()}"
+  "{words.out_of_range(council, party, seats, committee, range)}."
 }

@@ -118,15 +118,13 @@ fn about_unnamed(council: Council) -> List<Text> {
 }
 
 fn describe_standing(council: Council, standing: Standing, committee: CommitteeId?) -> Text {
-  place = if committee is some(id) { "on {council.committee_name(id)}" } else { "in all" }
-  side = if standing.held > standing.range().high { "above" } else { "below" }
-  "{council.party_name(standing.party)} has {words.seats(standing.held)} {place}, "
-    + "{side} its fair range of {standing.range().text()}{mark(council, standing.party, committee)}."
+  sentence = words.out_of_range(council, standing.party, standing.held, committee, standing.range())
+  "{sentence}{mark(council, standing.party, committee)}."
 }
 
 // What's added to a fault of balance or of the majority rule, on one committee or else overall.
 pub fn mark(council: Council, party: PartyId, committee: CommitteeId?) -> Str {
-  if quotas.is_as_allotted(council, party, committee) { ", as allotted" } else { "" }
+  if quotas.is_as_allotted(council, party, committee) { words.as_allotted } else { "" }
 }
 
 fn describe_excess(council: Council, quota: Quota) -> Text {

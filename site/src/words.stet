@@ -1,6 +1,7 @@
 // The sentences that the page and the printed report use for what the rules find.
-import ./rules/council { Committee, Council, Refusal }
+import ./rules/council { Committee, CommitteeId, Council, PartyId, Refusal }
 import ./rules/placement { Warning }
+import ./rules/share { Bounds }
 
 pub table refusal(reason: Refusal) -> Str {
   :unknown             => "That has been changed or removed in the meantime."
@@ -18,7 +19,27 @@ pub table refusal(reason: Refusal) -> Str {
 
 pub const outdated_allotment = "The allotment is out of date, and binds nothing. It was made for other parties, committees, strengths or sizes."
 
+pub const as_allotted = ", as allotted"
+
 pub fn seats(count: Int) -> Text { count.with_noun("seat", "seats") }
+
+// Writes, for example, "A has 3 seats on Planning", or with no committee "A has 3 seats in all".
+pub fn holding(council: Council, party: PartyId, count: Int, committee: CommitteeId?) -> Text {
+  place = if committee is some(id) { "on {council.committee_name(id)}" } else { "in all" }
+  "{council.party_name(party)} has {seats(count)} {place}"
+}
+
+// The same, for seats that are out of range. The caller ends the sentence.
+pub fn out_of_range(
+  council: Council,
+  party: PartyId,
+  count: Int,
+  committee: CommitteeId?,
+  range: Bounds,
+) -> Text {
+  side = if count > range.high { "above" } else { "below" }
+  "{holding(council, party, count, committee)}, {side} its fair range of {range.text()}"
+}
 
 // Writes, for example, "A, B and C".
 pub fn list(items: [Text], last_joint: Str) -> Text {

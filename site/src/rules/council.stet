@@ -141,6 +141,13 @@ pub fn Council.strength(self, party: PartyId) -> Int {
   @named_voters(party) + (@parties.get(party)?.unnamed else 0)
 }
 
+pub fn Council.strengths(self) -> Map<PartyId, Int> {
+  claim result.keys() == @parties.keys()
+  claim every party, strength in result { strength == @strength(party) }
+
+  Map.of(@parties.keys(), party => (party, @strength(party)))
+}
+
 // How many councilors have a vote.
 pub fn Council.voters(self) -> Int {
   @members.count((_, member) => member.has_vote)

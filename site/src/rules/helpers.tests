@@ -41,8 +41,7 @@ pub fn allot(edit council: Council, written: Str) {
     }
   }
 
-  strengths = Map.of(parties, party => (party, council.strength(party)))
-  council.set_allotment(Allotment.of(strengths, rows) else panic("it doesn't add up"))
+  council.set_allotment(Allotment.of(council.strengths(), rows) else panic("it doesn't add up"))
 }
 
 // The table that's in force, written in that way.

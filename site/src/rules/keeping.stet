@@ -29,14 +29,7 @@ pub fn of(council: Council) -> Allotment {
 
   if why_not(council) is some(reason) { fail reason }
 
-  Allotment.of(strengths_of(council), rows_of(council)) else panic("the seats don't add up")
-}
-
-fn strengths_of(council: Council) -> Map<PartyId, Int> {
-  claim result.keys() == council.parties.keys()
-  claim every party, strength in result { strength == council.strength(party) }
-
-  Map.of(council.parties.keys(), party => (party, council.strength(party)))
+  Allotment.of(council.strengths(), rows_of(council)) else panic("the seats don't add up")
 }
 
 fn rows_of(council: Council) -> Map<CommitteeId, Row> {

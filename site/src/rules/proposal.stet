@@ -1,5 +1,5 @@
 // Proposes a table of allotted seats, from the strengths, the sizes and the majority rule alone.
-import ./allotment { Allotment, Figure, Row }
+import ./allotment { Allotment, Row }
 import ./balance
 import ./breaches
 import ./council { CommitteeId, Council, PartyId, Refusal }
@@ -42,8 +42,7 @@ pub fn of(council: Council) -> Allotment {
     rows[id] = Row { size: council.committees[id].size, figures }
   }
 
-  strengths = Map.of(council.parties.keys(), party => (party, council.strength(party)))
-  found = Allotment.of(strengths, rows) else panic("the figures don't add up")
+  found = Allotment.of(council.strengths(), rows) else panic("the figures don't add up")
   if not council.fits(found) or not is_sound(council, found) { panic("the figures aren't fair") }
   found
 }

@@ -5,13 +5,11 @@ import ../desk
 import ../rules/allotment { Allotment }
 import ../rules/balance
 import ../rules/council { CommitteeId, PartyId }
-import ./parts { Exact }
+import ./parts { Exact, party_field }
 
 // The line of totals has no id.
 data Line { id: Int?, committee: Text, seats: Int }
 pub Line is fields.Fields
-
-fn field_for(party: PartyId) -> Text { "party-{Int(party)}" }
 
 pub view AllotmentTable(allotment: Allotment, parties: [PartyId], shows_working: Bool = false) {
   live lines = allotment.rows.map((id, row) => Line {
@@ -35,7 +33,7 @@ pub view AllotmentTable(allotment: Allotment, parties: [PartyId], shows_working:
   ]
     + parties.map(
       id => data_table.column(
-        field_for(id),
+        party_field(id),
         desk.council.parties.get(id)?.name else "(removed)",
         width: if shows_working { 122 } else { 160 },
         has_data: false,
@@ -45,7 +43,7 @@ pub view AllotmentTable(allotment: Allotment, parties: [PartyId], shows_working:
 
   <data_table.Table table={@table} label="Allotment" class="allotment-table pin-first">
     view cell(line, field) {
-      if parties.first_where(it => field_for(it) == field) is some(party) {
+      if parties.first_where(it => party_field(it) == field) is some(party) {
         <Figure allotment={allotment} line={line} party={party} shows_working={shows_working}/>
       } else {
         <span class.total={line.id is none}>

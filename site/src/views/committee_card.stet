@@ -60,7 +60,7 @@ view Status(id: CommitteeId, tally: Tally) {
     <span class="badge danger">
       "Out of balance"
       if tally.out_of_range().all(it => quotas.is_as_allotted(desk.council, it.party, id)) {
-        ", as allotted"
+        {words.as_allotted}
       }
     </span>
   } else if tally.vacancies > 0 {

@@ -4,13 +4,11 @@ import extra/data_table
 import ../desk
 import ../findings
 import ../rules/balance { Tally }
-import ../rules/council { CommitteeId, PartyId }
-import ./parts { Exact, Held }
+import ../rules/council { CommitteeId }
+import ./parts { Exact, Held, is_party_field, party_field }
 
 data Line { id: Int, committee: Text, seats: Int, vacant: Int }
 pub Line is fields.Fields
-
-fn field_for(party: PartyId) -> Text { "party-{Int(party)}" }
 
 pub view CommitteeGrid() {
   live lines = desk.council.committees.map((id, it) => Line {
@@ -27,7 +25,7 @@ pub view CommitteeGrid() {
   ]
     + desk.council.parties.map(
       (id, party) => data_table.column(
-        field_for(id),
+        party_field(id),
         party.name,
         width: 200,
         cell_class: "wrap",
@@ -43,7 +41,7 @@ pub view CommitteeGrid() {
     empty="There are no committees yet."
   >
     view cell(line, field) {
-      if field.starts_with("party-")
+      if is_party_field(field)
           and desk.council.committees.get(CommitteeId(line.id)) is some(committee) {
         <PartyCell
           id={CommitteeId(line.id)}
@@ -58,7 +56,7 @@ pub view CommitteeGrid() {
 }
 
 view PartyCell(id: CommitteeId, tally: Tally, field: Str) {
-  standing = tally.standings.first_where(it => field_for(it.party) == field) else return
+  standing = tally.standings.first_where(it => party_field(it.party) == field) else return
 
   <Held standing={standing} verdict={tally.verdict(standing)}/>
   if tally.verdict(standing) is :short | :over { {findings.mark(desk.council, standing.party, id)} }

@@ -13,6 +13,11 @@ pub fn color_class(party: PartyId?) -> HtmlName {
   }
 }
 
+// What a party's column is called, in a table that has one for each.
+pub fn party_field(party: PartyId) -> Text { "party-{Int(party)}" }
+
+pub fn is_party_field(field: Str) -> Bool { field.starts_with("party-") }
+
 pub view PartyTag(party: PartyId) {
   found = desk.council.parties.get(party) else return
 
