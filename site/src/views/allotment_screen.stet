@@ -2,12 +2,12 @@
 import icons { Icon }
 import ../allotment_notes
 import ../desk
-import ../rules/choice { Choice }
 import ../rules/council { CommitteeId, PartyId }
 import ../rules/keeping
 import ../rules/proposal
 import ../words
 import ./allotment_table { AllotmentTable }
+import ./choice { Choice }
 import ./choice_field { ChoiceField }
 import ./parts { Panel }
 

@@ -68,6 +68,16 @@ test "a committee's whole name is taken before a longer one, unless the clerk mo
   expect saved_bars(tab, "A1") == [barred]
 }
 
+test "a committee that has a chip isn't offered again, unless its whole name is typed" {
+  var town = two_plannings()
+  change_member(edit town, "A1", it => it.barred_from = [CommitteeId(2)])
+  tab = edit_in(town, "A1")
+  tab.type(bars, "plan")
+  expect tab.texts(css(".bars [role=option]")) == ["Planning Appeals"]
+  tab.type(bars, "planning")
+  expect tab.texts(css(".bars [role=option]")) == ["Planning", "Planning Appeals"]
+}
+
 test "part of a committee's name stops the save, until the field is emptied" {
   set_time_limit(120s)
   tab = edit_in(two_plannings(), "A2")

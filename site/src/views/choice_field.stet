@@ -1,6 +1,11 @@
 // A field in which to choose one party or one committee.
 import ../desk
-import ../rules/choice { Choice, Listed }
+import ./choice { Choice, Listed }
+
+// A lost choice has an option of its own, since another may have taken its id.
+fn value_for<Id: Listed>(chosen: Choice<Id>) -> Text {
+  if chosen.is_lost { "lost" } else { "{chosen.number()}" }
+}
 
 // `optional` is what it's called to choose none, if the form allows that.
 pub view ChoiceField<Id: Listed + Copy + Equal + Owned>(
@@ -22,10 +27,10 @@ pub view ChoiceField<Id: Listed + Copy + Equal + Owned>(
 
   <label>
     {label}
-    <select value={@chosen?.value() else ""} on.change={choose(value)}>
+    <select value={@chosen.map(it => value_for(it)) else ""} on.change={choose(value)}>
       if optional is none { <option value="">"Choose…"</option> }
       if @chosen is some(it) and it.is_lost {
-        <option value={it.value()} disabled>{it.label(desk.council)}</option>
+        <option value={value_for(it)} disabled>{it.label(desk.council)}</option>
       }
       for id in ids key id.number() {
         <option value="{id.number()}">{id.name_in(desk.council) else ""}</option>

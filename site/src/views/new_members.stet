@@ -2,10 +2,10 @@
 import widgets/dialog
 import ../desk
 import ../names
-import ../rules/choice { Choice }
 import ../rules/council { Member, PartyId }
-import ./choice_field { ChoiceField }
+import ./choice
 import ./parts { DialogTitle }
+import ./party_and_vote { PartyAndVote }
 
 pub view NewMembers(on.close) {
   var party = next_party_to_name().map(id => choice.made(id, desk.council))
@@ -55,14 +55,4 @@ fn first_problem(new_names: [Text]) -> Text? {
   }
 
   none
-}
-
-pub view PartyAndVote(edit party: Choice<PartyId>?, edit has_vote: Bool) {
-  <ChoiceField
-    label="Party"
-    ids={desk.council.parties.keys()}
-    chosen={edit @party}
-    optional="No party"
-  />
-  <label><input type="checkbox" checked={edit @has_vote}/>"Has a vote in council"</label>
 }

@@ -3,8 +3,8 @@ import icons
 import ../desk
 import ../names
 import ../rules/breaches
-import ../rules/choice { Choice }
 import ../rules/council { CommitteeId, Rules }
+import ./choice { Choice }
 import ./choice_field { ChoiceField }
 import ./double_clicks
 import ./parts { IconButton, Panel }

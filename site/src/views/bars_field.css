@@ -1,7 +1,4 @@
-.wishes, .bars { display: grid; gap: 0.4rem }
-.wish { display: flex; flex: 1; align-items: center; gap: 0.5rem }
-.wish span { flex: 1 }
-.offers { display: flex; flex-wrap: wrap; gap: 0.3rem }
+.bars { display: grid; gap: 0.4rem }
 
 /* The list stops short of Save, since a click that's meant for that would pick a committee. */
 .bars :global(.multi-select:has(.chip) input) { flex-basis: 100% }

@@ -1,6 +1,6 @@
 // A party or a committee that's been chosen in a form. While the form waits, another tab may remove
 // it and give its id to another, so an id alone doesn't say what the clerk meant.
-import ./council { CommitteeId, Council, PartyId, Refusal }
+import ../rules/council { CommitteeId, Council, PartyId, Refusal }
 
 pub trait Listed {
   number(self) -> Int uses nothing
@@ -49,10 +49,8 @@ pub fn Choice.id_in<Id: Listed + Copy>(self, council: Council) -> Id {
 
 pub fn Choice.is_of<Id: Equal>(self, id: Id) -> Bool { @id == id and not @is_lost }
 
-// What stands for it in a field, which is never the same as for one that has taken its id.
-pub fn Choice.value<Id: Listed>(self) -> Text {
-  if @is_lost { "{@id.number()} was {@name else ""}" } else { "{@id.number()}" }
-}
+// It tells the choices in a list apart, since `add` never leaves two with one id.
+pub fn Choice.number<Id: Listed>(self) -> Int { @id.number() }
 
 pub fn Choice.label<Id: Listed>(self, council: Council) -> Text {
   name = @name else @id.name_in(council) else ""
