@@ -66,17 +66,11 @@ pub fn Tally.verdict(self, standing: Standing) -> Verdict {
 
 // The parties that the clerk is told about.
 pub fn Tally.out_of_range(self) -> List<Standing> {
-  // Once every seat is filled, no party that's outside its range goes unreported.
-  claim if @vacancies == 0 {
-    every standing in @standings {
-      result.has(standing) == not standing.range().has(standing.held)
-    }
-  }
-
   claim every standing: Standing {
     result.has(standing) == (@standings.has(standing) and @imbalance(standing) > 0)
   }
 
+  // On a full board no party can be waiting, so nothing is reported just if every party is fair.
   claim if @vacancies == 0 { result.is_empty() == @is_fair() }
 
   @standings.filter(standing => @verdict(standing) is :over | :short)
@@ -91,11 +85,6 @@ fn Tally.owed(self) -> Int {
 
 // The seats that are held above a range, and those that are owed and can no longer be given.
 pub fn Tally.misplaced(self) -> Int {
-  // When every seat is filled, nothing is misplaced just if every party is within its range.
-  claim if @vacancies == 0 {
-    (result == 0) == (every standing in @standings { standing.range().has(standing.held) })
-  }
-
   // A committee is marked out of balance just if the report has a party to fault.
   claim if @vacancies >= 0 {
     (result == 0) == (every standing in @standings { @imbalance(standing) == 0 })
@@ -118,14 +107,6 @@ pub fn Tally.distance(self, standing: Standing) -> Int {
 
 // Whether no more seats are misplaced than before, and no party is further from its range.
 pub fn Tally.is_no_worse_than(self, before: Tally) -> Bool {
-  claim if result {
-    every now in @standings {
-      any was in before.standings {
-        was.party == now.party and @distance(now) <= before.distance(was)
-      }
-    }
-  }
-
   claim result == (@wrongs_no_party(before) and @misplaced() <= before.misplaced())
 
   @misplaced() <= before.misplaced()

@@ -24,6 +24,7 @@ pub fn of(council: Council, allotment: Allotment, committee: CommitteeId, party:
 
 // Where a party holds more than the table in force allots it.
 pub fn exceeded(council: Council) -> List<Quota> {
+  // No party is above its allotted seats without the clerk being told, and no other is faulted.
   claim every it: Quota {
     result.has(it)
       == (council.allotment_in_force() is some(allotment)
@@ -34,7 +35,8 @@ pub fn exceeded(council: Council) -> List<Quota> {
         and it.held > it.allotted)
   }
 
-  // No party is above its allotted seats without the clerk being told.
+  // The promise is the claim above. This follows from it, and adds which entry reports a given
+  // party and committee, which the proof of findings.about needs.
   claim if council.allotment_in_force() is some(allotment) {
     every id, committee in council.committees {
       every party, _ in council.parties {

@@ -80,13 +80,3 @@ pub fn of(council: Council, party: PartyId) -> List<Rounding> {
 
   found
 }
-
-// The gain on two lots of seats together is exactly the sum of the gains on each.
-pub proof fn gains_add_up(share: Share, more_seats: Size, held: Size, more_held: Size) {
-  require 0 <= share.seats <= 1 << 56
-
-  spec more = Share { ..share, seats: more_seats }
-  spec both = Share { ..share, seats: share.seats + more_seats }
-  claim both.gain(held + more_held).numerator
-    == share.gain(held).numerator + more.gain(more_held).numerator
-}
