@@ -57,7 +57,7 @@ fn is_let_through(added_faults: Int, edit rng: random.Rng) -> Bool {
 // Seats that are counted together, such as a party's on one committee, and how many there may be.
 data Count { held: Int, allowed: Bounds }
 
-fn Count.faults(self) -> Int { @allowed.shortfall(@held) + @allowed.excess(@held) }
+fn Count.faults(self) -> Int { max(@allowed.low - @held, 0) + max(@held - @allowed.high, 0) }
 
 // Returns the faults that this adds, which is negative if it mends some.
 fn Count.add(edit self, more: Int) -> Int {
