@@ -1,7 +1,7 @@
 import json
 import test_tabs { BrowserTab, css, open_tab }
 import ./rules/proposal
-import ./views/steps { Checks, add_party, checks, go_to }
+import ./views/steps { Checks, add_party, checks, go_to, rows }
 
 with test_tabs
 
@@ -18,6 +18,7 @@ fn add_members(tab: BrowserTab, names: Str) {
   tab.click("Add")
 }
 
+// This is the example in README.md.
 test "a clerk goes from nothing to a finished set of appointments" {
   set_time_limit(120s)
   tab = open_tab("/")
@@ -32,8 +33,13 @@ test "a clerk goes from nothing to a finished set of appointments" {
   add_members(tab, "Di\nEd")
   go_to(tab, "Seats")
   tab.click("Fill vacant seats")
-  expect checks(tab) == Checks { filled: "5 of 5" }
+  expect tab.is_visible("Filled 5 seats.") and checks(tab) == Checks { filled: "5 of 5" }
   expect tab.texts(css(".roster .held")) == ["3 of 3", "2 of 2"]
+  go_to(tab, "Report")
+  expect rows(tab, "#report-1", 7) == [
+    "OAK Oak | 3 × 3 ÷ 5 | 1 4/5 | 1–2 | 2 | +1/5 | Within range",
+    "ELM Elm | 3 × 2 ÷ 5 | 1 1/5 | 1–2 | 1 | −1/5 | Within range",
+  ]
 }
 
 test "every screen fits a phone, with the example or with nothing" {
